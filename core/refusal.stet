@@ -1,0 +1,30 @@
+import ./rules { SurfaceId }
+
+// Why a call was refused. The lens is then as it was before the call.
+pub type Refusal =
+  | unknown_surface(SurfaceId)
+  // The call can't be applied to the object or to the image plane.
+  | end_of_table
+  | backward_range
+  | blank_name
+  | name_taken(Text)
+  | bad_number
+  // The rule makes no sense in that row.
+  | misplaced_rule
+
+pub Refusal is Shown {
+  fn text(self) -> Text { @message() }
+}
+
+// A sentence to show to the designer.
+export fn Refusal.message(self) -> Text {
+  match self {
+    :unknown_surface(id) => "there's no surface with id {id.number}"
+    :end_of_table => "that can't be done to the object or the image plane"
+    :backward_range => "the first surface comes after the last"
+    :blank_name => "a surface needs a name"
+    :name_taken(name) => "there's already a surface named {name}"
+    :bad_number => "numbers must be finite, and a refractive index must be positive"
+    :misplaced_rule => "only the object's gap can be infinite"
+  }
+}

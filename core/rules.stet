@@ -1,0 +1,40 @@
+// What a designer writes in the table: a rule for each surface's curvature, gap and material.
+
+// Stands for one surface wherever it moves. A lens never gives out the same id twice.
+pub data SurfaceId { number: Int }
+
+// The first row of every table. Its gap is the object distance.
+pub const object = SurfaceId { number: 0 }
+
+// The plane where the last gap ends. It has no row, and so no values.
+pub const image_plane = SurfaceId { number: 1 }
+
+// A glass or another medium, with its refractive index at the design wavelength.
+pub data Material { name: Text, index: F64 }
+
+pub const air = Material { name: "air", index: 1.0 }
+
+// A curvature is 1 / radius, and is positive if the center lies toward the image.
+pub type CurvatureRule = fixed(F64)
+
+pub type GapRule =
+  | fixed(F64)
+  // Only the object can be infinitely far away.
+  | infinite
+
+pub type MaterialRule = fixed(Material)
+
+// A rule for any one column.
+pub type Rule = curvature(CurvatureRule) | gap(GapRule) | material(MaterialRule)
+
+// The gap and the material are those that follow the surface.
+pub data Surface { name: Text, curvature: CurvatureRule, gap: GapRule, material: MaterialRule }
+
+// Whether a rule's numbers are finite, and a refractive index is positive too.
+pub fn Rule.has_usable_numbers(self) -> Bool {
+  match self {
+    :curvature(:fixed(number)) | :gap(:fixed(number)) => number.is_finite()
+    :material(:fixed(material)) => material.index.is_finite() and material.index > 0.0
+    :gap(:infinite) => true
+  }
+}

@@ -1,0 +1,65 @@
+import /core/rules { Material, image_plane, object }
+import /lens { Lens }
+import ./samples { add_singlet, names, surface }
+
+test "surfaces are inserted, renamed and removed" {
+  var design = Lens.new()
+  (front, back) = add_singlet(edit design, "A")
+  stop = design.insert(front, surface("stop"))
+  expect names(design) == ["object", "stop", "A front", "A back"]
+
+  design.rename(stop, "iris")
+  design.remove(front, back)
+  expect names(design) == ["object", "iris"]
+}
+
+test "a deleted surface's id never finds another" {
+  var design = Lens.new()
+  (front, back) = add_singlet(edit design, "A")
+  design.remove(front, back)
+  _ = add_singlet(edit design, "A")
+  expect design.rename(front, "B") fails :unknown_surface(_)
+}
+
+test "the object and the image plane stay at the ends" {
+  var design = Lens.new()
+  (front, back) = add_singlet(edit design, "A")
+  expect design.insert(object, surface("early")) fails :end_of_table
+  expect design.remove(object, front) fails :end_of_table
+  expect design.remove(back, image_plane) fails :end_of_table
+  expect design.set(image_plane, :gap(:fixed(1.0))) fails :end_of_table
+  expect design.remove(back, front) fails :backward_range
+}
+
+test "each surface has a name of its own" {
+  var design = Lens.new()
+  (front, back) = add_singlet(edit design, "A")
+  expect design.insert(front, surface(" ")) fails :blank_name
+  expect design.insert(front, surface("A back")) fails :name_taken("A back")
+  expect design.rename(front, "A back") fails :name_taken("A back")
+  expect design.rename(back, "A back") succeeds
+}
+
+test "a number that isn't finite is refused" {
+  var design = Lens.new()
+  (front, _) = add_singlet(edit design, "A")
+  bad = each(0.0 / 0.0, F64.infinity(), -F64.infinity())
+  expect design.set(front, :curvature(:fixed(bad))) fails :bad_number
+  expect design.set(front, :gap(:fixed(bad))) fails :bad_number
+  expect design.insert(front, surface("B", curvature: bad)) fails :bad_number
+  expect design.insert(front, surface("B", gap: bad)) fails :bad_number
+}
+
+test "a refractive index has to be positive and finite" {
+  var design = Lens.new()
+  material = Material { name: "odd", index: each(0.0, -1.5, 0.0 / 0.0, F64.infinity()) }
+  expect design.set(object, :material(:fixed(material))) fails :bad_number
+  expect design.insert(image_plane, surface("A", material: material)) fails :bad_number
+}
+
+test "only the object can be at infinity" {
+  var design = Lens.new()
+  (front, _) = add_singlet(edit design, "A")
+  expect design.set(front, :gap(:infinite)) fails :misplaced_rule
+  expect design.set(object, :gap(:infinite)) succeeds
+}
