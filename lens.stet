@@ -1,5 +1,6 @@
 // An editable table of lens surfaces, whose values may be linked to others or solved.
 
+import ./core/prescription { Prescription }
 import ./core/refusal { Refusal }
 import ./core/rows { Row, check_name, check_rule, place_of, range_of, row_of }
 import ./core/rules { Rule, Surface, SurfaceId, air, image_plane, object }
@@ -27,6 +28,10 @@ export fn Lens.new() -> Lens {
 
 // The rules of every row, starting with the object's.
 export fn Lens.entries(self) -> List<Row> { @rows }
+
+// Works out every value, the focal length and the image position. Nothing is kept from one call to
+// the next, so the answer is always current.
+export fn Lens.resolve(self) -> Prescription { Prescription.of(@rows) }
 
 // Adds a surface in front of another, or in front of the image plane.
 export fn Lens.insert(edit self, before: SurfaceId, surface: Surface) -> SurfaceId fails Refusal {

@@ -1,6 +1,7 @@
 // Lenses and helpers that the tests share.
 
 import /core/rules { Material, Surface, SurfaceId, air, image_plane }
+import /core/values { Value }
 import /lens { Lens }
 
 pub const glass = Material { name: "glass", index: 1.5 }
@@ -23,3 +24,7 @@ pub fn add_singlet(edit design: Lens, name: Str) -> (SurfaceId, SurfaceId) {
 }
 
 pub fn names(design: Lens) -> List<Text> { design.entries().map(entry => entry.name) }
+
+pub fn is_near(value: Value, expected: F64, tolerance: F64 = 1e-9) -> Bool {
+  value is :known(number) and (number - expected).abs() <= tolerance
+}

@@ -1,0 +1,61 @@
+// First-order optics, by tracing rays close to the axis. Each function fails with the fault of the
+// first unresolved cell that it needs.
+
+import ./values { Sheet, Value }
+
+// Rounding leaves light that should be parallel with a tiny slope, which would put its focus at a
+// huge, meaningless distance. So a slope below this share of the ray's total bending counts as
+// none.
+const parallel_tolerance = 1e-12
+
+// `slope` is multiplied by the refractive index, so a flat surface leaves it alone. `bending` is
+// the sum of the sizes of all the changes to it.
+type Ray { height: F64, slope: F64, bending: F64 = 0.0 }
+
+const parallel_ray = Ray { height: 1.0, slope: 0.0 }
+const axial_ray = Ray { height: 0.0, slope: 1.0 }
+
+// Crosses the gap that follows a row's surface.
+fn Ray.travel(edit self, sheet: Sheet, row: Size) {
+  @height += @slope * sheet.number(row, :gap) / sheet.number(row, :material)
+}
+
+// Passes through a row's surface, whose power is the same from either side.
+fn Ray.refract(edit self, sheet: Sheet, row: Size) {
+  index_step = sheet.number(row, :material) - sheet.number(row - 1, :material)
+  bend = @height * sheet.number(row, :curvature) * index_step
+  @slope -= bend
+  @bending += bend.abs()
+}
+
+// Takes a ray that has arrived at the first surface on through the surface in row `last`.
+fn Ray.pass_through(edit self, sheet: Sheet, last: Size) {
+  for row in 1..=last {
+    if row > 1 { @travel(sheet, row - 1) }
+    @refract(sheet, row)
+  }
+}
+
+// How far the ray goes, in a material of this index, to come down by `height`.
+fn Ray.distance_to_fall(self, height: F64, index: F64) -> Value {
+  if not @height.is_finite() or not @bending.is_finite() { return Value.of(F64.infinity()) }
+  if @slope.abs() <= parallel_tolerance * @bending { return :infinite }
+  Value.of(-height * index / @slope)
+}
+
+// The effective focal length, which is 1 / power.
+pub fn focal_length(sheet: Sheet) -> Value {
+  var ray = parallel_ray
+  ray.pass_through(sheet, sheet.row_count() - 1)
+  ray.distance_to_fall(parallel_ray.height, 1.0)
+}
+
+// How far behind a row's surface the object is imaged by the surfaces up to that one.
+pub fn image_distance(sheet: Sheet, row: Size) -> Value {
+  if row == 0 { return :known(0.0) }
+
+  var ray = axial_ray
+  if sheet.value(0, :gap) is :infinite { ray = parallel_ray } else { ray.travel(sheet, 0) }
+  ray.pass_through(sheet, row)
+  ray.distance_to_fall(ray.height, sheet.number(row, :material))
+}

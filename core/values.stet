@@ -1,0 +1,59 @@
+// Resolved values. One that couldn't be worked out has no number, so it can't show a stale one.
+
+import ./rules { SurfaceId }
+
+pub type Column = curvature | gap | material
+
+// One value of one surface.
+pub data CellId { surface: SurfaceId, column: Column }
+
+pub type Cause =
+  // The number overflows, or is worked out from an infinite object distance.
+  | out_of_range
+
+// Why a value has no number. `origin` is the cell to mend, which may be one that the value depends
+// on. It's none if the cells are sound, and only a position or a focal length overflowed.
+pub data Fault { cause: Cause, origin: CellId? }
+
+pub type Finite = F64 where it.is_finite()
+
+// `infinite` is an answer and not a fault, as for a telescope's focal length.
+pub type Value = known(Finite) | infinite | unresolved(Fault)
+
+// The value for the result of some arithmetic, which may have overflowed.
+pub fn Value.of(number: F64, origin: CellId? = none) -> Value {
+  if number.is_finite() {
+    :known(number)
+  } else {
+    :unresolved(Fault { cause: :out_of_range, origin })
+  }
+}
+
+// Fails if there's no number, so that whatever is worked out from this value inherits its fault.
+pub fn Value.number(self) -> F64 fails Fault {
+  match self {
+    :known(number) => number
+    :infinite => F64.infinity()
+    :unresolved(fault) => fail fault
+  }
+}
+
+// Cells are numbered row by row.
+pub fn cell_at(row: Size, column: Column) -> Int { row * Column.all.size + Int(column) }
+
+// The values of a table's cells, as far as they've been worked out. A material's is its index.
+pub data Sheet { cells: List<Value?> }
+
+pub fn Sheet.new(row_count: Size) -> Sheet {
+  Sheet { cells: List.filled(row_count * Column.all.size, none) }
+}
+
+pub fn Sheet.row_count(self) -> Size { @cells.size / Column.all.size }
+
+pub fn Sheet.value(self, row: Size, column: Column) -> Value {
+  @cells[cell_at(row, column)] else panic("a cell is worked out before those that read it")
+}
+
+pub fn Sheet.number(self, row: Size, column: Column) -> F64 fails Fault {
+  @value(row, column).number()
+}
