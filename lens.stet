@@ -3,10 +3,12 @@
 import ./core/prescription { Prescription }
 import ./core/refusal { Refusal }
 import ./core/rows { Row, check_name, check_rule, place_of, range_of, row_of }
-import ./core/rules { Rule, Surface, SurfaceId, air, image_plane, object }
+import ./core/rules { Entry, Rule, Surface, SurfaceId, air, image_plane, object }
+import ./core/values { Column }
+import ./core/zooms { Scope, ZoomId }
 
 // The object's row comes first, and then the surfaces in the order that light meets them.
-pub type Lens { rows: List<Row>, next_surface: Int }
+pub type Lens { rows: List<Row>, zooms: List<ZoomId>, next_surface: Int, next_zoom: Int }
 
 // The first row of every lens. Its gap is the object distance.
 export fn object_id() -> SurfaceId { object }
@@ -14,7 +16,7 @@ export fn object_id() -> SurfaceId { object }
 // The plane where every lens's last gap ends. It has no row.
 export fn image_plane_id() -> SurfaceId { image_plane }
 
-// A lens with no surfaces yet, and an object at infinity in air.
+// A lens with no surfaces yet, one zoom setting, and an object at infinity in air.
 export fn Lens.new() -> Lens {
   surface = Surface {
     name: "object",
@@ -23,15 +25,28 @@ export fn Lens.new() -> Lens {
     material: :fixed(air),
   }
 
-  Lens { rows: [Row.new(object, surface)], next_surface: image_plane.number + 1 }
+  Lens {
+    rows: [Row.new(object, surface)],
+    zooms: [ZoomId { number: 0 }],
+    next_surface: image_plane.number + 1,
+    next_zoom: 1,
+  }
 }
 
-// The rules of every row, starting with the object's.
-export fn Lens.entries(self) -> List<Row> { @rows }
+// The zoom settings, oldest first.
+export fn Lens.zoom_ids(self) -> [ZoomId] { @zooms }
 
-// Works out every value, the focal length and the image position. Nothing is kept from one call to
-// the next, so the answer is always current.
-export fn Lens.resolve(self) -> Prescription { Prescription.of(@rows) }
+// The rules of every row, starting with the object's.
+export fn Lens.entries(self, scope: Scope) -> List<Entry> fails Refusal {
+  if scope is :zoom(zoom) { @check_zoom(zoom) }
+  @rows.map(row => row.entry(scope))
+}
+
+// Works out a zoom setting's values, focal length and image position. Nothing is kept from one call
+// to the next, so the answer is always current.
+export fn Lens.resolve(self, zoom: ZoomId) -> Prescription fails Refusal {
+  Prescription.of(@entries(:zoom(zoom)))
+}
 
 // Adds a surface in front of another, or in front of the image plane.
 export fn Lens.insert(edit self, before: SurfaceId, surface: Surface) -> SurfaceId fails Refusal {
@@ -61,9 +76,44 @@ export fn Lens.rename(edit self, surface: SurfaceId, name: Str) fails Refusal {
   @rows[at].name = name
 }
 
-// Replaces the rule for a surface's curvature, gap or material.
-export fn Lens.set(edit self, surface: SurfaceId, rule: Rule) fails Refusal {
+// Replaces the rule for a surface's curvature, gap or material. A shared rule applies in each zoom
+// setting that hasn't its own.
+export fn Lens.set(edit self, surface: SurfaceId, rule: Rule, scope: Scope = :shared)
+    fails Refusal {
+  if scope is :zoom(zoom) { @check_zoom(zoom) }
   at = row_of(@rows, surface)
   check_rule(at, rule)
-  @rows[at].set(rule)
+  @rows[at].set(scope, rule)
+}
+
+// Drops a zoom setting's own rule for a cell, if it has one, so that the shared rule applies again.
+export fn Lens.clear_own(edit self, surface: SurfaceId, column: Column, zoom: ZoomId)
+    fails Refusal {
+  @check_zoom(zoom)
+  at = row_of(@rows, surface)
+  @rows[at].clear_own(column, zoom)
+}
+
+// Adds a zoom setting that starts with the same rules as another.
+export fn Lens.add_zoom(edit self, like: ZoomId) -> ZoomId fails Refusal {
+  @check_zoom(like)
+  zoom = ZoomId { number: @next_zoom }
+  @next_zoom += 1
+  @zooms.push(zoom)
+  for edit row in @rows { row.copy_own(like, zoom) }
+  zoom
+}
+
+// Deletes a zoom setting and its own rules.
+export fn Lens.remove_zoom(edit self, zoom: ZoomId) fails Refusal {
+  @check_zoom(zoom)
+  if @zooms.size == 1 { fail :last_zoom }
+  @zooms.retain(other => other != zoom)
+  for edit row in @rows {
+    for column in Column.all { row.clear_own(column, zoom) }
+  }
+}
+
+fn Lens.check_zoom(self, zoom: ZoomId) {
+  if not @zooms.has(zoom) { fail Refusal.unknown_zoom(zoom) }
 }

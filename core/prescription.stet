@@ -1,8 +1,7 @@
 // What the caller gets back to draw and optimize: a table with every rule replaced by its value.
 
 import ./paraxial
-import ./rows { Row }
-import ./rules { SurfaceId }
+import ./rules { Entry, SurfaceId }
 import ./solver
 import ./values { Sheet, Value }
 
@@ -29,7 +28,7 @@ pub data Prescription {
   image_plane_position: Value,
 }
 
-pub fn Prescription.of(entries: [Row]) -> Prescription {
+pub fn Prescription.of(entries: [Entry]) -> Prescription {
   sheet = solver.solve(entries)
   positions = positions_in(sheet)
   surfaces = List.filled_by(entries.size, row => ResolvedSurface {

@@ -1,8 +1,11 @@
 import ./rules { SurfaceId }
+import ./zooms { ZoomId }
 
 // Why a call was refused. The lens is then as it was before the call.
 pub type Refusal =
   | unknown_surface(SurfaceId)
+  | unknown_zoom(ZoomId)
+  | last_zoom
   // The call can't be applied to the object or to the image plane.
   | end_of_table
   | backward_range
@@ -20,6 +23,8 @@ pub Refusal is Shown {
 export fn Refusal.message(self) -> Text {
   match self {
     :unknown_surface(id) => "there's no surface with id {id.number}"
+    :unknown_zoom(id) => "there's no zoom setting with id {id.number}"
+    :last_zoom => "a lens needs at least one zoom setting"
     :end_of_table => "that can't be done to the object or the image plane"
     :backward_range => "the first surface comes after the last"
     :blank_name => "a surface needs a name"

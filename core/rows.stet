@@ -1,27 +1,63 @@
 // The stored rows of a table, and the checks that an edit has to pass.
 
 import ./refusal { Refusal }
-import ./rules { CurvatureRule, GapRule, MaterialRule, Rule, Surface, SurfaceId, image_plane }
+import ./rules {
+  CurvatureRule, Entry, GapRule, MaterialRule, Rule, Surface, SurfaceId, image_plane,
+}
+import ./values { Column }
+import ./zooms { Cell, Scope, ZoomId }
 
 pub data Row {
   id: SurfaceId,
   name: Text,
-  curvature: CurvatureRule,
-  gap: GapRule,
-  material: MaterialRule,
+  curvature: Cell<CurvatureRule>,
+  gap: Cell<GapRule>,
+  material: Cell<MaterialRule>,
 }
 
-pub fn Row.new(id: SurfaceId, take surface: Surface) -> Row {
-  Surface { name, curvature, gap, material } = take surface
-  Row { id, name, curvature, gap, material }
-}
-
-pub fn Row.set(edit self, rule: Rule) {
-  match rule {
-    :curvature(curvature) => @curvature = curvature
-    :gap(gap) => @gap = gap
-    :material(material) => @material = material
+pub fn Row.new(id: SurfaceId, surface: Surface) -> Row {
+  Row {
+    id,
+    name: surface.name,
+    curvature: Cell { shared: surface.curvature },
+    gap: Cell { shared: surface.gap },
+    material: Cell { shared: surface.material },
   }
+}
+
+pub fn Row.entry(self, scope: Scope) -> Entry {
+  Entry {
+    id: @id,
+    name: @name,
+    curvature: @curvature.rule(scope),
+    gap: @gap.rule(scope),
+    material: @material.rule(scope),
+    has_own_curvature: @curvature.has_own(scope),
+    has_own_gap: @gap.has_own(scope),
+    has_own_material: @material.has_own(scope),
+  }
+}
+
+pub fn Row.set(edit self, scope: Scope, rule: Rule) {
+  match rule {
+    :curvature(curvature) => @curvature.set(scope, curvature)
+    :gap(gap) => @gap.set(scope, gap)
+    :material(material) => @material.set(scope, material)
+  }
+}
+
+pub fn Row.clear_own(edit self, column: Column, zoom: ZoomId) {
+  match column {
+    :curvature => @curvature.clear_own(zoom)
+    :gap => @gap.clear_own(zoom)
+    :material => @material.clear_own(zoom)
+  }
+}
+
+pub fn Row.copy_own(edit self, from: ZoomId, to: ZoomId) {
+  @curvature.copy_own(from, to)
+  @gap.copy_own(from, to)
+  @material.copy_own(from, to)
 }
 
 // Where a surface is along the axis. The image plane comes just after the last row.

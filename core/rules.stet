@@ -30,6 +30,18 @@ pub type Rule = curvature(CurvatureRule) | gap(GapRule) | material(MaterialRule)
 // The gap and the material are those that follow the surface.
 pub data Surface { name: Text, curvature: CurvatureRule, gap: GapRule, material: MaterialRule }
 
+// A surface's rules in one zoom setting, and which of them are that setting's own.
+pub data Entry {
+  id: SurfaceId,
+  name: Text,
+  curvature: CurvatureRule,
+  gap: GapRule,
+  material: MaterialRule,
+  has_own_curvature: Bool,
+  has_own_gap: Bool,
+  has_own_material: Bool,
+}
+
 // Whether a rule's numbers are finite, and a refractive index is positive too.
 pub fn Rule.has_usable_numbers(self) -> Bool {
   match self {

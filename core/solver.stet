@@ -1,9 +1,9 @@
 // Works out the value of every cell in a table.
 
-import ./rows { Row }
+import ./rules { Entry }
 import ./values { Sheet, Value, cell_at }
 
-pub fn solve(entries: [Row]) -> Sheet {
+pub fn solve(entries: [Entry]) -> Sheet {
   var sheet = Sheet.new(entries.size)
   for row, entry in entries {
     :fixed(curvature) = entry.curvature

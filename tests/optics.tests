@@ -1,12 +1,12 @@
 import /core/rules { Material, image_plane, object }
 import /core/values { Fault }
 import /lens { Lens }
-import ./samples { add_singlet, glass, is_near, surface }
+import ./samples { add_singlet, glass, is_near, surface, wide }
 
 test "a singlet's focal length and positions" {
   var design = Lens.new()
   _ = add_singlet(edit design, "A")
-  solved = design.resolve()
+  solved = design.resolve(wide)
   expect is_near(solved.focal_length, 100.0) and is_near(solved.image_position, 102.0)
   expect solved.surfaces.map(row => row.position) == [:infinite, :known(0.0), :known(6.0)]
   expect solved.image_plane_position == :known(56.0)
@@ -19,7 +19,7 @@ test "a thick lens follows the lensmaker's equation" {
   _ = design.insert(image_plane, surface("front", front, 8.0, glass))
   _ = design.insert(image_plane, surface("back", back))
   power = 0.5 * (front - back + 0.5 * 8.0 * front * back / 1.5)
-  expect is_near(design.resolve().focal_length, 1.0 / power)
+  expect is_near(design.resolve(wide).focal_length, 1.0 / power)
 }
 
 test "a near object's image follows Newton's equation" {
@@ -27,7 +27,7 @@ test "a near object's image follows Newton's equation" {
   _ = add_singlet(edit design, "A")
   distance = each(0.0, 50.0, 200.0, 1e3, 1e15)
   design.set(object, :gap(:fixed(distance)))
-  solved = design.resolve()
+  solved = design.resolve(wide)
   expect is_near(solved.image_position, 102.0 + 100.0 * 100.0 / (distance - 100.0))
   expect is_near(solved.focal_length, 100.0) and is_near(solved.surfaces[0].position, -distance)
 }
@@ -35,14 +35,14 @@ test "a near object's image follows Newton's equation" {
 test "an object or an image may be inside glass" {
   var eye = Lens.new()
   _ = eye.insert(image_plane, surface("cornea", 0.02, 1.0, glass))
-  solved = eye.resolve()
+  solved = eye.resolve(wide)
   expect is_near(solved.focal_length, 100.0) and is_near(solved.image_position, 150.0)
 
   var block = Lens.new()
   block.set(object, :material(:fixed(glass)))
   block.set(object, :gap(:fixed(30.0)))
   _ = block.insert(image_plane, surface("face"))
-  expect is_near(block.resolve().image_position, -20.0)
+  expect is_near(block.resolve(wide).image_position, -20.0)
 }
 
 test "a telescope has no focal length or image, in spite of rounding" {
@@ -52,25 +52,26 @@ test "a telescope has no focal length or image, in spite of rounding" {
   (eyepiece, _) = add_singlet(edit design, "eyepiece")
   design.set(eyepiece, :curvature(:fixed(curvature)))
   design.set(objective, :gap(:fixed(96.0 + 2.0 / curvature)))
-  solved = design.resolve()
+  solved = design.resolve(wide)
   expect solved.focal_length == :infinite and solved.image_position == :infinite
 
   design.set(objective, :gap(:fixed(96.000001 + 2.0 / curvature)))
-  expect design.resolve().focal_length is :known(_)
+  expect design.resolve(wide).focal_length is :known(_)
 }
 
 test "with no surfaces, the object is its own image" {
   var design = Lens.new()
-  expect design.resolve().focal_length == :infinite and design.resolve().image_position == :infinite
+  expect design.resolve(wide).focal_length == :infinite
+    and design.resolve(wide).image_position == :infinite
   design.set(object, :gap(:fixed(5.0)))
-  expect design.resolve().image_position == :known(-5.0)
+  expect design.resolve(wide).image_position == :known(-5.0)
 }
 
 test "a result that overflows is reported" {
   var design = Lens.new()
   _ = design.insert(image_plane, surface("front", 1e300, 1e308, glass))
   _ = design.insert(image_plane, surface("back", 1e300, 1e308))
-  solved = design.resolve()
+  solved = design.resolve(wide)
   for value in [solved.focal_length, solved.image_position, solved.image_plane_position] {
     expect value == :unresolved(Fault { cause: :out_of_range, origin: none })
   }

@@ -2,7 +2,11 @@
 
 import /core/rules { Material, Surface, SurfaceId, air, image_plane }
 import /core/values { Value }
+import /core/zooms { ZoomId }
 import /lens { Lens }
+
+// The zoom setting that a new lens has.
+pub const wide = ZoomId { number: 0 }
 
 pub const glass = Material { name: "glass", index: 1.5 }
 
@@ -23,7 +27,7 @@ pub fn add_singlet(edit design: Lens, name: Str) -> (SurfaceId, SurfaceId) {
   (front, back)
 }
 
-pub fn names(design: Lens) -> List<Text> { design.entries().map(entry => entry.name) }
+pub fn names(design: Lens) -> List<Text> { design.entries(:shared).map(entry => entry.name) }
 
 pub fn is_near(value: Value, expected: F64, tolerance: F64 = 1e-9) -> Bool {
   value is :known(number) and (number - expected).abs() <= tolerance

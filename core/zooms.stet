@@ -1,0 +1,29 @@
+// How one cell of the table holds different rules for different zoom settings.
+
+// Stands for one zoom setting. A lens never gives out the same id twice.
+pub data ZoomId { number: Int }
+
+// Whose rule is meant: the one that the zoom settings share, or one setting's own.
+pub type Scope = shared | zoom(ZoomId)
+
+// A zoom setting uses its own rule if it has one, and otherwise the shared rule.
+pub data Cell<R: Owned + Copy> { shared: R, own: Map<ZoomId, R> = Map() }
+
+pub fn Cell.rule(self, scope: Scope) -> R {
+  if scope is :zoom(zoom) and @own.get(zoom) is some(own) { own } else { @shared }
+}
+
+pub fn Cell.has_own(self, scope: Scope) -> Bool { scope is :zoom(zoom) and @own.has(zoom) }
+
+pub fn Cell.set(edit self, scope: Scope, take rule: R) {
+  match scope {
+    :shared => @shared = rule
+    :zoom(zoom) => @own[zoom] = rule
+  }
+}
+
+pub fn Cell.clear_own(edit self, zoom: ZoomId) { _ = @own.swap_remove(zoom) }
+
+pub fn Cell.copy_own(edit self, from: ZoomId, to: ZoomId) {
+  if @own.has(from) { @own[to] = @rule(:zoom(from)) }
+}
