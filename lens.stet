@@ -2,9 +2,8 @@
 
 import ./core/prescription { Prescription }
 import ./core/refusal { Refusal }
-import ./core/rows { Row, check_name, check_rule, place_of, range_of, row_of }
-import ./core/rules { Entry, Rule, Surface, SurfaceId, air, image_plane, object }
-import ./core/values { Column }
+import ./core/rows { Row, check_name, check_rule, dependents, place_of, range_of, row_of }
+import ./core/rules { Column, Entry, Rule, Surface, SurfaceId, air, image_plane, object }
 import ./core/zooms { Scope, ZoomId }
 
 // The object's row comes first, and then the surfaces in the order that light meets them.
@@ -55,18 +54,21 @@ export fn Lens.insert(edit self, before: SurfaceId, surface: Surface) -> Surface
 
   id = SurfaceId { number: @next_surface }
   check_name(@rows, id, surface.name)
-  check_rule(at, :curvature(surface.curvature))
-  check_rule(at, :gap(surface.gap))
-  check_rule(at, :material(surface.material))
+  check_rule(@rows, at, :curvature(surface.curvature))
+  check_rule(@rows, at, :gap(surface.gap))
+  check_rule(@rows, at, :material(surface.material))
 
   @rows.insert(at, Row.new(id, surface))
   @next_surface += 1
   id
 }
 
-// Deletes the surfaces from `first` to `last`, each with the gap that follows it.
+// Deletes the surfaces from `first` to `last`, each with the gap that follows it. This is refused
+// if any other surface relies on one of them, in any zoom setting.
 export fn Lens.remove(edit self, first: SurfaceId, last: SurfaceId) fails Refusal {
   (low, high) = range_of(@rows, first, last)
+  names = dependents(@rows, low, high)
+  if not names.is_empty() { fail :in_use(names) }
   @rows.remove_range(low, high + 1)
 }
 
@@ -82,7 +84,7 @@ export fn Lens.set(edit self, surface: SurfaceId, rule: Rule, scope: Scope = :sh
     fails Refusal {
   if scope is :zoom(zoom) { @check_zoom(zoom) }
   at = row_of(@rows, surface)
-  check_rule(at, rule)
+  check_rule(@rows, at, rule)
   @rows[at].set(scope, rule)
 }
 

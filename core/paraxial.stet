@@ -1,7 +1,7 @@
 // First-order optics, by tracing rays close to the axis. Each function fails with the fault of the
 // first unresolved cell that it needs.
 
-import ./values { Sheet, Value }
+import ./values { Sheet, Value, unblamed_overflow }
 
 // Rounding leaves light that should be parallel with a tiny slope, which would put its focus at a
 // huge, meaningless distance. So a slope below this share of the ray's total bending counts as
@@ -38,7 +38,7 @@ fn Ray.pass_through(edit self, sheet: Sheet, last: Size) {
 
 // How far the ray goes, in a material of this index, to come down by `height`.
 fn Ray.distance_to_fall(self, height: F64, index: F64) -> Value {
-  if not @height.is_finite() or not @bending.is_finite() { return Value.of(F64.infinity()) }
+  if not @height.is_finite() or not @bending.is_finite() { return :unresolved(unblamed_overflow) }
   if @slope.abs() <= parallel_tolerance * @bending { return :infinite }
   Value.of(-height * index / @slope)
 }

@@ -1,9 +1,9 @@
 // What the caller gets back to draw and optimize: a table with every rule replaced by its value.
 
 import ./paraxial
-import ./rules { Entry, SurfaceId }
-import ./solver
-import ./values { Sheet, Value }
+import ./rules { Column, Entry, SurfaceId }
+import ./solver { Solution, solve }
+import ./values { CellId, Fault, Sheet, Value, unblamed_overflow }
 
 pub data ResolvedSurface {
   id: SurfaceId,
@@ -26,29 +26,52 @@ pub data Prescription {
   image_position: Value,
   // Where the last gap ends. The lens is in focus if this equals `image_position`.
   image_plane_position: Value,
+  // The faults behind all that's unresolved, each once, in the table's order.
+  faults: List<Fault>,
 }
 
 pub fn Prescription.of(entries: [Entry]) -> Prescription {
-  sheet = solver.solve(entries)
+  Solution { sheet, materials } = solve(entries)
   positions = positions_in(sheet)
   surfaces = List.filled_by(entries.size, row => ResolvedSurface {
     id: entries[row].id,
     name: entries[row].name,
     curvature: sheet.value(row, :curvature),
     gap: sheet.value(row, :gap),
-    material: match entries[row].material {
-      :fixed(material) => material.name
-    },
+    material: materials[row],
     index: sheet.value(row, :material),
     position: positions[row],
   })
 
+  focal_length = paraxial.focal_length(sheet) catch fault { :unresolved(fault) }
+  image_position = image_position_in(sheet, positions)
+
+  var faults = faults_in(entries, sheet)
+  overflow = Value.unresolved(unblamed_overflow)
+  if focal_length == overflow or image_position == overflow or positions.has(overflow) {
+    faults.push(unblamed_overflow)
+  }
+
   Prescription {
     surfaces,
-    focal_length: paraxial.focal_length(sheet) catch fault { :unresolved(fault) },
-    image_position: image_position(sheet, positions),
+    focal_length,
+    image_position,
     image_plane_position: positions[entries.size],
+    faults,
   }
+}
+
+// The faults of the cells that are themselves to blame.
+fn faults_in(entries: [Entry], sheet: Sheet) -> List<Fault> {
+  var faults = List<Fault>()
+  for row, entry in entries {
+    for column in Column.all {
+      :unresolved(fault) = sheet.value(row, column) else continue
+      if fault.origin == CellId { surface: entry.id, column } { faults.push(fault) }
+    }
+  }
+
+  faults
 }
 
 // The position of each row's surface, and then the image plane's.
@@ -64,7 +87,7 @@ fn positions_in(sheet: Sheet) -> List<Value> {
   positions
 }
 
-fn image_position(sheet: Sheet, positions: [Value]) -> Value {
+fn image_position_in(sheet: Sheet, positions: [Value]) -> Value {
   last = sheet.row_count() - 1
   distance = paraxial.image_distance(sheet, last) catch fault { :unresolved(fault) }
   advance(positions[last], distance)

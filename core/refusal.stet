@@ -12,8 +12,10 @@ pub type Refusal =
   | blank_name
   | name_taken(Text)
   | bad_number
-  // The rule makes no sense in that row.
+  // An infinite gap that isn't the object's, or a copy from the image plane.
   | misplaced_rule
+  // The names of the surfaces that rely on what was to be deleted.
+  | in_use(List<Text>)
 
 pub Refusal is Shown {
   fn text(self) -> Text { @message() }
@@ -30,6 +32,7 @@ export fn Refusal.message(self) -> Text {
     :blank_name => "a surface needs a name"
     :name_taken(name) => "there's already a surface named {name}"
     :bad_number => "numbers must be finite, and a refractive index must be positive"
-    :misplaced_rule => "only the object's gap can be infinite"
+    :misplaced_rule => "that rule makes no sense in that row"
+    :in_use(names) => "can't delete what these surfaces rely on: {names.join(", ")}"
   }
 }

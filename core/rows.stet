@@ -2,9 +2,8 @@
 
 import ./refusal { Refusal }
 import ./rules {
-  CurvatureRule, Entry, GapRule, MaterialRule, Rule, Surface, SurfaceId, image_plane,
+  Column, CurvatureRule, Entry, GapRule, MaterialRule, Rule, Surface, SurfaceId, image_plane,
 }
-import ./values { Column }
 import ./zooms { Cell, Scope, ZoomId }
 
 pub data Row {
@@ -60,6 +59,25 @@ pub fn Row.copy_own(edit self, from: ZoomId, to: ZoomId) {
   @material.copy_own(from, to)
 }
 
+// Whether any of a row's rules, shared or a zoom setting's own, names a surface.
+pub fn Row.relies_on(self, id: SurfaceId) -> Bool {
+  @curvature.any(rule => rule.names(id))
+    or @gap.any(rule => rule.names(id))
+    or @material.any(rule => rule.names(id))
+}
+
+// The names of the rows outside `low..=high` that rely on one inside.
+pub fn dependents(rows: [Row], low: Size, high: Size) -> List<Text> {
+  var names = List<Text>()
+  for at, row in rows {
+    if not low <= at <= high and rows[low..=high].any(inside => row.relies_on(inside.id)) {
+      names.push(row.name)
+    }
+  }
+
+  names
+}
+
 // Where a surface is along the axis. The image plane comes just after the last row.
 pub fn place_of(rows: [Row], id: SurfaceId) -> Size {
   if id == image_plane { return rows.size }
@@ -87,7 +105,17 @@ pub fn check_name(rows: [Row], id: SurfaceId, name: Str) {
 }
 
 // Refuses a rule that can't stand in the row at this index.
-pub fn check_rule(at: Size, rule: Rule) {
+pub fn check_rule(rows: [Row], at: Size, rule: Rule) {
   if not rule.has_usable_numbers() { fail Refusal.bad_number }
-  if rule is :gap(:infinite) and at != 0 { fail Refusal.misplaced_rule }
+  if not fits(rows, at, rule) { fail Refusal.misplaced_rule }
+}
+
+// Whether a rule makes sense in the row at this index. Fails if it names an unknown surface.
+fn fits(rows: [Row], at: Size, rule: Rule) -> Bool {
+  match rule {
+    :curvature(:fixed(_)) | :gap(:fixed(_)) | :material(:fixed(_)) => true
+    :curvature(:pickup(pickup)) | :gap(:pickup(pickup)) => place_of(rows, pickup.source) < rows.size
+    :material(:pickup(source)) => place_of(rows, source) < rows.size
+    :gap(:infinite) => at == 0
+  }
 }

@@ -14,15 +14,21 @@ pub data Material { name: Text, index: F64 }
 
 pub const air = Material { name: "air", index: 1.0 }
 
+// Copies the same column of another surface, as `scale * value + offset`.
+pub data Pickup { source: SurfaceId, scale: F64 = 1.0, offset: F64 = 0.0 }
+
 // A curvature is 1 / radius, and is positive if the center lies toward the image.
-pub type CurvatureRule = fixed(F64)
+pub type CurvatureRule = fixed(F64) | pickup(Pickup)
 
 pub type GapRule =
   | fixed(F64)
   // Only the object can be infinitely far away.
   | infinite
+  | pickup(Pickup)
 
-pub type MaterialRule = fixed(Material)
+pub type MaterialRule = fixed(Material) | pickup(SurfaceId)
+
+pub type Column = curvature | gap | material
 
 // A rule for any one column.
 pub type Rule = curvature(CurvatureRule) | gap(GapRule) | material(MaterialRule)
@@ -42,11 +48,42 @@ pub data Entry {
   has_own_material: Bool,
 }
 
+pub fn Entry.rule(self, column: Column) -> Rule {
+  match column {
+    :curvature => :curvature(@curvature)
+    :gap => :gap(@gap)
+    :material => :material(@material)
+  }
+}
+
+pub fn CurvatureRule.names(self, id: SurfaceId) -> Bool {
+  match self {
+    :fixed(_) => false
+    :pickup(pickup) => pickup.source == id
+  }
+}
+
+pub fn GapRule.names(self, id: SurfaceId) -> Bool {
+  match self {
+    :fixed(_) | :infinite => false
+    :pickup(pickup) => pickup.source == id
+  }
+}
+
+pub fn MaterialRule.names(self, id: SurfaceId) -> Bool {
+  match self {
+    :fixed(_) => false
+    :pickup(source) => source == id
+  }
+}
+
 // Whether a rule's numbers are finite, and a refractive index is positive too.
 pub fn Rule.has_usable_numbers(self) -> Bool {
   match self {
     :curvature(:fixed(number)) | :gap(:fixed(number)) => number.is_finite()
     :material(:fixed(material)) => material.index.is_finite() and material.index > 0.0
-    :gap(:infinite) => true
+    :curvature(:pickup(pickup)) | :gap(:pickup(pickup)) =>
+      pickup.scale.is_finite() and pickup.offset.is_finite()
+    :gap(:infinite) | :material(:pickup(_)) => true
   }
 }

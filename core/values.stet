@@ -1,13 +1,13 @@
 // Resolved values. One that couldn't be worked out has no number, so it can't show a stale one.
 
-import ./rules { SurfaceId }
-
-pub type Column = curvature | gap | material
+import ./rules { Column, SurfaceId }
 
 // One value of one surface.
 pub data CellId { surface: SurfaceId, column: Column }
 
 pub type Cause =
+  // The cell depends on itself, directly or through others.
+  | circular
   // The number overflows, or is worked out from an infinite object distance.
   | out_of_range
 
@@ -15,17 +15,24 @@ pub type Cause =
 // on. It's none if the cells are sound, and only a position or a focal length overflowed.
 pub data Fault { cause: Cause, origin: CellId? }
 
+pub const unblamed_overflow = Fault { cause: :out_of_range, origin: none }
+
 pub type Finite = F64 where it.is_finite()
 
 // `infinite` is an answer and not a fault, as for a telescope's focal length.
 pub type Value = known(Finite) | infinite | unresolved(Fault)
 
 // The value for the result of some arithmetic, which may have overflowed.
-pub fn Value.of(number: F64, origin: CellId? = none) -> Value {
-  if number.is_finite() {
-    :known(number)
+pub fn Value.of(number: F64) -> Value {
+  if number.is_finite() { :known(number) } else { :unresolved(unblamed_overflow) }
+}
+
+// Makes a cell the origin of a fault that hasn't one yet.
+pub fn Value.blaming(self, origin: CellId) -> Value {
+  if self is :unresolved(fault) and fault.origin is none {
+    :unresolved(Fault { ..fault, origin })
   } else {
-    :unresolved(Fault { cause: :out_of_range, origin })
+    self
   }
 }
 
@@ -40,6 +47,11 @@ pub fn Value.number(self) -> F64 fails Fault {
 
 // Cells are numbered row by row.
 pub fn cell_at(row: Size, column: Column) -> Int { row * Column.all.size + Int(column) }
+
+// The row and the column of a cell's number.
+pub fn locate(cell: Size) -> (Size, Column) {
+  (cell / Column.all.size, Column.all[cell % Column.all.size])
+}
 
 // The values of a table's cells, as far as they've been worked out. A material's is its index.
 pub data Sheet { cells: List<Value?> }

@@ -27,3 +27,8 @@ pub fn Cell.clear_own(edit self, zoom: ZoomId) { _ = @own.swap_remove(zoom) }
 pub fn Cell.copy_own(edit self, from: ZoomId, to: ZoomId) {
   if @own.has(from) { @own[to] = @rule(:zoom(from)) }
 }
+
+// Whether the shared rule, or any zoom setting's own, passes a test.
+pub fn Cell.any(self, passes: fn(R) -> Bool) -> Bool {
+  passes(@shared) or @own.any((_, rule) => passes(rule))
+}

@@ -72,7 +72,8 @@ test "a result that overflows is reported" {
   _ = design.insert(image_plane, surface("front", 1e300, 1e308, glass))
   _ = design.insert(image_plane, surface("back", 1e300, 1e308))
   solved = design.resolve(wide)
+  expect solved.faults == [Fault { cause: :out_of_range, origin: none }]
   for value in [solved.focal_length, solved.image_position, solved.image_plane_position] {
-    expect value == :unresolved(Fault { cause: :out_of_range, origin: none })
+    expect value == :unresolved(solved.faults[0])
   }
 }

@@ -1,7 +1,7 @@
 // Lenses and helpers that the tests share.
 
-import /core/rules { Material, Surface, SurfaceId, air, image_plane }
-import /core/values { Value }
+import /core/rules { Column, Material, Surface, SurfaceId, air, image_plane }
+import /core/values { Cause, CellId, Fault, Value }
 import /core/zooms { ZoomId }
 import /lens { Lens }
 
@@ -31,4 +31,8 @@ pub fn names(design: Lens) -> List<Text> { design.entries(:shared).map(entry => 
 
 pub fn is_near(value: Value, expected: F64, tolerance: F64 = 1e-9) -> Bool {
   value is :known(number) and (number - expected).abs() <= tolerance
+}
+
+pub fn fault_at(cause: Cause, id: SurfaceId, column: Column) -> Fault {
+  Fault { cause, origin: CellId { surface: id, column } }
 }

@@ -1,5 +1,4 @@
-import /core/rules { Material, Rule, object }
-import /core/values { Column }
+import /core/rules { Column, Material, Rule, object }
 import /lens { Lens }
 import ./samples { add_singlet, is_near, wide }
 
