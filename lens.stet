@@ -2,7 +2,7 @@
 
 import ./core/prescription { Prescription }
 import ./core/refusal { Refusal }
-import ./core/rows { Row, check_name, check_rule, dependents, place_of, range_of, row_of }
+import ./core/rows { Row, Site, check_name, check_rule, dependents, place_of, range_of, row_of }
 import ./core/rules { Column, Entry, Rule, Surface, SurfaceId, air, image_plane, object }
 import ./core/zooms { Scope, ZoomId }
 
@@ -53,10 +53,11 @@ export fn Lens.insert(edit self, before: SurfaceId, surface: Surface) -> Surface
   if at == 0 { fail :end_of_table }
 
   id = SurfaceId { number: @next_surface }
+  site = Site { is_object: false, gap_end: at }
   check_name(@rows, id, surface.name)
-  check_rule(@rows, at, :curvature(surface.curvature))
-  check_rule(@rows, at, :gap(surface.gap))
-  check_rule(@rows, at, :material(surface.material))
+  check_rule(@rows, site, :curvature(surface.curvature))
+  check_rule(@rows, site, :gap(surface.gap))
+  check_rule(@rows, site, :material(surface.material))
 
   @rows.insert(at, Row.new(id, surface))
   @next_surface += 1
@@ -84,7 +85,7 @@ export fn Lens.set(edit self, surface: SurfaceId, rule: Rule, scope: Scope = :sh
     fails Refusal {
   if scope is :zoom(zoom) { @check_zoom(zoom) }
   at = row_of(@rows, surface)
-  check_rule(@rows, at, rule)
+  check_rule(@rows, Site.of_row(at), rule)
   @rows[at].set(scope, rule)
 }
 

@@ -1,7 +1,7 @@
 // First-order optics, by tracing rays close to the axis. Each function fails with the fault of the
 // first unresolved cell that it needs.
 
-import ./values { Sheet, Value, unblamed_overflow }
+import ./values { Fault, Sheet, Value, unblamed_overflow }
 
 // Rounding leaves light that should be parallel with a tiny slope, which would put its focus at a
 // huge, meaningless distance. So a slope below this share of the ray's total bending counts as
@@ -57,5 +57,25 @@ pub fn image_distance(sheet: Sheet, row: Size) -> Value {
   var ray = axial_ray
   if sheet.value(0, :gap) is :infinite { ray = parallel_ray } else { ray.travel(sheet, 0) }
   ray.pass_through(sheet, row)
+  ray.distance_to_fall(ray.height, sheet.number(row, :material))
+}
+
+// The gap after a row's surface that focuses the object on the surface at `target`. The surfaces in
+// front of the gap form an image, which has to lie where those behind it need their object.
+pub fn focusing_gap(sheet: Sheet, row: Size, target: Size) -> Value {
+  to_image = image_distance(sheet, row).number()
+  from_object = object_distance(sheet, row, target).number()
+  if to_image.is_finite() and from_object.is_finite() { return Value.of(to_image + from_object) }
+  if row == 0 { :infinite } else { :unresolved(Fault { cause: :no_focus, origin: none }) }
+}
+
+// How far in front of the end of a row's gap an object has to be, to be in focus at `target`.
+fn object_distance(sheet: Sheet, row: Size, target: Size) -> Value {
+  var ray = axial_ray
+  for behind in reverse row + 1..target {
+    ray.travel(sheet, behind)
+    ray.refract(sheet, behind)
+  }
+
   ray.distance_to_fall(ray.height, sheet.number(row, :material))
 }

@@ -12,7 +12,8 @@ pub type Refusal =
   | blank_name
   | name_taken(Text)
   | bad_number
-  // An infinite gap that isn't the object's, or a copy from the image plane.
+  // An infinite gap that isn't the object's, a copy from the image plane, a length that doesn't
+  // include its gap, or a focus that isn't behind its gap.
   | misplaced_rule
   // The names of the surfaces that rely on what was to be deleted.
   | in_use(List<Text>)

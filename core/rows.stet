@@ -104,18 +104,25 @@ pub fn check_name(rows: [Row], id: SurfaceId, name: Str) {
   if rows.any(row => row.name == name and row.id != id) { fail Refusal.name_taken(name) }
 }
 
-// Refuses a rule that can't stand in the row at this index.
-pub fn check_rule(rows: [Row], at: Size, rule: Rule) {
+// Where a rule is to stand. `gap_end` is the place of the surface at which its row's gap ends,
+// which also makes sense for a row that's yet to be inserted.
+pub data Site { is_object: Bool, gap_end: Int }
+
+pub fn Site.of_row(at: Size) -> Site { Site { is_object: at == 0, gap_end: at + 1 } }
+
+pub fn check_rule(rows: [Row], site: Site, rule: Rule) {
   if not rule.has_usable_numbers() { fail Refusal.bad_number }
-  if not fits(rows, at, rule) { fail Refusal.misplaced_rule }
+  if not fits(rows, site, rule) { fail Refusal.misplaced_rule }
 }
 
-// Whether a rule makes sense in the row at this index. Fails if it names an unknown surface.
-fn fits(rows: [Row], at: Size, rule: Rule) -> Bool {
+// Whether a rule makes sense at a site. Fails if it names an unknown surface.
+fn fits(rows: [Row], site: Site, rule: Rule) -> Bool {
   match rule {
     :curvature(:fixed(_)) | :gap(:fixed(_)) | :material(:fixed(_)) => true
     :curvature(:pickup(pickup)) | :gap(:pickup(pickup)) => place_of(rows, pickup.source) < rows.size
     :material(:pickup(source)) => place_of(rows, source) < rows.size
-    :gap(:infinite) => at == 0
+    :gap(:infinite) => site.is_object
+    :gap(:length(length)) => place_of(rows, length.from) < site.gap_end <= place_of(rows, length.to)
+    :gap(:focus(target)) => site.gap_end <= place_of(rows, target)
   }
 }

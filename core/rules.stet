@@ -17,6 +17,9 @@ pub const air = Material { name: "air", index: 1.0 }
 // Copies the same column of another surface, as `scale * value + offset`.
 pub data Pickup { source: SurfaceId, scale: F64 = 1.0, offset: F64 = 0.0 }
 
+// The distance along the axis from one surface to a later one.
+pub data Length { from: SurfaceId, to: SurfaceId, total: F64 }
+
 // A curvature is 1 / radius, and is positive if the center lies toward the image.
 pub type CurvatureRule = fixed(F64) | pickup(Pickup)
 
@@ -25,6 +28,10 @@ pub type GapRule =
   // Only the object can be infinitely far away.
   | infinite
   | pickup(Pickup)
+  // Solved to hold a length that includes this gap.
+  | length(Length)
+  // Solved to keep the object in focus on a later surface, or on the image plane.
+  | focus(SurfaceId)
 
 pub type MaterialRule = fixed(Material) | pickup(SurfaceId)
 
@@ -67,6 +74,8 @@ pub fn GapRule.names(self, id: SurfaceId) -> Bool {
   match self {
     :fixed(_) | :infinite => false
     :pickup(pickup) => pickup.source == id
+    :length(length) => length.from == id or length.to == id
+    :focus(target) => target == id
   }
 }
 
@@ -84,6 +93,7 @@ pub fn Rule.has_usable_numbers(self) -> Bool {
     :material(:fixed(material)) => material.index.is_finite() and material.index > 0.0
     :curvature(:pickup(pickup)) | :gap(:pickup(pickup)) =>
       pickup.scale.is_finite() and pickup.offset.is_finite()
-    :gap(:infinite) | :material(:pickup(_)) => true
+    :gap(:length(length)) => length.total.is_finite()
+    :gap(:infinite | :focus(_)) | :material(:pickup(_)) => true
   }
 }

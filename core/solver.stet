@@ -1,7 +1,8 @@
 // Works out the value of every cell in one zoom setting, each after the cells that it reads.
 
 import graph { Graph }
-import ./rules { Column, Entry, SurfaceId, image_plane }
+import ./paraxial
+import ./rules { Column, Entry, Length, SurfaceId, image_plane }
 import ./values { CellId, Fault, Sheet, Value, cell_at, locate }
 
 pub data Solution {
@@ -56,6 +57,17 @@ fn Table.add_inputs(self, edit edges: Graph, cell: Size) {
     :curvature(:pickup(pickup)) | :gap(:pickup(pickup)) =>
       edges.add(cell_at(@place(pickup.source), column))
     :material(:pickup(source)) => edges.add(cell_at(@place(source), column))
+    :gap(:length(length)) => {
+      for other in @place(length.from)..@place(length.to) {
+        if other != row { edges.add(cell_at(other, :gap)) }
+      }
+    }
+    :gap(:focus(target)) => {
+      // This starts after the object's curvature, which bends no ray.
+      for other in cell_at(0, :gap)..cell_at(@place(target), :curvature) {
+        if other != cell { edges.add(other) }
+      }
+    }
   }
 }
 
@@ -66,9 +78,21 @@ fn Table.evaluate(self, sheet: Sheet, row: Size, column: Column) -> Value {
     :curvature(:pickup(pickup)) | :gap(:pickup(pickup)) =>
       Value.of(pickup.scale * sheet.number(@place(pickup.source), column) + pickup.offset)
     :gap(:infinite) => :infinite
+    :gap(:length(length)) => @remainder(sheet, row, length)
+    :gap(:focus(target)) => paraxial.focusing_gap(sheet, row, @place(target))
     :material(:fixed(material)) => Value.of(material.index)
     :material(:pickup(source)) => sheet.value(@place(source), column)
   }
+}
+
+// What the other gaps leave of a length for this row's.
+fn Table.remainder(self, sheet: Sheet, row: Size, length: Length) -> Value {
+  var rest = length.total
+  for other in @place(length.from)..@place(length.to) {
+    if other != row { rest -= sheet.number(other, :gap) }
+  }
+
+  Value.of(rest)
 }
 
 fn Table.material_name(self, names: [Text?], row: Size) -> Text? {

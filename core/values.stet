@@ -8,6 +8,8 @@ pub data CellId { surface: SurfaceId, column: Column }
 pub type Cause =
   // The cell depends on itself, directly or through others.
   | circular
+  // The gap can't set the focus, because the light in it is parallel, or would have to be.
+  | no_focus
   // The number overflows, or is worked out from an infinite object distance.
   | out_of_range
 
