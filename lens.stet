@@ -1,5 +1,6 @@
 // An editable table of lens surfaces, whose values may be linked to others or solved.
 
+import ./core/flip { flipped }
 import ./core/prescription { Prescription }
 import ./core/refusal { Refusal }
 import ./core/rows { Row, Site, check_name, check_rule, dependents, place_of, range_of, row_of }
@@ -71,6 +72,13 @@ export fn Lens.remove(edit self, first: SurfaceId, last: SurfaceId) fails Refusa
   names = dependents(@rows, low, high)
   if not names.is_empty() { fail :in_use(names) }
   @rows.remove_range(low, high + 1)
+}
+
+// Turns the surfaces from `first` to `last` around, with the gaps and materials between them. The
+// gaps on either side stay where they are, and rules are rewritten to describe the same glass.
+export fn Lens.flip(edit self, first: SurfaceId, last: SurfaceId) fails Refusal {
+  (low, high) = range_of(@rows, first, last)
+  @rows = flipped(@rows, low, high)
 }
 
 export fn Lens.rename(edit self, surface: SurfaceId, name: Str) fails Refusal {

@@ -17,6 +17,9 @@ pub type Refusal =
   | misplaced_rule
   // The names of the surfaces that rely on what was to be deleted.
   | in_use(List<Text>)
+  // The names of the surfaces whose solved gaps a flip would move out of a length, or behind a
+  // focus.
+  | breaks_solves(List<Text>)
 
 pub Refusal is Shown {
   fn text(self) -> Text { @message() }
@@ -35,5 +38,6 @@ export fn Refusal.message(self) -> Text {
     :bad_number => "numbers must be finite, and a refractive index must be positive"
     :misplaced_rule => "that rule makes no sense in that row"
     :in_use(names) => "can't delete what these surfaces rely on: {names.join(", ")}"
+    :breaks_solves(names) => "the flip would break the solves of: {names.join(", ")}"
   }
 }

@@ -116,7 +116,7 @@ pub fn check_rule(rows: [Row], site: Site, rule: Rule) {
 }
 
 // Whether a rule makes sense at a site. Fails if it names an unknown surface.
-fn fits(rows: [Row], site: Site, rule: Rule) -> Bool {
+pub fn fits(rows: [Row], site: Site, rule: Rule) -> Bool {
   match rule {
     :curvature(:fixed(_)) | :gap(:fixed(_)) | :material(:fixed(_)) => true
     :curvature(:pickup(pickup)) | :gap(:pickup(pickup)) => place_of(rows, pickup.source) < rows.size

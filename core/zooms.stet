@@ -29,6 +29,13 @@ pub fn Cell.copy_own(edit self, from: ZoomId, to: ZoomId) {
 }
 
 // Whether the shared rule, or any zoom setting's own, passes a test.
-pub fn Cell.any(self, passes: fn(R) -> Bool) -> Bool {
+pub fn Cell.any<R: Owned + Copy, E>(self, passes: fn(R) -> Bool fails E) -> Bool fails E {
   passes(@shared) or @own.any((_, rule) => passes(rule))
+}
+
+// Rewrites the shared rule and each zoom setting's own.
+pub fn Cell.map(self, rewrite: fn(R) -> R) -> Cell<R> {
+  var own = copy @own
+  for _, edit rule in own { rule = rewrite(rule) }
+  Cell { shared: rewrite(@shared), own }
 }

@@ -1,0 +1,103 @@
+// Turns a run of surfaces around, and rewrites each rule so that it still describes the same glass.
+
+import ./refusal { Refusal }
+import ./rows { Row, Site, fits, place_of }
+import ./rules { CurvatureRule, GapRule, Length, MaterialRule, Pickup, SurfaceId }
+
+// The rows as they were before the flip, of which `low..=high` are turned.
+type Flip { rows: [Row], low: Size, high: Size } where low <= high < rows.size
+
+// Returns the rows with `low..=high` turned around.
+pub fn flipped(rows: [Row], low: Size, high: Size) -> List<Row> {
+  require low <= high < rows.size
+
+  flip = Flip { rows, low, high }
+  var turned = List<Row>()
+  for at in 0..rows.size { turned.push(flip.new_row(at)) }
+
+  var stranded = List<Text>()
+  for at, row in turned {
+    if row.gap.any(rule => not fits(turned, Site.of_row(at), :gap(rule))) {
+      stranded.push(rows[flip.old_place_of_gap(at)].name)
+    }
+  }
+
+  if not stranded.is_empty() { fail Refusal.breaks_solves(stranded) }
+  turned
+}
+
+// The row that ends up at an index. A gap and its material move together, and not with a surface,
+// since the space behind a surface is in front of it once it's turned.
+fn Flip.new_row(self, at: Size) -> Row {
+  surface = @rows[if @low <= at <= @high { @low + @high - at } else { at }]
+  space = @rows[@old_place_of_gap(at)]
+  Row {
+    id: surface.id,
+    name: surface.name,
+    curvature: surface.curvature.map(rule => @curvature_rule(rule, @low <= at <= @high)),
+    gap: space.gap.map(rule => @gap_rule(rule)),
+    material: space.material.map(rule => @material_rule(rule)),
+  }
+}
+
+fn Flip.old_place_of_gap(self, at: Size) -> Size {
+  if @low <= at < @high { @low + @high - at - 1 } else { at }
+}
+
+fn Flip.curvature_rule(self, rule: CurvatureRule, is_turned: Bool) -> CurvatureRule {
+  match rule {
+    :fixed(curvature) => :fixed(negated_if(is_turned, curvature))
+    :pickup(pickup) => :pickup(Pickup {
+      source: pickup.source,
+      scale: negated_if(is_turned != @turns(pickup.source), pickup.scale),
+      offset: negated_if(is_turned, pickup.offset),
+    })
+  }
+}
+
+fn Flip.gap_rule(self, rule: GapRule) -> GapRule {
+  match rule {
+    :fixed(_) | :infinite | :focus(_) => rule
+    :pickup(pickup) => :pickup(Pickup { ..pickup, source: @new_owner_of_gap(pickup.source) })
+    :length(length) => :length(@length(length))
+  }
+}
+
+fn Flip.material_rule(self, rule: MaterialRule) -> MaterialRule {
+  match rule {
+    :fixed(_) => rule
+    :pickup(source) => :pickup(@new_owner_of_gap(source))
+  }
+}
+
+// A length covers the same gaps as before, unless it leads from an inner surface of the run to one
+// outside. Those gaps don't stay together, so it keeps its two surfaces instead.
+fn Flip.length(self, length: Length) -> Length {
+  if @turns(length.from) and @turns(length.to) {
+    return Length { ..length, from: length.to, to: length.from }
+  }
+
+  Length { ..length, from: @swap_faces(length.from), to: @swap_faces(length.to) }
+}
+
+fn Flip.turns(self, id: SurfaceId) -> Bool { @rows[@low..=@high].any(row => row.id == id) }
+
+// The surface that will be in front of the gap that now follows this one.
+fn Flip.new_owner_of_gap(self, id: SurfaceId) -> SurfaceId {
+  for at in @low..@high {
+    if @rows[at].id == id { return @rows[at + 1].id }
+  }
+
+  if id == @rows[@high].id { @rows[@low].id } else { id }
+}
+
+// Exchanges the run's first and last surfaces, and leaves any other alone.
+fn Flip.swap_faces(self, id: SurfaceId) -> SurfaceId {
+  (first, last) = (@rows[@low].id, @rows[@high].id)
+  if id == first { last } else if id == last { first } else { id }
+}
+
+// Subtracting keeps a flat surface from showing a curvature of -0.
+fn negated_if(should_negate: Bool, number: F64) -> F64 {
+  if should_negate { 0.0 - number } else { number }
+}
