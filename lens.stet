@@ -16,6 +16,9 @@ export fn object_id() -> SurfaceId { object }
 // The plane where every lens's last gap ends. It has no row.
 export fn image_plane_id() -> SurfaceId { image_plane }
 
+// Passing a name that isn't UTF-8 stops a C program, so ask this first about any from outside.
+export fn is_utf8(bytes: [u8]) -> Bool { bytes.utf8() is not none }
+
 // A lens with no surfaces yet, one zoom setting, and an object at infinity in air.
 export fn Lens.new() -> Lens {
   surface = Surface {
@@ -32,6 +35,9 @@ export fn Lens.new() -> Lens {
     next_zoom: 1,
   }
 }
+
+// A separate copy with the same ids, for undo or for a trial step of an optimizer.
+export fn Lens.duplicate(self) -> Lens { self }
 
 // The zoom settings, oldest first.
 export fn Lens.zoom_ids(self) -> [ZoomId] { @zooms }

@@ -13,6 +13,15 @@ pub type Cause =
   // The number overflows, or is worked out from an infinite object distance.
   | out_of_range
 
+// A few words to show in place of the number.
+export fn Cause.message(self) -> Str {
+  match self {
+    :circular => "circular"
+    :no_focus => "can't focus"
+    :out_of_range => "out of range"
+  }
+}
+
 // Why a value has no number. `origin` is the cell to mend, which may be one that the value depends
 // on. It's none if the cells are sound, and only a position or a focal length overflowed.
 pub data Fault { cause: Cause, origin: CellId? }

@@ -1,0 +1,136 @@
+// Tests the built library from C++.
+#include <cmath>
+#include <cstdio>
+#include <cstdlib>
+
+#include "lens.hpp"
+
+using namespace lens;
+using Names = std::vector<std::string>;
+
+#define CHECK(...) check((__VA_ARGS__), __LINE__, #__VA_ARGS__)
+
+static void check(bool holds, int line, const char *text) {
+  if (holds) return;
+  std::fprintf(stderr, "tests.cpp:%d: failed: %s\n", line, text);
+  std::exit(1);
+}
+
+static bool is_near(const Value &value, double expected, double tolerance = 1e-9) {
+  return value.number && !value.fault && std::abs(*value.number - expected) <= tolerance;
+}
+
+template <class Error = Refused, class Call>
+static Error thrown_by(Call call) {
+  try {
+    call();
+  } catch (const Error &error) {
+    return error;
+  }
+  throw std::logic_error("the call should have thrown");
+}
+
+// A plano-convex element with a focal length of 100.
+struct Singlet {
+  Lens design;
+  ZoomId wide = design.zooms()[0];
+  SurfaceId front = design.insert(image_plane, {"front", 0.02, 6.0, Material{"glass", 1.5}});
+  SurfaceId back = design.insert(image_plane, {"back", 0.0, Focus{}});
+};
+
+// The well-known 50 mm f/5 sample design, with its indexes at 550 nm.
+static void cooke_triplet_has_its_nominal_focal_length() {
+  Lens design;
+  auto crown = design.insert(image_plane, {"1", 1 / 22.01359, 3.25896, Material{"SK16", 1.62261}});
+  design.insert(image_plane, {"2", 1 / -435.76044, 6.00755});
+  design.insert(image_plane, {"3", 1 / -22.21328, 0.99997, Material{"F2", 1.62366}});
+  design.insert(image_plane, {"4", 1 / 20.29192, 4.75041});
+  design.insert(image_plane, {"5", 1 / 79.68360, 2.95208, SameAs{crown}});
+  design.insert(image_plane, {"6", 1 / -18.39533, Focus{}});
+  auto solved = design.resolve(design.zooms()[0]);
+  CHECK(is_near(solved.focal_length, 50, 0.01) && solved.faults.empty());
+  CHECK(is_near(solved.image_position, solved.image_plane_position.number.value()));
+  CHECK(solved.surfaces[5].material == "SK16" && is_near(solved.surfaces[5].index, 1.62261));
+  CHECK(solved.surfaces[0].gap.number == INFINITY);
+}
+
+static void rules_read_back_as_they_were_set() {
+  auto [design, wide, front, back] = Singlet{};
+  design.set_curvature(back, Pickup{front, -2, 0.5}, wide);
+  design.set_gap(front, Length{front, image_plane, 70}, wide);
+  design.set_gap(back, Pickup{front, 3, 4});
+  design.set_material(object, SameAs{front}, wide);
+  design.rename(back, "Rückseite");
+
+  auto rows = design.entries(wide);
+  auto pickup = std::get<Pickup>(rows[2].curvature);
+  auto length = std::get<Length>(rows[1].gap);
+  CHECK(pickup.source == front && pickup.scale == -2 && pickup.offset == 0.5);
+  CHECK(length.from == front && length.to == image_plane && length.total == 70);
+  CHECK(std::get<Pickup>(rows[2].gap).offset == 4 && std::holds_alternative<Infinite>(rows[0].gap));
+  CHECK(std::get<SameAs>(rows[0].material).source == front);
+  CHECK(std::get<Material>(rows[1].material).name == "glass");
+  CHECK(rows[2].has_own_curvature && rows[1].has_own_gap && rows[0].has_own_material);
+  CHECK(rows[2].id == back && rows[2].name == "Rückseite" && !rows[2].has_own_gap);
+  CHECK(std::get<double>(design.entries()[1].gap) == 6);
+  CHECK(std::get<Focus>(Singlet{}.design.entries()[2].gap).target == image_plane);
+}
+
+static void zoom_settings_and_copies_are_separate() {
+  auto [design, wide, front, back] = Singlet{};
+  auto tele = design.add_zoom(wide);
+  design.set_curvature(front, 0.01, tele);
+  CHECK(is_near(design.resolve(wide).focal_length, 100));
+
+  Lens saved;
+  saved = design;
+  design.clear_own(front, Column::curvature, tele);
+  design.flip(front, back);
+  design.remove_zoom(wide);
+  auto row = design.resolve(tele).surfaces[2];
+  CHECK(row.id == front && row.name == "front" && is_near(row.curvature, -0.02));
+  CHECK(is_near(row.gap, 100) && is_near(row.position, 6));
+  CHECK(design.zooms() == std::vector{tele});
+  CHECK(is_near(saved.resolve(tele).focal_length, 200));
+}
+
+static void a_circle_has_faults_in_place_of_numbers() {
+  auto [design, wide, front, back] = Singlet{};
+  design.set_gap(front, Pickup{back});
+  auto solved = design.resolve(wide);
+  CHECK(!solved.surfaces[2].gap.number && !solved.focal_length.number && solved.faults.size() == 2);
+
+  auto fault = solved.surfaces[2].gap.fault.value();
+  CHECK(fault.cause == Cause::circular && message(fault.cause) == "circular");
+  CHECK(fault.origin && fault.origin->surface == back && fault.origin->column == Column::gap);
+}
+
+static void bad_calls_throw() {
+  Singlet s;
+  auto reticle = s.design.insert(image_plane, {"reticle"});
+  auto window = s.design.insert(image_plane, {"window", Pickup{reticle}});
+  s.design.set_gap(s.back, Focus{reticle});
+
+  auto refused = thrown_by([&] { s.design.remove(reticle, reticle); });
+  CHECK(refused.reason == lens_Refusal_in_use && refused.names == Names{"back", "window"});
+  CHECK(refused.what() == std::string("can't delete what these surfaces rely on: back, window"));
+  CHECK(thrown_by([&] { s.design.flip(s.back, window); }).names == Names{"back"});
+  CHECK(thrown_by([&] { s.design.set_gap(s.back, NAN); }).reason == lens_Refusal_bad_number);
+  CHECK(thrown_by([&] { s.design.insert(s.back, {"back"}); }).reason == lens_Refusal_name_taken);
+  CHECK(thrown_by([&] { s.design.resolve(ZoomId{-1}); }).reason == lens_Refusal_unknown_zoom);
+  CHECK(thrown_by([&] { s.design.entries(ZoomId{-1}); }).reason == lens_Refusal_unknown_zoom);
+  thrown_by<std::invalid_argument>([&] { s.design.rename(s.back, "R\xfc"); });
+  thrown_by<std::invalid_argument>([&] { s.design.set_material(s.back, Material{"\xff", 1.5}); });
+
+  s.design.remove(window, window);
+  CHECK(s.design.entries().size() == 4);
+}
+
+int main() {
+  cooke_triplet_has_its_nominal_focal_length();
+  rules_read_back_as_they_were_set();
+  zoom_settings_and_copies_are_separate();
+  a_circle_has_faults_in_place_of_numbers();
+  bad_calls_throw();
+  std::puts("The C++ tests passed.");
+}
