@@ -8,3 +8,10 @@ flags="-std=c++17 -Wall -Wextra -Werror -fsanitize=address,undefined -fno-saniti
 c++ $flags -c hosts/cpp/lens.cpp -o dist/checked.o
 c++ $flags hosts/cpp/tests.cpp dist/checked.o dist/c/liblens.a -pthread -o dist/tests
 dist/tests
+
+c++ $flags hosts/cpp/demo.cpp dist/checked.o dist/c/liblens.a -pthread -o dist/demo
+dist/demo > dist/demo.txt
+diff hosts/cpp/demo.txt dist/demo.txt
+
+c++ -std=c++17 -O2 -Idist/c hosts/cpp/large.cpp hosts/cpp/lens.cpp dist/c/liblens.a -pthread -o dist/large
+dist/large

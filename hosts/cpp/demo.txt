@@ -1,0 +1,33 @@
+Zoom 1:
+  surface          curvature       gap  material
+  object                   0       inf  air
+  front 1              0.016         5  N-BK7
+  front 2                  0        10  air
+  variator 1           -0.02         2  F2
+  variator 2            0.02        53  air
+  rear 1               0.012         5  N-BK7
+  rear 2               -0.04   54.4005  air
+
+At each setting:
+  zoom 1: focal length 33.1764, image position 129.401
+  zoom 2: focal length 53.7085, image position 131.758
+  zoom 3: focal length 87.1939, image position 130.432
+
+Zoom 1, with a stop inserted and the rear element flipped:
+  surface          curvature       gap  material
+  object                   0       inf  air
+  front 1              0.016         5  N-BK7
+  front 2                  0        10  air
+  variator 1           -0.02         2  F2
+  variator 2            0.02        49  air
+  stop                     0         4  air
+  rear 2                0.04         5  N-BK7
+  rear 1              -0.012   52.9863  air
+
+Deleting the front element:
+  can't delete what these surfaces rely on: variator 2, rear 2
+
+With two gaps that depend on each other in zoom 3:
+  zoom 1: focal length 33.9197, image position 127.986
+  zoom 2: focal length 55.0793, image position 130.458
+  zoom 3: focal length circular, image position circular

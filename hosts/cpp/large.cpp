@@ -1,0 +1,44 @@
+// Checks and times long tables: relays in which each element copies the one before it.
+#include <chrono>
+#include <cmath>
+#include <cstdio>
+
+#include "lens.hpp"
+
+using namespace lens;
+
+// Each stage is a singlet with a focal length of 100, which images one field stop on the next at
+// equal size. Either every stage has a focus solve, which is the slowest kind of table, or only the
+// last does.
+static void run_relay(int stages, bool solves_each_stage, int repeats) {
+  Lens design;
+  design.set_gap(object, 200.0);
+  auto first = design.insert(image_plane, {"front 1", 0.02, 6.0, Material{"glass", 1.5}});
+  auto front = first;
+  for (int stage = 1; stage < stages; stage++) {
+    auto back = design.insert(image_plane, {"back " + std::to_string(stage), 0.0, 196.0});
+    auto stop = design.insert(image_plane, {"stop " + std::to_string(stage), 0.0, 200.0});
+    if (solves_each_stage) design.set_gap(back, Focus{stop});
+    front = design.insert(image_plane, {"front " + std::to_string(stage + 1), Pickup{front},
+                                        Pickup{front}, SameAs{front}});
+  }
+  design.insert(image_plane, {"last", 0.0, Focus{}});
+
+  auto start = std::chrono::steady_clock::now();
+  for (int i = 0; i < repeats; i++) {
+    design.set_curvature(first, 0.02);
+    auto solved = design.resolve(design.zooms()[0]);
+    if (std::abs(solved.image_plane_position.number.value() - (402.0 * stages - 200)) > 1e-6) {
+      throw std::logic_error("the relay is out of focus");
+    }
+  }
+  std::chrono::duration<double, std::micro> spent = std::chrono::steady_clock::now() - start;
+  std::printf("%5d rows, %4d focus solves: %.1f us to edit and resolve\n", 3 * stages,
+              solves_each_stage ? stages : 1, spent.count() / repeats);
+}
+
+int main() {
+  run_relay(20, false, 10000);
+  run_relay(10000, false, 3);
+  run_relay(1000, true, 3);
+}
