@@ -9,6 +9,11 @@ import ./core/zooms { Scope, ZoomId }
 
 // The object's row comes first, and then the surfaces in the order that light meets them.
 pub type Lens { rows: List<Row>, zooms: List<ZoomId>, next_surface: Int, next_zoom: Int }
+  claim @rows.size > 0 and @rows[0].id == object
+  // **A refused edit changes nothing.**
+  claim every method {
+    if fails { identical(self, old self) }
+  }
 
 // The first row of every lens. Its gap is the object distance.
 export fn object_id() -> SurfaceId { object }
@@ -97,6 +102,15 @@ export fn Lens.rename(edit self, surface: SurfaceId, name: Str) fails Refusal {
 // setting that hasn't its own.
 export fn Lens.set(edit self, surface: SurfaceId, rule: Rule, scope: Scope = :shared)
     fails Refusal {
+  claim if succeeds {
+    any row in @rows {
+      row.id == surface and identical(row.entry(scope).rule(rule.column()), rule)
+    }
+  }
+
+  // **Zooms are separate.**
+  claim if scope is :zoom(edited) { differ_only_in(edited, self, old self) }
+
   if scope is :zoom(zoom) { @check_zoom(zoom) }
   at = row_of(@rows, surface)
   check_rule(@rows, Site.of_row(at), rule)
@@ -106,6 +120,9 @@ export fn Lens.set(edit self, surface: SurfaceId, rule: Rule, scope: Scope = :sh
 // Drops a zoom setting's own rule for a cell, if it has one, so that the shared rule applies again.
 export fn Lens.clear_own(edit self, surface: SurfaceId, column: Column, zoom: ZoomId)
     fails Refusal {
+  // **Zooms are separate.**
+  claim differ_only_in(zoom, self, old self)
+
   @check_zoom(zoom)
   at = row_of(@rows, surface)
   @rows[at].clear_own(column, zoom)
@@ -133,4 +150,27 @@ export fn Lens.remove_zoom(edit self, zoom: ZoomId) fails Refusal {
 
 fn Lens.check_zoom(self, zoom: ZoomId) {
   if not @zooms.has(zoom) { fail Refusal.unknown_zoom(zoom) }
+}
+
+// Two lenses have the same zoom settings, and the same rules in each but this one.
+spec fn differ_only_in(zoom: ZoomId, a: Lens, b: Lens) -> Bool {
+  a.zooms == b.zooms and a.rows.size == b.rows.size and every at in 0..a.rows.size {
+    every scope: Scope {
+      scope == :zoom(zoom) or identical(a.rows[at].entry(scope), b.rows[at].entry(scope))
+    }
+  }
+}
+
+// **Zooms are separate.** Such lenses give exactly the same answers for any other setting.
+pub proof fn other_zooms_resolve_alike(edited: ZoomId, other: ZoomId, a: Lens, b: Lens) {
+  require differ_only_in(edited, a, b), other != edited
+
+  claim if a.resolve(other) returns first and b.resolve(other) returns second {
+    identical(first, second)
+  }
+
+  prove identical(
+    a.rows.map(row => row.entry(:zoom(other))),
+    b.rows.map(row => row.entry(:zoom(other))),
+  )
 }

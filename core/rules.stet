@@ -55,6 +55,14 @@ pub data Entry {
   has_own_material: Bool,
 }
 
+pub spec fn Rule.column(self) -> Column {
+  match self {
+    :curvature(_) => :curvature
+    :gap(_) => :gap
+    :material(_) => :material
+  }
+}
+
 pub fn Entry.rule(self, column: Column) -> Rule {
   match column {
     :curvature => :curvature(@curvature)
