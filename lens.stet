@@ -3,13 +3,23 @@
 import ./core/flip { flipped }
 import ./core/prescription { Prescription }
 import ./core/refusal { Refusal }
-import ./core/rows { Row, Site, check_name, check_rule, dependents, place_of, range_of, row_of }
+import ./core/rows {
+  Row, Site, check_name, check_rule, dependents, ids_are_distinct, links_are_whole,
+  names_relying_on, place_of, range_of, row_of,
+}
 import ./core/rules { Column, Entry, Rule, Surface, SurfaceId, air, image_plane, object }
 import ./core/zooms { Scope, ZoomId }
 
 // The object's row comes first, and then the surfaces in the order that light meets them.
 pub type Lens { rows: List<Row>, zooms: List<ZoomId>, next_surface: Int, next_zoom: Int }
   claim @rows.size > 0 and @rows[0].id == object
+  // **Links stay put.** A link holds an id, which only ever stands for one surface.
+  claim ids_are_distinct(@rows)
+  claim @next_surface > image_plane.number
+  claim every row in @rows { row.id != image_plane and row.id.number < @next_surface }
+  claim every method { @next_surface >= old @next_surface }
+  // **No broken links.**
+  claim links_are_whole(@rows)
   // **A refused edit changes nothing.**
   claim every method {
     if fails { identical(self, old self) }
@@ -61,6 +71,12 @@ export fn Lens.resolve(self, zoom: ZoomId) -> Prescription fails Refusal {
 
 // Adds a surface in front of another, or in front of the image plane.
 export fn Lens.insert(edit self, before: SurfaceId, surface: Surface) -> SurfaceId fails Refusal {
+  // **Links stay put.** Every other row is exactly as it was.
+  claim if succeeds {
+    added = place_of(old @rows, before)
+    @rows[added].id == result and identical(@rows.without(added), old @rows)
+  }
+
   at = place_of(@rows, before)
   if at == 0 { fail :end_of_table }
 
@@ -79,6 +95,16 @@ export fn Lens.insert(edit self, before: SurfaceId, surface: Surface) -> Surface
 // Deletes the surfaces from `first` to `last`, each with the gap that follows it. This is refused
 // if any other surface relies on one of them, in any zoom setting.
 export fn Lens.remove(edit self, first: SurfaceId, last: SurfaceId) fails Refusal {
+  // **No broken links.**
+  claim if range_of(old @rows, first, last) returns (from, to) {
+    expected = names_relying_on(old @rows, from, to)
+    if expected.size == 0 {
+      succeeds and identical(@rows, (old @rows)[..from] + (old @rows)[to + 1..])
+    } else {
+      fails :in_use(given) and given == expected
+    }
+  }
+
   (low, high) = range_of(@rows, first, last)
   names = dependents(@rows, low, high)
   if not names.is_empty() { fail :in_use(names) }

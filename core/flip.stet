@@ -1,7 +1,7 @@
 // Turns a run of surfaces around, and rewrites each rule so that it still describes the same glass.
 
 import ./refusal { Refusal }
-import ./rows { Row, Site, fits, place_of }
+import ./rows { Row, Site, fits, has_surface, ids_are_distinct, links_are_whole, place_of }
 import ./rules { CurvatureRule, GapRule, Length, MaterialRule, Pickup, SurfaceId }
 
 // The rows as they were before the flip, of which `low..=high` are turned.
@@ -11,9 +11,28 @@ type Flip { rows: [Row], low: Size, high: Size } where low <= high < rows.size
 pub fn flipped(rows: [Row], low: Size, high: Size) -> List<Row> {
   require low <= high < rows.size
 
+  claim if succeeds {
+    result.size == rows.size
+      and every at in 0..rows.size { result[at].id == rows[mirrored(at, low, high)].id }
+  }
+
+  claim if succeeds and links_are_whole(rows) { links_are_whole(result) }
+
   flip = Flip { rows, low, high }
   var turned = List<Row>()
-  for at in 0..rows.size { turned.push(flip.new_row(at)) }
+  for at in 0..rows.size {
+    invariant every done in 0..at { turned[done].id == rows[mirrored(done, low, high)].id }
+    invariant if links_are_whole(rows) {
+      every row in turned { row.links_into(rows) }
+    }
+
+    turned.push(flip.new_row(at))
+  }
+
+  prove every at, row in rows { turned[mirrored(at, low, high)].id == row.id }
+  prove every id: SurfaceId {
+    if has_surface(rows, id) { has_surface(turned, id) }
+  }
 
   var stranded = List<Text>()
   for at, row in turned {
@@ -29,7 +48,9 @@ pub fn flipped(rows: [Row], low: Size, high: Size) -> List<Row> {
 // The row that ends up at an index. A gap and its material move together, and not with a surface,
 // since the space behind a surface is in front of it once it's turned.
 fn Flip.new_row(self, at: Size) -> Row {
-  surface = @rows[if @low <= at <= @high { @low + @high - at } else { at }]
+  claim if links_are_whole(@rows) { result.links_into(@rows) }
+
+  surface = @rows[mirrored(at, @low, @high)]
   space = @rows[@old_place_of_gap(at)]
   Row {
     id: surface.id,
@@ -40,9 +61,7 @@ fn Flip.new_row(self, at: Size) -> Row {
   }
 }
 
-fn Flip.old_place_of_gap(self, at: Size) -> Size {
-  if @low <= at < @high { @low + @high - at - 1 } else { at }
-}
+fn Flip.old_place_of_gap(self, at: Size) -> Size { mirrored(at, @low, @high - 1) }
 
 fn Flip.curvature_rule(self, rule: CurvatureRule, is_turned: Bool) -> CurvatureRule {
   match rule {
@@ -56,6 +75,10 @@ fn Flip.curvature_rule(self, rule: CurvatureRule, is_turned: Bool) -> CurvatureR
 }
 
 fn Flip.gap_rule(self, rule: GapRule) -> GapRule {
+  claim every id: SurfaceId {
+    if result.names(id) { rule.names(id) or has_surface(@rows, id) }
+  }
+
   match rule {
     :fixed(_) | :infinite | :focus(_) => rule
     :pickup(pickup) => :pickup(Pickup { ..pickup, source: @new_owner_of_gap(pickup.source) })
@@ -64,6 +87,10 @@ fn Flip.gap_rule(self, rule: GapRule) -> GapRule {
 }
 
 fn Flip.material_rule(self, rule: MaterialRule) -> MaterialRule {
+  claim every id: SurfaceId {
+    if result.names(id) { rule.names(id) or has_surface(@rows, id) }
+  }
+
   match rule {
     :fixed(_) => rule
     :pickup(source) => :pickup(@new_owner_of_gap(source))
@@ -95,6 +122,11 @@ fn Flip.new_owner_of_gap(self, id: SurfaceId) -> SurfaceId {
 fn Flip.swap_faces(self, id: SurfaceId) -> SurfaceId {
   (first, last) = (@rows[@low].id, @rows[@high].id)
   if id == first { last } else if id == last { first } else { id }
+}
+
+// Where an index goes when `low..=high` is reversed.
+fn mirrored(at: Size, low: Size, high: Int) -> Size {
+  if low <= at <= high { low + high - at } else { at }
 }
 
 // Subtracting keeps a flat surface from showing a curvature of -0.

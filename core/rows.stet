@@ -61,6 +61,8 @@ pub fn Row.copy_own(edit self, from: ZoomId, to: ZoomId) {
 
 // Whether any of a row's rules, shared or a zoom setting's own, names a surface.
 pub fn Row.relies_on(self, id: SurfaceId) -> Bool {
+  claim result or every scope: Scope { not links_in(@entry(scope)).has(id) }
+
   @curvature.any(rule => rule.names(id))
     or @gap.any(rule => rule.names(id))
     or @material.any(rule => rule.names(id))
@@ -68,15 +70,23 @@ pub fn Row.relies_on(self, id: SurfaceId) -> Bool {
 
 // The names of the rows outside `low..=high` that rely on one inside.
 pub fn dependents(rows: [Row], low: Size, high: Size) -> List<Text> {
+  require low <= high < rows.size
+
+  claim result == names_relying_on(rows, low, high)
+
   var names = List<Text>()
-  for at, row in rows {
-    if not low <= at <= high and rows[low..=high].any(inside => row.relies_on(inside.id)) {
-      names.push(row.name)
-    }
+  for row in rows[..low] {
+    if row.relies_on_any(rows[low..=high]) { names.push(row.name) }
+  }
+
+  for row in rows[high + 1..] {
+    if row.relies_on_any(rows[low..=high]) { names.push(row.name) }
   }
 
   names
 }
+
+fn Row.relies_on_any(self, others: [Row]) -> Bool { others.any(other => @relies_on(other.id)) }
 
 // Where a surface is along the axis. The image plane comes just after the last row.
 pub fn place_of(rows: [Row], id: SurfaceId) -> Size {
@@ -125,4 +135,42 @@ pub fn fits(rows: [Row], site: Site, rule: Rule) -> Bool {
     :gap(:length(length)) => place_of(rows, length.from) < site.gap_end <= place_of(rows, length.to)
     :gap(:focus(target)) => site.gap_end <= place_of(rows, target)
   }
+}
+
+pub spec fn has_surface(rows: [Row], id: SurfaceId) -> Bool {
+  id == image_plane or any row in rows { row.id == id }
+}
+
+pub spec fn ids_are_distinct(rows: [Row]) -> Bool {
+  every i in 0..rows.size {
+    every j in 0..rows.size { i == j or rows[i].id != rows[j].id }
+  }
+}
+
+pub spec fn Row.links_into(self, rows: [Row]) -> Bool {
+  every id: SurfaceId {
+    if @relies_on(id) { has_surface(rows, id) }
+  }
+}
+
+pub spec fn links_are_whole(rows: [Row]) -> Bool {
+  every row in rows { row.links_into(rows) }
+}
+
+pub spec fn names_relying_on(rows: [Row], low: Size, high: Size) -> [Text] {
+  require low <= high < rows.size
+
+  kept = rows[..low] + rows[high + 1..]
+  kept.filter(row => rows[low..=high].any(gone => row.relies_on(gone.id))).map(row => row.name)
+}
+
+// Every surface that an entry's rules mention.
+spec fn links_in(entry: Entry) -> [SurfaceId] {
+  var links: [SurfaceId] = []
+  if entry.curvature is :pickup(pickup) { links = links + [pickup.source] }
+  if entry.gap is :pickup(pickup) { links = links + [pickup.source] }
+  if entry.gap is :length(length) { links = links + [length.from, length.to] }
+  if entry.gap is :focus(target) { links = links + [target] }
+  if entry.material is :pickup(source) { links = links + [source] }
+  links
 }

@@ -35,6 +35,10 @@ pub fn Cell.any<R: Owned + Copy, E>(self, passes: fn(R) -> Bool fails E) -> Bool
 
 // Rewrites the shared rule and each zoom setting's own.
 pub fn Cell.map(self, rewrite: fn(R) -> R) -> Cell<R> {
+  claim identical(result.shared, rewrite(@shared))
+  claim every zoom: ZoomId { result.own.has(zoom) == @own.has(zoom) }
+  claim every zoom, rule in result.own { identical(rule, rewrite(@own[zoom])) }
+
   var own = copy @own
   for _, edit rule in own { rule = rewrite(rule) }
   Cell { shared: rewrite(@shared), own }
