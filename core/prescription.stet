@@ -2,7 +2,7 @@
 
 import ./paraxial
 import ./rules { Column, Entry, SurfaceId }
-import ./solver { Solution, solve }
+import ./solver { Solution, is_copy, solve }
 import ./values { CellId, Fault, Sheet, Value, unblamed_overflow }
 
 pub data ResolvedSurface {
@@ -31,6 +31,12 @@ pub data Prescription {
 }
 
 pub fn Prescription.of(entries: [Entry]) -> Prescription {
+  // **No stale numbers.**
+  claim result.surfaces.size == entries.size
+  claim every row, entry in entries {
+    shows_current_copies(result.surfaces, result.surfaces[row], entry)
+  }
+
   Solution { sheet, materials } = solve(entries)
   positions = positions_in(sheet)
   surfaces = List.filled_by(entries.size, row => ResolvedSurface {
@@ -97,4 +103,23 @@ fn advance(position: Value, distance: Value) -> Value {
   :known(start) = position else return position
   :known(step) = distance else return distance
   Value.of(start + step)
+}
+
+// A copied curvature or gap is shown with a number only if its source is, and follows from that.
+spec fn shows_current_copies(all: [ResolvedSurface], shown: ResolvedSurface, entry: Entry) -> Bool {
+  if entry.curvature is :pickup(pickup) and shown.curvature is :known(number) {
+    if not all.any(
+      source => source.id == pickup.source and is_copy(number, pickup, source.curvature)
+    ) {
+      return false
+    }
+  }
+
+  if entry.gap is :pickup(pickup) and shown.gap is :known(number) {
+    if not all.any(source => source.id == pickup.source and is_copy(number, pickup, source.gap)) {
+      return false
+    }
+  }
+
+  shown.id == entry.id
 }

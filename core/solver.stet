@@ -2,7 +2,7 @@
 
 import graph { Graph }
 import ./paraxial
-import ./rules { Column, Entry, Length, SurfaceId, image_plane }
+import ./rules { Column, Entry, Length, Pickup, SurfaceId, image_plane }
 import ./values { CellId, Fault, Sheet, Value, cell_at, locate }
 
 pub data Solution {
@@ -15,6 +15,10 @@ pub data Solution {
 type Table { entries: [Entry], places: Map<SurfaceId, Size> }
 
 pub fn solve(entries: [Entry]) -> Solution {
+  // **No stale numbers.**
+  claim result.sheet.cells.size == 3 * entries.size
+  claim copies_are_current(entries, result.sheet)
+
   table = Table.new(entries)
   var sheet = Sheet.new(entries.size)
   var materials: List<Text?> = List.filled(entries.size, none)
@@ -23,15 +27,18 @@ pub fn solve(entries: [Entry]) -> Solution {
     Graph.filled_by(sheet.cells.size, (edit edges, cell) => table.add_inputs(edit edges, cell))
   components = inputs.strongly_connected_components()
   for cell in components.order {
+    invariant sheet.cells.size == 3 * entries.size
+    invariant copies_are_current(entries, sheet)
+
     (row, column) = locate(cell)
     id = CellId { surface: entries[row].id, column }
     if inputs.is_on_cycle(components, cell) {
-      sheet.cells[cell] = Value.unresolved(Fault { cause: :circular, origin: id })
+      sheet.fill(cell, :unresolved(Fault { cause: :circular, origin: id }))
       continue
     }
 
     value = table.evaluate(sheet, row, column) catch fault { :unresolved(fault) }
-    sheet.cells[cell] = value.blaming(id)
+    sheet.fill(cell, value.blaming(id))
     if column is :material { materials[row] = table.material_name(materials, row) }
   }
 
@@ -39,6 +46,11 @@ pub fn solve(entries: [Entry]) -> Solution {
 }
 
 fn Table.new(entries: [Entry]) -> Table {
+  claim identical(result.entries, entries)
+  claim every id, place in result.places {
+    place == entries.size or (place < entries.size and entries[place].id == id)
+  }
+
   var places = Map<SurfaceId, Size>()
   for row, entry in entries { places[entry.id] = row }
   places[image_plane] = entries.size
@@ -73,6 +85,12 @@ fn Table.add_inputs(self, edit edges: Graph, cell: Size) {
 
 // Fails with the fault of an input that's unresolved.
 fn Table.evaluate(self, sheet: Sheet, row: Size, column: Column) -> Value {
+  claim if succeeds
+      and result is :known(number)
+      and @entries[row].rule(column) is :curvature(:pickup(pickup)) | :gap(:pickup(pickup)) {
+    is_copy(number, pickup, sheet.cells[cell_at(@places[pickup.source], column)])
+  }
+
   match @entries[row].rule(column) {
     :curvature(:fixed(number)) | :gap(:fixed(number)) => Value.of(number)
     :curvature(:pickup(pickup)) | :gap(:pickup(pickup)) =>
@@ -100,4 +118,25 @@ fn Table.material_name(self, names: [Text?], row: Size) -> Text? {
     :fixed(material) => material.name
     :pickup(source) => names[@place(source)]
   }
+}
+
+// A copied curvature or gap has a number only if its source has one, from which it follows exactly.
+spec fn copies_are_current(entries: [Entry], sheet: Sheet) -> Bool {
+  sheet.cells.size == 3 * entries.size and every row in 0..entries.size {
+    copy_is_current(entries, sheet, row, :curvature) and copy_is_current(entries, sheet, row, :gap)
+  }
+}
+
+spec fn copy_is_current(entries: [Entry], sheet: Sheet, row: Int, column: Column) -> Bool {
+  require sheet.cells.size == 3 * entries.size, 0 <= row < entries.size
+
+  :curvature(:pickup(pickup)) | :gap(:pickup(pickup)) = entries[row].rule(column) else return true
+  some(:known(number)) = sheet.cells[3 * row + Int(column)] else return true
+  any source, entry in entries {
+    entry.id == pickup.source and is_copy(number, pickup, sheet.cells[3 * source + Int(column)])
+  }
+}
+
+pub spec fn is_copy(number: F64, pickup: Pickup, source: Value?) -> Bool {
+  source is some(:known(original)) and number == pickup.scale * original + pickup.offset
 }

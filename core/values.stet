@@ -73,6 +73,13 @@ pub fn Sheet.new(row_count: Size) -> Sheet {
 
 pub fn Sheet.row_count(self) -> Size { @cells.size / Column.all.size }
 
+// A cell is only written once, so nothing that was worked out from it can go stale.
+pub fn Sheet.fill(edit self, cell: Size, value: Value) {
+  require cell < @cells.size and @cells[cell] is none
+
+  @cells[cell] = value
+}
+
 pub fn Sheet.value(self, row: Size, column: Column) -> Value {
   @cells[cell_at(row, column)] else panic("a cell is worked out before those that read it")
 }
