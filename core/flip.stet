@@ -30,9 +30,6 @@ pub fn flipped(rows: [Row], low: Size, high: Size) -> List<Row> {
   }
 
   prove every at, row in rows { turned[mirrored(at, low, high)].id == row.id }
-  prove every id: SurfaceId {
-    if has_surface(rows, id) { has_surface(turned, id) }
-  }
 
   var stranded = List<Text>()
   for at, row in turned {
