@@ -1,7 +1,7 @@
 // Turns a run of surfaces around, and rewrites each rule so that it still describes the same glass.
 
 import ./refusal { Refusal }
-import ./rows { Row, Site, fits, has_surface, ids_are_distinct, links_are_whole, place_of }
+import ./rows { Row, Site, fits, has_surface, links_are_whole }
 import ./rules { CurvatureRule, GapRule, Length, MaterialRule, Pickup, SurfaceId }
 
 // The rows as they were before the flip, of which `low..=high` are turned.

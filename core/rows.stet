@@ -61,7 +61,27 @@ pub fn Row.copy_own(edit self, from: ZoomId, to: ZoomId) {
 
 // Whether any of a row's rules, shared or a zoom setting's own, names a surface.
 pub fn Row.relies_on(self, id: SurfaceId) -> Bool {
-  claim result or every scope: Scope { not links_in(@entry(scope)).has(id) }
+  claim result == any scope: Scope { links_in(@entry(scope)).has(id) }
+
+  prove every scope: Scope {
+    links_in(@entry(scope)).has(id)
+      == (@curvature.rule(scope).names(id)
+        or @gap.rule(scope).names(id)
+        or @material.rule(scope).names(id))
+  }
+
+  prove if @curvature.shared.names(id) or @gap.shared.names(id) or @material.shared.names(id) {
+    links_in(@entry(:shared)).has(id)
+  }
+
+  prove every zoom, rule in @curvature.own {
+    not rule.names(id) or links_in(@entry(:zoom(zoom))).has(id)
+  }
+
+  prove every zoom, rule in @gap.own { not rule.names(id) or links_in(@entry(:zoom(zoom))).has(id) }
+  prove every zoom, rule in @material.own {
+    not rule.names(id) or links_in(@entry(:zoom(zoom))).has(id)
+  }
 
   @curvature.any(rule => rule.names(id))
     or @gap.any(rule => rule.names(id))
@@ -102,6 +122,12 @@ pub fn row_of(rows: [Row], id: SurfaceId) -> Size {
 
 // The indexes of the first and last rows of a run of surfaces, which can't include the object.
 pub fn range_of(rows: [Row], first: SurfaceId, last: SurfaceId) -> (Size, Size) {
+  claim if succeeds {
+    0 < result.0 <= result.1 < rows.size
+      and rows[result.0].id == first
+      and rows[result.1].id == last
+  }
+
   (low, high) = (row_of(rows, first), row_of(rows, last))
   if low > high { fail Refusal.backward_range }
   if low == 0 { fail Refusal.end_of_table }

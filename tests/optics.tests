@@ -1,4 +1,4 @@
-import /core/rules { Material, image_plane, object }
+import /core/rules { image_plane, object }
 import /core/values { Fault }
 import /lens { Lens }
 import ./samples { add_singlet, glass, is_near, surface, wide }

@@ -3,7 +3,7 @@
 
 import /core/prescription { Prescription, ResolvedSurface }
 import /core/rules { Column, Entry, SurfaceId }
-import /core/values { CellId, Fault, Value }
+import /core/values { Fault, Value }
 import ./samples { fault_at }
 
 type Spot = (Int, Column)

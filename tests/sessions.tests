@@ -1,10 +1,8 @@
 // Makes long runs of random edits, and checks the rules in NOTES.md after each one.
 
 import random { Rng }
-import /core/prescription { Prescription }
-import /core/refusal { Refusal }
 import /core/rules { Column, Entry, Length, Material, Pickup, Rule, SurfaceId, air, image_plane }
-import /core/zooms { Scope, ZoomId }
+import /core/zooms { ZoomId }
 import /lens { Lens }
 import ./oracle { expect_resolved }
 import ./samples { add_singlet, glass, is_near, surface }
