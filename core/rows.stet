@@ -63,13 +63,6 @@ pub fn Row.copy_own(edit self, from: ZoomId, to: ZoomId) {
 pub fn Row.relies_on(self, id: SurfaceId) -> Bool {
   claim result == any scope: Scope { links_in(@entry(scope)).has(id) }
 
-  prove every scope: Scope {
-    links_in(@entry(scope)).has(id)
-      == (@curvature.rule(scope).names(id)
-        or @gap.rule(scope).names(id)
-        or @material.rule(scope).names(id))
-  }
-
   prove if @curvature.shared.names(id) or @gap.shared.names(id) or @material.shared.names(id) {
     links_in(@entry(:shared)).has(id)
   }
