@@ -1,4 +1,4 @@
-import /core/rules { GapRule, Length, Pickup, Surface, image_plane, object }
+import /core/rules { GapRule, Length, Material, Pickup, Rule, Surface, image_plane, object }
 import /lens { Lens }
 import ./samples { add_singlet, fault_at, glass, is_near, surface, wide }
 
@@ -129,5 +129,25 @@ test "a solved gap has to lie inside its length, or in front of its focus" {
   } else {
     expect design.set(front, :gap(rule)) fails :misplaced_rule
     expect design.insert(back, between) fails :misplaced_rule
+  }
+}
+
+test "extreme numbers give an answer or a listed fault" (curvature: F64, gap: F64, index: F64) {
+  var design = Lens.new()
+  (a_front, a_back) = add_singlet(edit design, "A")
+  (b_front, _) = add_singlet(edit design, "B")
+  design.set(a_back, :gap(:focus(image_plane)))
+  changed = each(object, a_front, b_front)
+  for rule in [
+    Rule.curvature(:fixed(curvature)),
+    :gap(:fixed(gap)),
+    :material(:fixed(Material { name: "odd", index })),
+  ] {
+    design.set(changed, rule) catch :bad_number {}
+  }
+
+  solved = design.resolve(wide)
+  for value in [solved.surfaces[2].gap, solved.focal_length, solved.image_position] {
+    if value is :unresolved(fault) { expect solved.faults.has(fault) }
   }
 }

@@ -2,6 +2,7 @@
 #include <cmath>
 #include <cstdio>
 #include <cstdlib>
+#include <thread>
 
 #include "lens.hpp"
 
@@ -126,11 +127,28 @@ static void bad_calls_throw() {
   CHECK(s.design.entries().size() == 4);
 }
 
+static void threads_read_one_lens_and_edit_their_own_copies() {
+  const Singlet s;
+  std::vector<std::thread> threads;
+  for (double focal_length : {50.0, 80.0, 200.0, 400.0}) {
+    threads.emplace_back([&s, focal_length] {
+      for (int i = 0; i < 500; i++) {
+        Lens trial = s.design;
+        trial.set_curvature(s.front, 2 / focal_length);
+        CHECK(is_near(trial.resolve(s.wide).focal_length, focal_length));
+        CHECK(is_near(s.design.resolve(s.wide).focal_length, 100));
+      }
+    });
+  }
+  for (auto &thread : threads) thread.join();
+}
+
 int main() {
   cooke_triplet_has_its_nominal_focal_length();
   rules_read_back_as_they_were_set();
   zoom_settings_and_copies_are_separate();
   a_circle_has_faults_in_place_of_numbers();
   bad_calls_throw();
+  threads_read_one_lens_and_edit_their_own_copies();
   std::puts("The C++ tests passed.");
 }
