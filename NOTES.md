@@ -1,5 +1,13 @@
 # Notes
 
+## Open questions
+- **Should solves that depend on each other be solved together?** A group that slides to keep focus
+  inside a held length needs that, and usually has two answers or none. It's reported as circular.
+- **Are mirrors or several wavelengths needed?** A material is a name and one positive index, which
+  the caller supplies.
+- **Is a negative gap a fault?** It's returned as a number, since virtual images and dummy surfaces
+  need one. So a held length that's too short for its contents gives a negative gap.
+
 ## Rules that must always hold
 1. **Links stay put.** My links point at the same surfaces, whatever I insert.
 2. **No broken links.** I can't delete a surface that others rely on, and I'm told their names.
@@ -9,3 +17,26 @@
 5. **Zooms are separate.** Editing one zoom setting's own value leaves the others unchanged.
 6. **A flip keeps the glass.** Turning an element around doesn't reshape it, or what copies it.
 7. **A refused edit changes nothing.**
+
+## Other rules
+- All lengths are in one unit of the caller's choice. A curvature is positive if its center lies
+  toward the image.
+- The focal length is 1 / power, even if the image is inside glass.
+- Light counts as parallel if its slope is at most 1e-12 of all its bending. The focal length or the
+  image is then infinite, which isn't a fault. A focus solve there is unsolvable, except that one on
+  the object's gap puts the object at infinity.
+- A copy of an infinite object distance, or a length that includes one, is out of range.
+- An edit that makes a circle is accepted, and the circle is reported when its setting is resolved.
+- A copy reads the same column in the same zoom setting, from any row before or after it.
+- A surface's name is UTF-8, isn't blank, and differs from every other.
+- The object and the image plane can't be removed or flipped. The image plane is flat, with no row.
+- A surface is inserted and deleted with the gap behind it, including any solve on that gap. The
+  surface in front keeps its own gap's rule.
+- A held length relies on its two ends, and a focus solve on its target, but neither relies on the
+  surfaces between. A shared rule counts even while every zoom setting overrides it.
+- A flip applies to all zoom settings, and leaves the gaps on either side in place. A link to a gap
+  or a material follows that piece of glass or air, and a copied curvature changes sign as needed.
+  Solved gaps are solved again, even inside the element. Flipping twice restores the table.
+- After a flip a held length covers the same gaps, unless it leads from an inner surface of the
+  flipped run to one outside, when it keeps its two surfaces. A flip is refused, with names, if a
+  solved gap would end up outside its length or behind its focus target.
