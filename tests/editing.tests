@@ -1,6 +1,6 @@
 import /core/rules { Material, image_plane, object }
 import /lens { Lens }
-import ./samples { add_singlet, names, surface }
+import ./samples { add_singlet, names, surface, wide }
 
 test "surfaces are inserted, renamed and removed" {
   var design = Lens.new()
@@ -11,6 +11,15 @@ test "surfaces are inserted, renamed and removed" {
   design.rename(stop, "iris")
   design.remove(front, back)
   expect names(design) == ["object", "iris"]
+}
+
+test "a renamed surface keeps a zoom setting's own gap" {
+  var design = Lens.new()
+  (front, _) = add_singlet(edit design, "A")
+  design.set(front, :gap(:fixed(9.0)), :zoom(wide))
+  design.rename(front, "crown")
+  row = design.resolve(wide).surfaces[1]
+  expect row.name == "crown" and row.gap == :known(9.0)
 }
 
 test "a deleted surface's id never finds another" {

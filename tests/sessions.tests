@@ -1,11 +1,14 @@
 // Makes long runs of random edits, and checks the rules in NOTES.md after each one.
 
 import random { Rng }
-import /core/rules { Column, Entry, Length, Material, Pickup, Rule, SurfaceId, air, image_plane }
-import /core/zooms { ZoomId }
+import /core/refusal { Refusal }
+import /core/rules {
+  Column, Entry, Length, Material, Pickup, Rule, Surface, SurfaceId, air, image_plane,
+}
+import /core/zooms { Scope, ZoomId }
 import /lens { Lens }
 import ./oracle { expect_resolved }
-import ./samples { add_singlet, glass, is_near, surface }
+import ./samples { add_singlet, glass, is_near, names, surface }
 
 // These go with the sample singlet, so that light is often exactly parallel.
 const gaps = [0.0, 3.0, 6.0, 41.0, 96.0, 100.0, 196.0, -7.0]
@@ -13,74 +16,228 @@ const curvatures = [0.0, 0.02, -0.02, 0.013]
 
 fn pick<T: Copy + Owned>(edit rng: Rng, items: [T]) -> T { items[rng.below(items.size)] }
 
-fn random_rule(edit rng: Rng, ids: [SurfaceId]) -> Rule {
-  (source, other) = (pick(edit rng, ids), pick(edit rng, ids))
-  (gap, curvature) = (pick(edit rng, gaps), pick(edit rng, curvatures))
-  scale = pick(edit rng, [1.0, -1.0, 0.5])
-  match rng.below(10) {
-    0 => :curvature(:fixed(curvature))
-    1 => :curvature(:pickup(Pickup { source, scale, offset: curvature }))
-    2 => :material(:fixed(pick(edit rng, [air, glass, Material { name: "flint", index: 1.75 }])))
-    3 => :material(:pickup(source))
-    4 => :gap(:infinite)
-    5 => :gap(:pickup(Pickup { source, scale, offset: gap }))
-    6 => :gap(:length(Length { from: source, to: other, total: gap }))
-    7 => :gap(:focus(source))
-    else => :gap(:fixed(gap))
+fn random_pickup(edit rng: Rng, ids: [SurfaceId], offsets: [F64]) -> Pickup {
+  Pickup {
+    source: pick(edit rng, ids),
+    scale: pick(edit rng, [1.0, -1.0, 0.5]),
+    offset: pick(edit rng, offsets),
   }
+}
+
+// Any of its rules may be a link or a solve, and may make no sense where it's put.
+fn random_surface(edit rng: Rng, ids: [SurfaceId], name: Str) -> Surface {
+  (source, other, gap) = (pick(edit rng, ids), pick(edit rng, ids), pick(edit rng, gaps))
+  Surface {
+    name,
+    curvature: match rng.below(2) {
+      0 => :pickup(random_pickup(edit rng, ids, curvatures))
+      else => :fixed(pick(edit rng, curvatures))
+    },
+    gap: match rng.below(6) {
+      0 => :infinite
+      1 => :pickup(random_pickup(edit rng, ids, gaps))
+      2 => :length(Length { from: source, to: other, total: gap })
+      3 => :focus(source)
+      else => :fixed(gap)
+    },
+    material: match rng.below(2) {
+      0 => :pickup(pick(edit rng, ids))
+      else => :fixed(pick(edit rng, [air, glass, Material { name: "flint", index: 1.75 }]))
+    },
+  }
+}
+
+fn rules_of(added: Surface) -> List<Rule> {
+  [:curvature(added.curvature), :gap(added.gap), :material(added.material)]
+}
+
+// Usually the unused name, and otherwise one that's blank or taken.
+fn random_name(edit rng: Rng, design: Lens, unused: Str) -> Text {
+  match rng.below(10) {
+    0 => " "
+    1 => pick(edit rng, names(design))
+    else => unused
+  }
+}
+
+// Each row's id, and then the image plane's.
+fn ids_in(design: Lens) -> List<SurfaceId> {
+  design.entries(:shared).map(entry => entry.id) + [image_plane]
+}
+
+fn scopes_in(design: Lens) -> List<Scope> {
+  var scopes: List<Scope> = [:shared]
+  for zoom in design.zoom_ids() { scopes.push(:zoom(zoom)) }
+  scopes
 }
 
 // The shared rules, and then each zoom setting's.
 fn all_rules(design: Lens) -> List<List<Entry>> {
-  var tables: List<List<Entry>> = [design.entries(:shared)]
-  for zoom in design.zoom_ids() { tables.push(design.entries(:zoom(zoom))) }
-  tables
+  scopes_in(design).map(scope => design.entries(scope))
 }
 
-fn edit_at_random(edit design: Lens, edit rng: Rng, name: Str) {
+fn links_of(rule: Rule) -> List<SurfaceId> {
+  match rule {
+    :curvature(:fixed(_)) | :gap(:fixed(_) | :infinite) | :material(:fixed(_)) => []
+    :curvature(:pickup(pickup)) | :gap(:pickup(pickup)) => [pickup.source]
+    :gap(:length(length)) => [length.from, length.to]
+    :gap(:focus(id)) | :material(:pickup(id)) => [id]
+  }
+}
+
+// Whether a rule may stand in a row whose gap has these surfaces behind it.
+fn makes_sense(rule: Rule, behind: [SurfaceId], is_object: Bool) -> Bool {
+  match rule {
+    :gap(:infinite) => is_object
+    :gap(:length(length)) => not behind.has(length.from) and behind.has(length.to)
+    :gap(:focus(target)) => behind.has(target)
+    else => not links_of(rule).has(image_plane)
+  }
+}
+
+// Tries an edit, which has to be accepted just if it's valid, and otherwise to change nothing.
+fn attempt(edit design: Lens, is_valid: Bool, change: fn(edit Lens) fails Refusal) {
   before = copy design
-  ids = design.entries(:shared).map(entry => entry.id) + [image_plane]
+  change(edit design) catch _ {
+    expect not is_valid
+    expect all_rules(design) == all_rules(before) and design.zoom_ids() == before.zoom_ids()
+    return
+  }
+
+  expect is_valid
+}
+
+fn try_insert(edit design: Lens, at: Int, added: Surface) {
+  (ids, before) = (ids_in(design), all_rules(design))
+  is_valid = at > 0
+    and added.name != " "
+    and not names(design).has(added.name)
+    and rules_of(added).all(rule => makes_sense(rule, ids[at..], false))
+  attempt(edit design, is_valid, (edit trial) => { _ = trial.insert(ids[at], added) })
+  if not is_valid { return }
+
+  for scope, rows in all_rules(design) {
+    row = rows[at]
+    expect rows[..at] + rows[at + 1..] == before[scope]
+    expect not ids.has(row.id) and row.name == added.name
+    expect Column.all.map(column => row.rule(column)) == rules_of(added)
+    expect not (row.has_own_curvature or row.has_own_gap or row.has_own_material)
+  }
+}
+
+fn try_remove(edit design: Lens, low: Int, high: Int) {
+  ids = ids_in(design)
+  kept = all_rules(design).map(rows => rows.filter(row => not ids[low..=high].has(row.id)))
+  links = kept.flat_map(
+    rows => rows.flat_map(row => Column.all.flat_map(column => links_of(row.rule(column))))
+  )
+  is_valid = low > 0 and ids[high] != image_plane and not links.any(id => ids[low..=high].has(id))
+  attempt(edit design, is_valid, (edit trial) => trial.remove(ids[low], ids[high]))
+  if is_valid { expect all_rules(design) == kept }
+}
+
+fn try_flip(edit design: Lens, low: Int, high: Int) {
+  (ids, before) = (ids_in(design), copy design)
+  design.flip(ids[low], ids[high]) catch _ {
+    expect all_rules(design) == all_rules(before)
+    return
+  }
+
+  expect_flipped(before, design, low, high)
+}
+
+fn try_rename(edit design: Lens, at: Int, name: Str) {
+  id = ids_in(design)[at]
+  var expected = all_rules(design)
+  is_valid = id != image_plane and name != " " and (names(design).find(name) else at) == at
+  attempt(edit design, is_valid, (edit trial) => trial.rename(id, name))
+  if not is_valid { return }
+
+  for edit rows in expected { rows[at].name = name }
+  expect all_rules(design) == expected
+}
+
+fn try_set(edit design: Lens, at: Int, column: Column, rule: Rule, edited: Scope) {
+  ids = ids_in(design)
+  var expected = all_rules(design)
+  is_valid = ids[at] != image_plane and makes_sense(rule, ids[at + 1..], at == 0)
+  attempt(edit design, is_valid, (edit trial) => trial.set(ids[at], rule, edited))
+  if not is_valid { return }
+
+  for index, scope in scopes_in(design) {
+    edit row = expected[index][at]
+    has_own = [row.has_own_curvature, row.has_own_gap, row.has_own_material][Int(column)]
+    if scope == edited or (edited is :shared and not has_own) {
+      row = with_rule(row, rule, edited is :zoom(_))
+    }
+  }
+
+  expect all_rules(design) == expected
+}
+
+fn try_clear_own(edit design: Lens, at: Int, column: Column, zoom: ZoomId) {
+  id = ids_in(design)[at]
+  var expected = all_rules(design)
+  attempt(edit design, id != image_plane, (edit trial) => trial.clear_own(id, column, zoom))
+  if id == image_plane { return }
+
+  for index, scope in scopes_in(design) {
+    if scope == :zoom(zoom) {
+      expected[index][at] = with_rule(expected[index][at], expected[0][at].rule(column), false)
+    }
+  }
+
+  expect all_rules(design) == expected
+}
+
+fn with_rule(row: Entry, rule: Rule, is_own: Bool) -> Entry {
+  match rule {
+    :curvature(curvature) => Entry { ..row, curvature, has_own_curvature: is_own }
+    :gap(gap) => Entry { ..row, gap, has_own_gap: is_own }
+    :material(material) => Entry { ..row, material, has_own_material: is_own }
+  }
+}
+
+fn edit_at_random(edit design: Lens, edit rng: Rng, unused_name: Str) {
+  (ids, before) = (ids_in(design), copy design)
   low = rng.below(ids.size)
   high = min(low + rng.below(4), ids.size - 1)
   zoom = pick(edit rng, design.zoom_ids())
-  match rng.below(16) {
+  name = random_name(edit rng, design, unused_name)
+  linked = random_surface(edit rng, ids, name)
+  column = pick(edit rng, [Column.curvature, :gap, :gap, :gap, :material])
+  rule = rules_of(linked)[Int(column)]
+  match rng.below(19) {
     0..=1 => {
-      added = surface(
-        name,
-        pick(edit rng, curvatures),
-        pick(edit rng, gaps),
-        pick(edit rng, [air, glass]),
-      )
-      id = design.insert(ids[low], added)
-      expect design.entries(:shared)[low].id == id
-      expect all_rules(design).map(rows => rows.filter(row => row.id != id)) == all_rules(before)
+      (curvature, gap) = (pick(edit rng, curvatures), pick(edit rng, gaps))
+      try_insert(edit design, low, surface(name, curvature, gap, pick(edit rng, [air, glass])))
     }
-    2 => {
-      design.remove(ids[low], ids[high])
-      expect all_rules(design) == all_rules(before).map(rows => rows[..low] + rows[high + 1..])
-    }
-    3..=4 => {
-      design.flip(ids[low], ids[high])
-      expect_flipped(before, design, low, high)
-    }
-    5 => {
+    2..=3 => try_insert(edit design, low, linked)
+    4 => try_remove(edit design, low, high)
+    5..=6 => try_flip(edit design, low, high)
+    7 => try_rename(edit design, low, name)
+    8 => {
       added = design.add_zoom(zoom)
+      expect design.zoom_ids() == before.zoom_ids() + [added]
+      expect all_rules(design) == all_rules(before) + [before.entries(:zoom(zoom))]
       expect design.resolve(added) == before.resolve(zoom)
       expect_others_unchanged(before, design, added)
     }
-    6 => {
-      design.remove_zoom(zoom)
+    9 => {
+      others = before.zoom_ids().filter(other => other != zoom)
+      attempt(edit design, not others.is_empty(), (edit trial) => trial.remove_zoom(zoom))
+      expect others.is_empty() or design.zoom_ids() == others
       expect_others_unchanged(before, design, zoom)
     }
-    7..=8 => {
-      design.clear_own(ids[low], pick(edit rng, Column.all), zoom)
+    10..=11 => {
+      try_clear_own(edit design, low, column, zoom)
       expect_others_unchanged(before, design, zoom)
     }
-    9..=11 => {
-      design.set(ids[low], random_rule(edit rng, ids), :zoom(zoom))
+    12..=14 => {
+      try_set(edit design, low, column, rule, :zoom(zoom))
       expect_others_unchanged(before, design, zoom)
     }
-    else => design.set(ids[low], random_rule(edit rng, ids))
+    else => try_set(edit design, low, column, rule, :shared)
   }
 }
 
@@ -121,8 +278,7 @@ test "every rule holds through a session of random edits" (seed: u64) {
   for name in ["A", "B"] { _ = add_singlet(edit design, name) }
 
   for step in 0..100 {
-    rules = all_rules(design)
-    edit_at_random(edit design, edit rng, "S{step}") catch _ { expect all_rules(design) == rules }
+    edit_at_random(edit design, edit rng, "S{step}")
     for zoom in design.zoom_ids() {
       expect_resolved(design.entries(:zoom(zoom)), design.resolve(zoom))
     }
