@@ -15,7 +15,10 @@
    unsolvable value is reported, and neither it nor anything worked out from it has a number.
 4. **Solves hold.** A copy matches its source, a held length adds up, and a focused image is sharp.
 5. **Zooms are separate.** Editing one zoom setting's own value leaves the others unchanged.
-6. **A flip keeps the glass.** Turning an element around doesn't reshape it, or what copies it.
+6. **A flip keeps the glass.** Turning an element around doesn't reshape it, or what copies it. The
+   exception is a gap, even a glass's thickness, that's solved to keep focus, or to hold a length
+   between one of the element's inner surfaces and a surface outside. That's solved again for the new
+   layout, and any gap that's worked out from it follows.
 7. **A refused edit changes nothing.**
 
 ## Other rules

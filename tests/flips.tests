@@ -54,6 +54,22 @@ test "a zoom setting's own values turn with the element, and focus is solved aga
   expect is_near(design.resolve(tele).image_plane_position, 9.0 + 200.0)
 }
 
+test "a thickness that keeps focus is solved again, with its copies, and the rest is kept" {
+  var design = Lens.new()
+  front = design.insert(image_plane, surface("front", 0.02, 0.0, glass))
+  back = design.insert(image_plane, surface("back", -0.01, 65.0))
+  reticle = design.insert(image_plane, surface("reticle"))
+  design.set(front, :gap(:focus(reticle)))
+  design.set(reticle, :gap(:pickup(Pickup { source: front })))
+  expect is_near(design.resolve(wide).surfaces[1].gap, 50.0 / 9.0)
+
+  design.flip(front, back)
+  rows = design.resolve(wide).surfaces
+  expect is_near(rows[1].gap, 150.0 / 7.0) and rows[3].gap == rows[1].gap
+  expect rows[1].curvature == :known(0.01) and rows[2].curvature == :known(-0.02)
+  expect rows[1].material == "glass" and rows[2].gap == :known(65.0)
+}
+
 test "a length from an element's face, or within the element, covers the same gaps" {
   var design = Lens.new()
   (front, joint, back) = add_doublet(edit design)

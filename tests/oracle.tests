@@ -6,7 +6,7 @@ import /core/rules { Column, Entry, SurfaceId }
 import /core/values { Fault, Value }
 import ./samples { fault_at }
 
-type Spot = (Int, Column)
+pub type Spot = (Int, Column)
 
 // Takes a ray's height y and true slope u to (a y + b u, c y + d u).
 data Matrix { a: F64 = 1.0, b: F64 = 0.0, c: F64 = 0.0, d: F64 = 1.0 }
@@ -84,14 +84,17 @@ fn inputs(entries: [Entry], spot: Spot) -> List<Spot> {
   found.filter(other => other != spot)
 }
 
-fn is_circular(entries: [Entry], spot: Spot) -> Bool {
+fn is_circular(entries: [Entry], spot: Spot) -> Bool { all_inputs(entries, spot).has(spot) }
+
+// The cells that one is worked out from, directly or through others.
+pub fn all_inputs(entries: [Entry], spot: Spot) -> List<Spot> {
   var reached = inputs(entries, spot), done = 0
   while done < reached.size {
     for input in inputs(entries, reached[done]) { reached.push_unique(input) }
     done += 1
   }
 
-  reached.has(spot)
+  reached
 }
 
 fn expect_rule_holds(entries: [Entry], rows: [ResolvedSurface], at: Int, column: Column) {

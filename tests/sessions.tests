@@ -3,11 +3,12 @@
 import random { Rng }
 import /core/refusal { Refusal }
 import /core/rules {
-  Column, Entry, Length, Material, Pickup, Rule, Surface, SurfaceId, air, image_plane,
+  Column, Entry, GapRule, Length, Material, Pickup, Rule, Surface, SurfaceId, air, image_plane,
 }
+import /core/values { Value }
 import /core/zooms { Scope, ZoomId }
 import /lens { Lens }
-import ./oracle { expect_resolved }
+import ./oracle { all_inputs, expect_resolved }
 import ./samples { add_singlet, glass, is_near, names, surface }
 
 // These go with the sample singlet, so that light is often exactly parallel.
@@ -138,12 +139,23 @@ fn try_remove(edit design: Lens, low: Int, high: Int) {
 
 fn try_flip(edit design: Lens, low: Int, high: Int) {
   (ids, before) = (ids_in(design), copy design)
-  design.flip(ids[low], ids[high]) catch _ {
-    expect all_rules(design) == all_rules(before)
-    return
+  var is_valid = low > 0 and ids[high] != image_plane
+  for rows in all_rules(design) {
+    for row in rows[low..high] {
+      if row.gap is :focus(target) and ids[low..=high].has(target) { is_valid = false }
+      if leaves_from_inside(row.gap, ids[low..=high]) { is_valid = false }
+    }
   }
 
-  expect_flipped(before, design, low, high)
+  attempt(edit design, is_valid, (edit trial) => trial.flip(ids[low], ids[high]))
+  if is_valid { expect_flipped(before, design, low, high) }
+}
+
+// Whether a rule holds a length between an inner surface of a run and a surface outside it.
+fn leaves_from_inside(rule: GapRule, run: [SurfaceId]) -> Bool {
+  :length(length) = rule else return false
+  [end] = [length.from, length.to].filter_map(id => run.find(id)) else return false
+  0 < end < run.size - 1
 }
 
 fn try_rename(edit design: Lens, at: Int, name: Str) {
@@ -247,22 +259,49 @@ fn expect_others_unchanged(before: Lens, after: Lens, edited: ZoomId) {
   }
 }
 
-fn expect_flipped(before: Lens, after: Lens, low: Int, high: Int) {
-  for zoom in before.zoom_ids() {
-    var surfaces = before.resolve(zoom).surfaces
-    var spaces = copy surfaces
-    surfaces[low..=high].reverse()
-    spaces[low..high].reverse()
-    may_move = before.entries(:zoom(zoom))
-      .any(entry => entry.gap is :focus(_) or (high - low > 1 and entry.gap is :length(_)))
+// What each row holds once `from..to` has been reversed.
+fn turned<T: Copy + Owned>(rows: [T], from: Int, to: Int) -> List<T> {
+  rows[..from] + rows[from..to].reversed() + rows[to..]
+}
 
+// Whether a gap is one of rule 6's exceptions.
+fn is_solved_again(entries: [Entry], at: Int, run: [SurfaceId]) -> Bool {
+  spot = (at, Column.gap)
+  (all_inputs(entries, spot) + [spot]).any(
+    ((row, _)) => entries[row].gap is :focus(_) or leaves_from_inside(entries[row].gap, run)
+  )
+}
+
+// A held length's gaps may be subtracted in another order, so it may be rounded differently.
+fn is_kept(before: Value, after: Value, sign: F64 = 1.0, tolerance: F64 = 0.0) -> Bool {
+  match before {
+    :known(number) => is_near(after, sign * number, tolerance)
+    :infinite => after is :infinite
+    :unresolved(_) => after is :unresolved(_)
+  }
+}
+
+fn expect_flipped(before: Lens, after: Lens, low: Int, high: Int) {
+  ids = ids_in(before)
+  old_gaps = turned(List.filled_by(ids.size, at => at), low, high)
+  for zoom in before.zoom_ids() {
+    (old_rules, new_rules) = (before.entries(:zoom(zoom)), after.entries(:zoom(zoom)))
+    old_rows = before.resolve(zoom).surfaces
+    faces = turned(old_rows, low, high + 1)
     for at, row in after.resolve(zoom).surfaces {
-      expect row.id == surfaces[at].id and row.material == spaces[at].material
-      if surfaces[at].curvature is :known(curvature) {
-        expect row.curvature == :known(if low <= at <= high { -curvature } else { curvature })
+      (face, space) = (faces[at], old_rows[old_gaps[at]])
+      expect row.id == face.id and row.name == face.name
+      expect is_kept(face.curvature, row.curvature, if low <= at <= high { -1.0 } else { 1.0 })
+      expect row.material == space.material and is_kept(space.index, row.index)
+      if not is_solved_again(old_rules, old_gaps[at], ids[low..=high]) {
+        expect is_kept(space.gap, row.gap, tolerance: 1e-9)
       }
 
-      if not may_move and spaces[at].gap is :known(gap) { expect is_near(row.gap, gap) }
+      // The oracle then checks that these solves hold in the new table.
+      rule = old_rules[old_gaps[at]].gap
+      if rule is :focus(_) or leaves_from_inside(rule, ids[low..=high]) {
+        expect new_rules[at].gap == rule
+      }
     }
   }
 
