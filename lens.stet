@@ -4,8 +4,8 @@ import ./core/flip { flipped }
 import ./core/prescription { Prescription }
 import ./core/refusal { Refusal }
 import ./core/rows {
-  Row, Site, check_name, check_rule, dependents, ids_are_distinct, links_are_whole,
-  names_relying_on, place_of, range_of, row_of,
+  Row, Site, check_name, check_rule, dependents, has_row, ids_are_distinct, is_free_name,
+  links_are_whole, names_relying_on, place_of, range_of, row_of,
 }
 import ./core/rules { Column, Entry, Rule, Surface, SurfaceId, air, image_plane, object }
 import ./core/zooms { Scope, ZoomId }
@@ -20,6 +20,8 @@ pub type Lens { rows: List<Row>, zooms: List<ZoomId>, next_surface: Int, next_zo
   claim every method { @next_surface >= old @next_surface }
   // **No broken links.**
   claim links_are_whole(@rows)
+  // Editing the surfaces never adds or drops a zoom setting.
+  claim every method except [add_zoom, remove_zoom] { @zooms == old @zooms }
   // **A refused edit changes nothing.**
   claim every method {
     if fails { identical(self, old self) }
@@ -59,6 +61,9 @@ export fn Lens.zoom_ids(self) -> [ZoomId] { @zooms }
 
 // The rules of every row, starting with the object's.
 export fn Lens.entries(self, scope: Scope) -> List<Entry> fails Refusal {
+  claim succeeds == @has_scope(scope)
+  claim if succeeds { identical(result, @rows.map(row => row.entry(scope))) }
+
   if scope is :zoom(zoom) { @check_zoom(zoom) }
   @rows.map(row => row.entry(scope))
 }
@@ -66,6 +71,10 @@ export fn Lens.entries(self, scope: Scope) -> List<Entry> fails Refusal {
 // Works out a zoom setting's values, focal length and image position. Nothing is kept from one call
 // to the next, so the answer is always current.
 export fn Lens.resolve(self, zoom: ZoomId) -> Prescription fails Refusal {
+  // **No stale numbers.** The answer is for this setting's rules, as they are now.
+  claim succeeds == @zooms.has(zoom)
+  claim if succeeds { identical(result, Prescription.of(@entries(:zoom(zoom)))) }
+
   Prescription.of(@entries(:zoom(zoom)))
 }
 
@@ -76,6 +85,19 @@ export fn Lens.insert(edit self, before: SurfaceId, surface: Surface) -> Surface
     added = place_of(old @rows, before)
     @rows[added].id == result and identical(@rows.without(added), old @rows)
   }
+
+  // The new row has the rules that were given, in every zoom setting, and an id that's never been
+  // used.
+  claim if succeeds {
+    row = @rows[place_of(old @rows, before)]
+    row.name == surface.name
+      and identical(row.curvature.shared, surface.curvature)
+      and identical(row.gap.shared, surface.gap)
+      and identical(row.material.shared, surface.material)
+      and every zoom: ZoomId { not row.has_own(zoom) }
+  }
+
+  claim if succeeds { old @next_surface <= result.number < @next_surface }
 
   at = place_of(@rows, before)
   if at == 0 { fail :end_of_table }
@@ -119,6 +141,16 @@ export fn Lens.flip(edit self, first: SurfaceId, last: SurfaceId) fails Refusal 
 }
 
 export fn Lens.rename(edit self, surface: SurfaceId, name: Str) fails Refusal {
+  claim succeeds == (has_row(old @rows, surface) and is_free_name(old @rows, surface, name))
+
+  // Only that surface's name changes.
+  claim @rows.size == old @rows.size
+  claim if succeeds {
+    every at, row in old @rows {
+      identical(@rows[at], if row.id == surface { Row { ..row, name } } else { row })
+    }
+  }
+
   at = row_of(@rows, surface)
   check_name(@rows, surface, name)
   @rows[at].name = name
@@ -134,6 +166,10 @@ export fn Lens.set(edit self, surface: SurfaceId, rule: Rule, scope: Scope = :sh
     }
   }
 
+  claim if succeeds {
+    rewrites_one(old @rows, @rows, surface, rule.column(), scope, rule)
+  }
+
   // **Zooms are separate.**
   claim if scope is :zoom(edited) { differ_only_in(edited, self, old self) }
 
@@ -146,6 +182,11 @@ export fn Lens.set(edit self, surface: SurfaceId, rule: Rule, scope: Scope = :sh
 // Drops a zoom setting's own rule for a cell, if it has one, so that the shared rule applies again.
 export fn Lens.clear_own(edit self, surface: SurfaceId, column: Column, zoom: ZoomId)
     fails Refusal {
+  claim succeeds == (has_row(old @rows, surface) and @zooms.has(zoom))
+  claim if succeeds {
+    rewrites_one(old @rows, @rows, surface, column, :zoom(zoom), none)
+  }
+
   // **Zooms are separate.**
   claim differ_only_in(zoom, self, old self)
 
@@ -176,6 +217,30 @@ export fn Lens.remove_zoom(edit self, zoom: ZoomId) fails Refusal {
 
 fn Lens.check_zoom(self, zoom: ZoomId) {
   if not @zooms.has(zoom) { fail Refusal.unknown_zoom(zoom) }
+}
+
+spec fn Lens.has_scope(self, scope: Scope) -> Bool {
+  if scope is :zoom(zoom) { @zooms.has(zoom) } else { true }
+}
+
+// One cell now has this rule, or none, for one scope. All else is as it was.
+spec fn rewrites_one(
+  before: [Row],
+  after: [Row],
+  surface: SurfaceId,
+  column: Column,
+  scope: Scope,
+  rule: Rule?,
+) -> Bool {
+  after.size == before.size and every at, row in before {
+    after[at].id == row.id and after[at].name == row.name and every other_column: Column {
+      every other_scope: Scope {
+        is_edited = row.id == surface and other_column == column and other_scope == scope
+        expected = if is_edited { rule } else { row.written(other_column, other_scope) }
+        identical(after[at].written(other_column, other_scope), expected)
+      }
+    }
+  }
 }
 
 // Two lenses have the same zoom settings, and the same rules in each but this one.

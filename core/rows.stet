@@ -24,7 +24,31 @@ pub fn Row.new(id: SurfaceId, surface: Surface) -> Row {
   }
 }
 
+// The rule that was written in a column for just this scope, if any.
+pub spec fn Row.written(self, column: Column, scope: Scope) -> Rule? {
+  match column {
+    :curvature => :curvature(try @curvature.written(scope))
+    :gap => :gap(try @gap.written(scope))
+    :material => :material(try @material.written(scope))
+  }
+}
+
+pub spec fn Row.has_own(self, zoom: ZoomId) -> Bool {
+  @curvature.own.has(zoom) or @gap.own.has(zoom) or @material.own.has(zoom)
+}
+
 pub fn Row.entry(self, scope: Scope) -> Entry {
+  claim result.id == @id and result.name == @name
+
+  // A zoom setting sees its own rule if it has one, and otherwise the shared rule.
+  claim every column: Column {
+    if scope is :zoom(_) and @written(column, scope) is some(own) {
+      result.has_own(column) and identical(result.rule(column), own)
+    } else {
+      not result.has_own(column) and identical(some(result.rule(column)), @written(column, :shared))
+    }
+  }
+
   Entry {
     id: @id,
     name: @name,
@@ -103,6 +127,15 @@ fn Row.relies_on_any(self, others: [Row]) -> Bool { others.any(other => @relies_
 
 // Where a surface is along the axis. The image plane comes just after the last row.
 pub fn place_of(rows: [Row], id: SurfaceId) -> Size {
+  claim succeeds == has_surface(rows, id)
+  claim if succeeds {
+    if id == image_plane {
+      result == rows.size
+    } else {
+      result < rows.size and rows[result].id == id
+    }
+  }
+
   if id == image_plane { return rows.size }
   rows.find_where(row => row.id == id) else fail Refusal.unknown_surface(id)
 }
@@ -156,8 +189,16 @@ pub fn fits(rows: [Row], site: Site, rule: Rule) -> Bool {
   }
 }
 
+pub spec fn has_row(rows: [Row], id: SurfaceId) -> Bool {
+  any row in rows { row.id == id }
+}
+
 pub spec fn has_surface(rows: [Row], id: SurfaceId) -> Bool {
-  id == image_plane or any row in rows { row.id == id }
+  id == image_plane or has_row(rows, id)
+}
+
+pub spec fn is_free_name(rows: [Row], id: SurfaceId, name: Str) -> Bool {
+  not name.is_blank() and every row in rows { row.id == id or row.name != name }
 }
 
 pub spec fn ids_are_distinct(rows: [Row]) -> Bool {

@@ -71,6 +71,14 @@ pub fn Entry.rule(self, column: Column) -> Rule {
   }
 }
 
+pub spec fn Entry.has_own(self, column: Column) -> Bool {
+  match column {
+    :curvature => @has_own_curvature
+    :gap => @has_own_gap
+    :material => @has_own_material
+  }
+}
+
 pub fn CurvatureRule.names(self, id: SurfaceId) -> Bool {
   match self {
     :fixed(_) => false

@@ -9,6 +9,14 @@ pub type Scope = shared | zoom(ZoomId)
 // A zoom setting uses its own rule if it has one, and otherwise the shared rule.
 pub data Cell<R: Owned + Copy> { shared: R, own: Map<ZoomId, R> = Map() }
 
+// The rule that was written for just this scope, if any.
+pub spec fn Cell.written(self, scope: Scope) -> R? {
+  match scope {
+    :shared => @shared
+    :zoom(zoom) => @own.get(zoom)
+  }
+}
+
 pub fn Cell.rule(self, scope: Scope) -> R {
   if scope is :zoom(zoom) and @own.get(zoom) is some(own) { own } else { @shared }
 }
