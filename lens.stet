@@ -20,6 +20,14 @@ pub type Lens { rows: List<Row>, zooms: List<ZoomId>, next_surface: Int, next_zo
   claim every method { @next_surface >= old @next_surface }
   // **No broken links.**
   claim links_are_whole(@rows)
+  // **Zooms are separate.** An id only ever stands for one setting, and no rule outlives its
+  // setting.
+  claim @zooms.size > 0
+  claim every zoom in @zooms { zoom.number < @next_zoom and @zooms.count_of(zoom) == 1 }
+  claim every method { @next_zoom >= old @next_zoom }
+  claim every row in @rows {
+    every zoom: ZoomId { @zooms.has(zoom) or not row.has_own(zoom) }
+  }
   // Editing the surfaces never adds or drops a zoom setting.
   claim every method except [add_zoom, remove_zoom] { @zooms == old @zooms }
   // **A refused edit changes nothing.**
@@ -197,6 +205,16 @@ export fn Lens.clear_own(edit self, surface: SurfaceId, column: Column, zoom: Zo
 
 // Adds a zoom setting that starts with the same rules as another.
 export fn Lens.add_zoom(edit self, like: ZoomId) -> ZoomId fails Refusal {
+  claim succeeds == (old @zooms).has(like)
+  claim if succeeds { @zooms == old @zooms + [result] }
+
+  // **Zooms are separate.** The id has never been used, and no other setting changes.
+  claim if succeeds { old @next_zoom <= result.number < @next_zoom }
+  claim if succeeds { differ_only_in(result, self, old self) }
+  claim if succeeds {
+    every row in @rows { identical(row.entry(:zoom(result)), row.entry(:zoom(like))) }
+  }
+
   @check_zoom(like)
   zoom = ZoomId { number: @next_zoom }
   @next_zoom += 1
@@ -207,12 +225,16 @@ export fn Lens.add_zoom(edit self, like: ZoomId) -> ZoomId fails Refusal {
 
 // Deletes a zoom setting and its own rules.
 export fn Lens.remove_zoom(edit self, zoom: ZoomId) fails Refusal {
+  claim succeeds == ((old @zooms).has(zoom) and old @zooms.size > 1)
+  claim if succeeds { @zooms == (old @zooms).filter(other => other != zoom) }
+
+  // **Zooms are separate.**
+  claim differ_only_in(zoom, self, old self)
+
   @check_zoom(zoom)
   if @zooms.size == 1 { fail :last_zoom }
   @zooms.retain(other => other != zoom)
-  for edit row in @rows {
-    for column in Column.all { row.clear_own(column, zoom) }
-  }
+  for edit row in @rows { row.clear_all_own(zoom) }
 }
 
 fn Lens.check_zoom(self, zoom: ZoomId) {
@@ -243,9 +265,9 @@ spec fn rewrites_one(
   }
 }
 
-// Two lenses have the same zoom settings, and the same rules in each but this one.
+// Two lenses have the same shared rules, and the same rules in each zoom setting but this one.
 spec fn differ_only_in(zoom: ZoomId, a: Lens, b: Lens) -> Bool {
-  a.zooms == b.zooms and a.rows.size == b.rows.size and every at in 0..a.rows.size {
+  a.rows.size == b.rows.size and every at in 0..a.rows.size {
     every scope: Scope {
       scope == :zoom(zoom) or identical(a.rows[at].entry(scope), b.rows[at].entry(scope))
     }

@@ -77,7 +77,17 @@ pub fn Row.clear_own(edit self, column: Column, zoom: ZoomId) {
   }
 }
 
+pub fn Row.clear_all_own(edit self, zoom: ZoomId) {
+  claim every id: SurfaceId { (old self).relies_on(id) or not @relies_on(id) }
+
+  @curvature.clear_own(zoom)
+  @gap.clear_own(zoom)
+  @material.clear_own(zoom)
+}
+
 pub fn Row.copy_own(edit self, from: ZoomId, to: ZoomId) {
+  claim every id: SurfaceId { (old self).relies_on(id) or not @relies_on(id) }
+
   @curvature.copy_own(from, to)
   @gap.copy_own(from, to)
   @material.copy_own(from, to)
