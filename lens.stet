@@ -4,8 +4,9 @@ import ./core/flip { flipped }
 import ./core/prescription { Prescription }
 import ./core/refusal { Refusal }
 import ./core/rows {
-  Row, Site, check_name, check_rule, dependents, has_row, ids_are_distinct, is_free_name,
-  links_are_whole, names_relying_on, place_of, range_of, row_of,
+  Row, Site, check_name, check_rule, dependents, has_row, ids_are_distinct, is_allowed,
+  is_free_name, links_are_whole, names_relying_on, place_of, range_of, reused_rules_stay_sound,
+  row_of, rules_make_sense,
 }
 import ./core/rules { Column, Entry, Rule, Surface, SurfaceId, air, image_plane, object }
 import ./core/zooms { Scope, ZoomId }
@@ -20,6 +21,8 @@ pub type Lens { rows: List<Row>, zooms: List<ZoomId>, next_surface: Int, next_zo
   claim every method { @next_surface >= old @next_surface }
   // **No broken links.**
   claim links_are_whole(@rows)
+  // **Solves hold.** A solved gap stays inside its length, or in front of its focus.
+  claim rules_make_sense(@rows)
   // **Zooms are separate.** An id only ever stands for one setting, and no rule outlives its
   // setting.
   claim @zooms.size > 0
@@ -88,6 +91,9 @@ export fn Lens.resolve(self, zoom: ZoomId) -> Prescription fails Refusal {
 
 // Adds a surface in front of another, or in front of the image plane.
 export fn Lens.insert(edit self, before: SurfaceId, surface: Surface) -> SurfaceId fails Refusal {
+  claim succeeds
+    == (place_of(old @rows, before) returns place and may_insert(old self, place, surface))
+
   // **Links stay put.** Every other row is exactly as it was.
   claim if succeeds {
     added = place_of(old @rows, before)
@@ -168,6 +174,11 @@ export fn Lens.rename(edit self, surface: SurfaceId, name: Str) fails Refusal {
 // setting that hasn't its own.
 export fn Lens.set(edit self, surface: SurfaceId, rule: Rule, scope: Scope = :shared)
     fails Refusal {
+  claim succeeds
+    == (@has_scope(scope) and any place, row in old @rows {
+      row.id == surface and is_allowed(old @rows, Site.of_row(place), rule)
+    })
+
   claim if succeeds {
     any row in @rows {
       row.id == surface and identical(row.entry(scope).rule(rule.column()), rule)
@@ -201,6 +212,7 @@ export fn Lens.clear_own(edit self, surface: SurfaceId, column: Column, zoom: Zo
   @check_zoom(zoom)
   at = row_of(@rows, surface)
   @rows[at].clear_own(column, zoom)
+  proof reused_rules_stay_sound(old @rows, @rows, :shared)
 }
 
 // Adds a zoom setting that starts with the same rules as another.
@@ -220,6 +232,7 @@ export fn Lens.add_zoom(edit self, like: ZoomId) -> ZoomId fails Refusal {
   @next_zoom += 1
   @zooms.push(zoom)
   for edit row in @rows { row.copy_own(like, zoom) }
+  proof reused_rules_stay_sound(old @rows, @rows, :zoom(like))
   zoom
 }
 
@@ -235,6 +248,7 @@ export fn Lens.remove_zoom(edit self, zoom: ZoomId) fails Refusal {
   if @zooms.size == 1 { fail :last_zoom }
   @zooms.retain(other => other != zoom)
   for edit row in @rows { row.clear_all_own(zoom) }
+  proof reused_rules_stay_sound(old @rows, @rows, :shared)
 }
 
 fn Lens.check_zoom(self, zoom: ZoomId) {
@@ -243,6 +257,16 @@ fn Lens.check_zoom(self, zoom: ZoomId) {
 
 spec fn Lens.has_scope(self, scope: Scope) -> Bool {
   if scope is :zoom(zoom) { @zooms.has(zoom) } else { true }
+}
+
+spec fn may_insert(design: Lens, place: Size, surface: Surface) -> Bool {
+  site = Site { is_object: false, gap_end: place }
+  place > 0
+    and not surface.name.is_blank()
+    and design.rows.all(row => row.name != surface.name)
+    and is_allowed(design.rows, site, :curvature(surface.curvature))
+    and is_allowed(design.rows, site, :gap(surface.gap))
+    and is_allowed(design.rows, site, :material(surface.material))
 }
 
 // One cell now has this rule, or none, for one scope. All else is as it was.
@@ -255,23 +279,17 @@ spec fn rewrites_one(
   rule: Rule?,
 ) -> Bool {
   after.size == before.size and every at, row in before {
-    after[at].id == row.id and after[at].name == row.name and every other_column: Column {
-      every other_scope: Scope {
-        is_edited = row.id == surface and other_column == column and other_scope == scope
-        expected = if is_edited { rule } else { row.written(other_column, other_scope) }
-        identical(after[at].written(other_column, other_scope), expected)
-      }
+    if row.id == surface {
+      after[at].rewrites(row, column, scope, rule)
+    } else {
+      identical(after[at], row)
     }
   }
 }
 
 // Two lenses have the same shared rules, and the same rules in each zoom setting but this one.
 spec fn differ_only_in(zoom: ZoomId, a: Lens, b: Lens) -> Bool {
-  a.rows.size == b.rows.size and every at in 0..a.rows.size {
-    every scope: Scope {
-      scope == :zoom(zoom) or identical(a.rows[at].entry(scope), b.rows[at].entry(scope))
-    }
-  }
+  a.rows.size == b.rows.size and every at, row in a.rows { row.differs_only_in(zoom, b.rows[at]) }
 }
 
 // **Zooms are separate.** Such lenses give exactly the same answers for any other setting.

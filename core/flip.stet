@@ -1,8 +1,11 @@
 // Turns a run of surfaces around, and rewrites each rule so that it still describes the same glass.
 
 import ./refusal { Refusal }
-import ./rows { Row, Site, fits, has_surface, links_are_whole }
-import ./rules { CurvatureRule, GapRule, Length, MaterialRule, Pickup, SurfaceId }
+import ./rows {
+  Row, Site, fits, has_surface, ids_are_distinct, links_are_whole, makes_sense, rules_make_sense,
+}
+import ./rules { CurvatureRule, GapRule, Length, MaterialRule, Pickup, SurfaceId, image_plane }
+import ./zooms { Scope }
 
 // The rows as they were before the flip, of which `low..=high` are turned.
 type Flip { rows: [Row], low: Size, high: Size } where low <= high < rows.size
@@ -17,6 +20,9 @@ pub fn flipped(rows: [Row], low: Size, high: Size) -> List<Row> {
   }
 
   claim if succeeds and links_are_whole(rows) { links_are_whole(result) }
+  claim if succeeds and ids_are_distinct(rows) and rules_make_sense(rows) {
+    rules_make_sense(result)
+  }
 
   flip = Flip { rows, low, high }
   var turned = List<Row>()
@@ -26,13 +32,26 @@ pub fn flipped(rows: [Row], low: Size, high: Size) -> List<Row> {
       every row in turned { row.links_into(rows) }
     }
 
+    invariant if rules_make_sense(rows) and ids_are_distinct(rows) {
+      every row in turned { copies_from_rows(row) }
+    }
+
     turned.push(flip.new_row(at))
   }
 
   prove every at, row in rows { turned[mirrored(at, low, high)].id == row.id }
+  prove if ids_are_distinct(rows) { ids_are_distinct(turned) }
 
   var stranded = List<Text>()
   for at, row in turned {
+    invariant if stranded.is_empty() and ids_are_distinct(rows) {
+      every done in 0..at {
+        every scope: Scope {
+          makes_sense(turned, Site.of_row(done), :gap(turned[done].gap.rule(scope)))
+        }
+      }
+    }
+
     if row.gap.any(rule => not fits(turned, Site.of_row(at), :gap(rule))) {
       stranded.push(rows[flip.old_place_of_gap(at)].name)
     }
@@ -46,6 +65,7 @@ pub fn flipped(rows: [Row], low: Size, high: Size) -> List<Row> {
 // since the space behind a surface is in front of it once it's turned.
 fn Flip.new_row(self, at: Size) -> Row {
   claim if links_are_whole(@rows) { result.links_into(@rows) }
+  claim if rules_make_sense(@rows) and ids_are_distinct(@rows) { copies_from_rows(result) }
 
   surface = @rows[mirrored(at, @low, @high)]
   space = @rows[@old_place_of_gap(at)]
@@ -129,4 +149,12 @@ fn mirrored(at: Size, low: Size, high: Int) -> Size {
 // Subtracting keeps a flat surface from showing a curvature of -0.
 fn negated_if(should_negate: Bool, number: F64) -> F64 {
   if should_negate { 0.0 - number } else { number }
+}
+
+// Neither a row's curvature nor its material is copied from the image plane.
+spec fn copies_from_rows(row: Row) -> Bool {
+  every scope: Scope {
+    not row.curvature.rule(scope).names(image_plane)
+      and not row.material.rule(scope).names(image_plane)
+  }
 }

@@ -62,6 +62,8 @@ pub fn Row.entry(self, scope: Scope) -> Entry {
 }
 
 pub fn Row.set(edit self, scope: Scope, rule: Rule) {
+  claim @rewrites(old self, rule.column(), scope, rule)
+
   match rule {
     :curvature(curvature) => @curvature.set(scope, curvature)
     :gap(gap) => @gap.set(scope, gap)
@@ -70,6 +72,9 @@ pub fn Row.set(edit self, scope: Scope, rule: Rule) {
 }
 
 pub fn Row.clear_own(edit self, column: Column, zoom: ZoomId) {
+  claim @reuses(old self, :shared)
+  claim @rewrites(old self, column, :zoom(zoom), none)
+
   match column {
     :curvature => @curvature.clear_own(zoom)
     :gap => @gap.clear_own(zoom)
@@ -78,7 +83,8 @@ pub fn Row.clear_own(edit self, column: Column, zoom: ZoomId) {
 }
 
 pub fn Row.clear_all_own(edit self, zoom: ZoomId) {
-  claim every id: SurfaceId { (old self).relies_on(id) or not @relies_on(id) }
+  claim @reuses(old self, :shared)
+  claim @differs_only_in(zoom, old self) and not @has_own(zoom)
 
   @curvature.clear_own(zoom)
   @gap.clear_own(zoom)
@@ -86,7 +92,8 @@ pub fn Row.clear_all_own(edit self, zoom: ZoomId) {
 }
 
 pub fn Row.copy_own(edit self, from: ZoomId, to: ZoomId) {
-  claim every id: SurfaceId { (old self).relies_on(id) or not @relies_on(id) }
+  claim @reuses(old self, :zoom(from))
+  claim @differs_only_in(to, old self)
 
   @curvature.copy_own(from, to)
   @gap.copy_own(from, to)
@@ -152,6 +159,9 @@ pub fn place_of(rows: [Row], id: SurfaceId) -> Size {
 
 // The index of a surface's row.
 pub fn row_of(rows: [Row], id: SurfaceId) -> Size {
+  claim succeeds == (id != image_plane and has_row(rows, id))
+  claim if succeeds { result < rows.size and rows[result].id == id }
+
   if id == image_plane { fail Refusal.end_of_table }
   place_of(rows, id)
 }
@@ -183,12 +193,22 @@ pub data Site { is_object: Bool, gap_end: Int }
 pub fn Site.of_row(at: Size) -> Site { Site { is_object: at == 0, gap_end: at + 1 } }
 
 pub fn check_rule(rows: [Row], site: Site, rule: Rule) {
+  claim if ids_are_distinct(rows) and site.gap_end <= rows.size {
+    succeeds == is_allowed(rows, site, rule)
+  }
+
   if not rule.has_usable_numbers() { fail Refusal.bad_number }
   if not fits(rows, site, rule) { fail Refusal.misplaced_rule }
 }
 
 // Whether a rule makes sense at a site. Fails if it names an unknown surface.
 pub fn fits(rows: [Row], site: Site, rule: Rule) -> Bool {
+  claim if has_surfaces_for(rows, rule) { succeeds }
+  claim if succeeds and result { has_surfaces_for(rows, rule) }
+  claim if succeeds and ids_are_distinct(rows) and site.gap_end <= rows.size {
+    result == makes_sense(rows, site, rule)
+  }
+
   match rule {
     :curvature(:fixed(_)) | :gap(:fixed(_)) | :material(:fixed(_)) => true
     :curvature(:pickup(pickup)) | :gap(:pickup(pickup)) => place_of(rows, pickup.source) < rows.size
@@ -211,9 +231,10 @@ pub spec fn is_free_name(rows: [Row], id: SurfaceId, name: Str) -> Bool {
   not name.is_blank() and every row in rows { row.id == id or row.name != name }
 }
 
+// No row has another's id, or the image plane's.
 pub spec fn ids_are_distinct(rows: [Row]) -> Bool {
   every i in 0..rows.size {
-    every j in 0..rows.size { i == j or rows[i].id != rows[j].id }
+    rows[i].id != image_plane and every j in 0..rows.size { i == j or rows[i].id != rows[j].id }
   }
 }
 
@@ -225,6 +246,74 @@ pub spec fn Row.links_into(self, rows: [Row]) -> Bool {
 
 pub spec fn links_are_whole(rows: [Row]) -> Bool {
   every row in rows { row.links_into(rows) }
+}
+
+// Whether a rule makes sense at a site, given that the surfaces that it names exist.
+pub spec fn makes_sense(rows: [Row], site: Site, rule: Rule) -> Bool {
+  if rule.needs_row(image_plane) { return false }
+  :gap(gap) = rule else return true
+  (site.is_object or gap is not :infinite) and every at, row in rows {
+    if at < site.gap_end { not gap.ends_at(row.id) } else { not gap.starts_at(row.id) }
+  }
+}
+
+pub spec fn Row.makes_sense_at(self, rows: [Row], site: Site) -> Bool {
+  every scope: Scope {
+    makes_sense(rows, site, :curvature(@curvature.rule(scope)))
+      and makes_sense(rows, site, :gap(@gap.rule(scope)))
+      and makes_sense(rows, site, :material(@material.rule(scope)))
+  }
+}
+
+pub spec fn rules_make_sense(rows: [Row]) -> Bool {
+  every at, row in rows { row.makes_sense_at(rows, Site.of_row(at)) }
+}
+
+// One cell now has this rule, or none, for one scope. The rest of the row is as it was.
+pub spec fn Row.rewrites(self, before: Row, column: Column, scope: Scope, rule: Rule?) -> Bool {
+  @id == before.id and @name == before.name and every other_column: Column {
+    every other_scope: Scope {
+      is_edited = other_column == column and other_scope == scope
+      expected = if is_edited { rule } else { before.written(other_column, other_scope) }
+      identical(@written(other_column, other_scope), expected)
+    }
+  }
+}
+
+// Two rows have the same shared rules, and the same rules in each zoom setting but this one.
+pub spec fn Row.differs_only_in(self, zoom: ZoomId, other: Row) -> Bool {
+  every scope: Scope {
+    scope == :zoom(zoom) or identical(@entry(scope), other.entry(scope))
+  }
+}
+
+// Each of a row's rules is as it was, or is the one that `source` had.
+pub spec fn Row.reuses(self, before: Row, source: Scope) -> Bool {
+  @id == before.id
+    and @curvature.reuses(before.curvature, source)
+    and @gap.reuses(before.gap, source)
+    and @material.reuses(before.material, source)
+}
+
+pub proof fn reused_rules_stay_sound(before: [Row], after: [Row], source: Scope) {
+  require links_are_whole(before), rules_make_sense(before), after.size == before.size
+  require every at, row in after { row.reuses(before[at], source) }
+
+  claim links_are_whole(after), rules_make_sense(after)
+
+  prove every at, row in before { after[at].id == row.id }
+  prove every at, row in after { row.makes_sense_at(before, Site.of_row(at)) }
+}
+
+// Whether an edit may put a rule at a site.
+pub spec fn is_allowed(rows: [Row], site: Site, rule: Rule) -> Bool {
+  rule.has_usable_numbers() and has_surfaces_for(rows, rule) and makes_sense(rows, site, rule)
+}
+
+pub spec fn has_surfaces_for(rows: [Row], rule: Rule) -> Bool {
+  every id: SurfaceId {
+    if rule.needs_row(id) or (rule is :gap(gap) and gap.ends_at(id)) { has_surface(rows, id) }
+  }
 }
 
 pub spec fn names_relying_on(rows: [Row], low: Size, high: Size) -> [Text] {

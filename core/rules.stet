@@ -113,3 +113,23 @@ pub fn Rule.has_usable_numbers(self) -> Bool {
     :gap(:infinite | :focus(_)) | :material(:pickup(_)) => true
   }
 }
+
+// Whether a rule needs a surface to have a row, as the image plane doesn't.
+pub spec fn Rule.needs_row(self, id: SurfaceId) -> Bool {
+  match self {
+    :curvature(:pickup(pickup)) | :gap(:pickup(pickup)) => pickup.source == id
+    :material(:pickup(source)) => source == id
+    :gap(:length(length)) => length.from == id
+    :curvature(:fixed(_)) | :gap(:fixed(_) | :infinite | :focus(_)) | :material(:fixed(_)) => false
+  }
+}
+
+// Whether a solve starts at a surface, which has to be in front of its gap.
+pub spec fn GapRule.starts_at(self, id: SurfaceId) -> Bool {
+  self is :length(length) and length.from == id
+}
+
+// Whether a solve ends at a surface, which has to be behind its gap.
+pub spec fn GapRule.ends_at(self, id: SurfaceId) -> Bool {
+  (self is :length(length) and length.to == id) or (self is :focus(target) and target == id)
+}

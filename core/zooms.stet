@@ -38,7 +38,18 @@ pub fn Cell.copy_own(edit self, from: ZoomId, to: ZoomId) {
 
 // Whether the shared rule, or any zoom setting's own, passes a test.
 pub fn Cell.any<R: Owned + Copy, E>(self, passes: fn(R) -> Bool fails E) -> Bool fails E {
-  passes(@shared) or @own.any((_, rule) => passes(rule))
+  claim if succeeds and not result {
+    every scope: Scope { passes(@rule(scope)) returns false }
+  }
+
+  if passes(@shared) { return true }
+  for _, rule in @own {
+    invariant every zoom, own in @own { _rest.has(zoom) or passes(own) returns false }
+
+    if passes(rule) { return true }
+  }
+
+  false
 }
 
 // Rewrites the shared rule and each zoom setting's own.
@@ -46,8 +57,16 @@ pub fn Cell.map(self, rewrite: fn(R) -> R) -> Cell<R> {
   claim identical(result.shared, rewrite(@shared))
   claim every zoom: ZoomId { result.own.has(zoom) == @own.has(zoom) }
   claim every zoom, rule in result.own { identical(rule, rewrite(@own[zoom])) }
+  claim every scope: Scope { identical(result.rule(scope), rewrite(@rule(scope))) }
 
   var own = copy @own
   for _, edit rule in own { rule = rewrite(rule) }
   Cell { shared: rewrite(@shared), own }
+}
+
+// Each scope's rule is as it was, or is the one that `source` had.
+pub spec fn Cell.reuses(self, before: Cell<R>, source: Scope) -> Bool {
+  every scope: Scope {
+    identical(@rule(scope), before.rule(scope)) or identical(@rule(scope), before.rule(source))
+  }
 }
