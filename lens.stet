@@ -6,9 +6,9 @@ import ./core/refusal { Refusal }
 import ./core/rows {
   Row, Site, check_name, check_rule, dependents, has_row, ids_are_distinct, is_allowed,
   is_free_name, links_are_whole, names_relying_on, place_of, range_of, reused_rules_stay_sound,
-  row_of, rules_make_sense,
+  row_of, rules_make_sense, sound_rows_give_a_table,
 }
-import ./core/rules { Column, Entry, Rule, Surface, SurfaceId, air, image_plane, object }
+import ./core/rules { Column, Entry, Rule, Surface, SurfaceId, air, image_plane, is_table, object }
 import ./core/zooms { Scope, ZoomId }
 
 // The object's row comes first, and then the surfaces in the order that light meets them.
@@ -74,6 +74,7 @@ export fn Lens.zoom_ids(self) -> [ZoomId] { @zooms }
 export fn Lens.entries(self, scope: Scope) -> List<Entry> fails Refusal {
   claim succeeds == @has_scope(scope)
   claim if succeeds { identical(result, @rows.map(row => row.entry(scope))) }
+  claim if succeeds { is_table(result) } by { sound_rows_give_a_table(@rows, scope, result) }
 
   if scope is :zoom(zoom) { @check_zoom(zoom) }
   @rows.map(row => row.entry(scope))

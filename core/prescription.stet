@@ -1,7 +1,7 @@
 // What the caller gets back to draw and optimize: a table with every rule replaced by its value.
 
 import ./paraxial
-import ./rules { Column, Entry, SurfaceId }
+import ./rules { Column, Entry, SurfaceId, is_table }
 import ./solver { Solution, is_copy, solve }
 import ./values { CellId, Fault, Sheet, Value, unblamed_overflow }
 
@@ -31,6 +31,8 @@ pub data Prescription {
 }
 
 pub fn Prescription.of(entries: [Entry]) -> Prescription {
+  proved require is_table(entries)
+
   // **No stale numbers.**
   claim result.surfaces.size == entries.size
   claim every row, entry in entries {

@@ -3,6 +3,7 @@
 import ./refusal { Refusal }
 import ./rules {
   Column, CurvatureRule, Entry, GapRule, MaterialRule, Rule, Surface, SurfaceId, image_plane,
+  is_table, links_are_placed, place_in,
 }
 import ./zooms { Cell, Scope, ZoomId }
 
@@ -303,6 +304,23 @@ pub proof fn reused_rules_stay_sound(before: [Row], after: [Row], source: Scope)
 
   prove every at, row in before { after[at].id == row.id }
   prove every at, row in after { row.makes_sense_at(before, Site.of_row(at)) }
+}
+
+pub proof fn sound_rows_give_a_table(rows: [Row], scope: Scope, entries: [Entry]) {
+  require rows.size > 0, ids_are_distinct(rows), links_are_whole(rows), rules_make_sense(rows)
+  require entries.size == rows.size,
+    every at, entry in entries { identical(entry, rows[at].entry(scope)) }
+
+  claim is_table(entries)
+
+  prove every at, row in rows { entries[at].id == row.id and place_in(entries, row.id) == at }
+  prove every at, entry in entries {
+    every column: Column { links_are_placed(entries, at, entry.rule(column)) }
+  } by {
+    prove every id in links_in(entry) { rows[at].relies_on(id) }
+    prove has_surfaces_for(rows, entry.rule(column))
+    prove makes_sense(rows, Site.of_row(at), entry.rule(column))
+  }
 }
 
 // Whether an edit may put a rule at a site.

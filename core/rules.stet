@@ -133,3 +133,33 @@ pub spec fn GapRule.starts_at(self, id: SurfaceId) -> Bool {
 pub spec fn GapRule.ends_at(self, id: SurfaceId) -> Bool {
   (self is :length(length) and length.to == id) or (self is :focus(target) and target == id)
 }
+
+// Where a surface is along the axis. The image plane comes just after the last entry.
+pub spec fn place_in(entries: [Entry], id: SurfaceId) -> Int {
+  entries.find_where(entry => entry.id == id) else entries.size
+}
+
+pub spec fn has_place(entries: [Entry], id: SurfaceId) -> Bool {
+  id == image_plane or place_in(entries, id) < entries.size
+}
+
+// What the solver relies on in a zoom setting's entries.
+pub spec fn is_table(entries: [Entry]) -> Bool {
+  entries.size > 0 and every row, entry in entries {
+    entry.id != image_plane
+      and place_in(entries, entry.id) == row
+      and every column: Column { links_are_placed(entries, row, entry.rule(column)) }
+  }
+}
+
+pub spec fn links_are_placed(entries: [Entry], row: Int, rule: Rule) -> Bool {
+  match rule {
+    :curvature(:fixed(_)) | :gap(:fixed(_) | :infinite) | :material(:fixed(_)) => true
+    :curvature(:pickup(pickup)) | :gap(:pickup(pickup)) =>
+      place_in(entries, pickup.source) < entries.size
+    :material(:pickup(source)) => place_in(entries, source) < entries.size
+    :gap(:length(length)) => has_place(entries, length.to)
+      and place_in(entries, length.from) <= row < place_in(entries, length.to)
+    :gap(:focus(target)) => has_place(entries, target) and row < place_in(entries, target)
+  }
+}

@@ -1,8 +1,10 @@
 // Works out the value of every cell in one zoom setting, each after the cells that it reads.
 
-import graph { Graph }
+import ./order { Inputs, steps_for }
 import ./paraxial
-import ./rules { Column, Entry, Length, Pickup, SurfaceId, image_plane }
+import ./rules {
+  Column, Entry, Length, Pickup, SurfaceId, has_place, image_plane, is_table, place_in,
+}
 import ./values { CellId, Fault, Sheet, Value, cell_at, locate }
 
 pub data Solution {
@@ -13,8 +15,16 @@ pub data Solution {
 
 // A zoom setting's rules, with the place of each surface that they can name.
 type Table { entries: [Entry], places: Map<SurfaceId, Size> }
+  claim is_table(@entries)
+  claim every id: SurfaceId {
+    if has_place(@entries, id) {
+      @places.get(id) is some(place) and place == place_in(@entries, id)
+    }
+  }
 
 pub fn solve(entries: [Entry]) -> Solution {
+  proved require is_table(entries)
+
   // **No stale numbers.**
   claim result.sheet.cells.size == 3 * entries.size
   claim copies_are_current(entries, result.sheet)
@@ -23,22 +33,20 @@ pub fn solve(entries: [Entry]) -> Solution {
   var sheet = Sheet.new(entries.size)
   var materials: List<Text?> = List.filled(entries.size, none)
 
-  inputs =
-    Graph.filled_by(sheet.cells.size, (edit edges, cell) => table.add_inputs(edit edges, cell))
-  components = inputs.strongly_connected_components()
-  for cell in components.order {
+  inputs = List.filled_by(sheet.cells.size, cell => table.inputs(cell))
+  for step in steps_for(inputs) {
     invariant sheet.cells.size == 3 * entries.size
     invariant copies_are_current(entries, sheet)
 
-    (row, column) = locate(cell)
+    (row, column) = locate(step.cell)
     id = CellId { surface: entries[row].id, column }
-    if inputs.is_on_cycle(components, cell) {
-      sheet.fill(cell, :unresolved(Fault { cause: :circular, origin: id }))
+    if step.is_circular {
+      sheet.fill(step.cell, :unresolved(Fault { cause: :circular, origin: id }))
       continue
     }
 
     value = table.evaluate(sheet, row, column) catch fault { :unresolved(fault) }
-    sheet.fill(cell, value.blaming(id))
+    sheet.fill(step.cell, value.blaming(id))
     if column is :material { materials[row] = table.material_name(materials, row) }
   }
 
@@ -46,10 +54,9 @@ pub fn solve(entries: [Entry]) -> Solution {
 }
 
 fn Table.new(entries: [Entry]) -> Table {
+  proved require is_table(entries)
+
   claim identical(result.entries, entries)
-  claim every id, place in result.places {
-    place == entries.size or (place < entries.size and entries[place].id == id)
-  }
 
   var places = Map<SurfaceId, Size>()
   for row, entry in entries { places[entry.id] = row }
@@ -61,24 +68,29 @@ fn Table.place(self, id: SurfaceId) -> Size {
   @places.get(id) else panic("a rule only names surfaces that are in the table")
 }
 
-// Adds an edge to each cell that `evaluate` reads for this one.
-fn Table.add_inputs(self, edit edges: Graph, cell: Size) {
+// The cells that `evaluate` reads for this one.
+fn Table.inputs(self, cell: Size) -> Inputs {
+  proved require cell < 3 * @entries.size
+
+  claim result.to <= 3 * @entries.size
+
   (row, column) = locate(cell)
   match @entries[row].rule(column) {
-    :curvature(:fixed(_)) | :gap(:fixed(_) | :infinite) | :material(:fixed(_)) => {}
+    :curvature(:fixed(_)) | :gap(:fixed(_) | :infinite) | :material(:fixed(_)) => Inputs {}
     :curvature(:pickup(pickup)) | :gap(:pickup(pickup)) =>
-      edges.add(cell_at(@place(pickup.source), column))
-    :material(:pickup(source)) => edges.add(cell_at(@place(source), column))
-    :gap(:length(length)) => {
-      for other in @place(length.from)..@place(length.to) {
-        if other != row { edges.add(cell_at(other, :gap)) }
-      }
+      Inputs.just(cell_at(@place(pickup.source), column))
+    :material(:pickup(source)) => Inputs.just(cell_at(@place(source), column))
+    :gap(:length(length)) => Inputs {
+      from: cell_at(@place(length.from), :gap),
+      to: cell_at(@place(length.to), :curvature),
+      column,
+      skipped: cell,
     }
-    :gap(:focus(target)) => {
-      // This starts after the object's curvature, which bends no ray.
-      for other in cell_at(0, :gap)..cell_at(@place(target), :curvature) {
-        if other != cell { edges.add(other) }
-      }
+    // This starts after the object's curvature, which bends no ray.
+    :gap(:focus(target)) => Inputs {
+      from: cell_at(0, :gap),
+      to: cell_at(@place(target), :curvature),
+      skipped: cell,
     }
   }
 }

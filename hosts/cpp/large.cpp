@@ -37,8 +37,27 @@ static void run_relay(int stages, bool solves_each_stage, int repeats) {
               solves_each_stage ? stages : 1, spent.count() / repeats);
 }
 
+// Each gap copies the one behind it, so the search for an order goes as deep as the table is long.
+static void run_chain(int rows) {
+  Lens design;
+  auto last = design.insert(image_plane, {"0", 0.0, 1.0});
+  auto first = last;
+  for (int row = 1; row < rows; row++) {
+    first = design.insert(first, {std::to_string(row), 0.0, Pickup{first, 1, 1}});
+  }
+  if (design.resolve(design.zooms()[0]).surfaces[1].gap.number != rows) {
+    throw std::logic_error("the chain of copies is wrong");
+  }
+
+  design.set_gap(last, Pickup{first});
+  if (design.resolve(design.zooms()[0]).faults.size() != static_cast<std::size_t>(rows)) {
+    throw std::logic_error("not all of the circle is reported");
+  }
+}
+
 int main() {
   run_relay(20, false, 10000);
   run_relay(10000, false, 3);
   run_relay(1000, true, 3);
+  run_chain(10000);
 }
