@@ -1,5 +1,8 @@
 // An editable table of lens surfaces, whose values may be linked to others or solved.
 
+// A panic would end the designer's whole program.
+must not panic
+
 import ./core/flip { flipped }
 import ./core/prescription { Prescription }
 import ./core/refusal { Refusal }
@@ -86,6 +89,7 @@ export fn Lens.resolve(self, zoom: ZoomId) -> Prescription fails Refusal {
   // **No stale numbers.** The answer is for this setting's rules, as they are now.
   claim succeeds == @zooms.has(zoom)
   claim if succeeds { identical(result, Prescription.of(@entries(:zoom(zoom)))) }
+  claim terminates
 
   Prescription.of(@entries(:zoom(zoom)))
 }
@@ -116,6 +120,7 @@ export fn Lens.insert(edit self, before: SurfaceId, surface: Surface) -> Surface
 
   at = place_of(@rows, before)
   if at == 0 { fail :end_of_table }
+  if @next_surface == Int.max_value() { fail :out_of_ids }
 
   id = SurfaceId { number: @next_surface }
   site = Site { is_object: false, gap_end: at }
@@ -218,7 +223,7 @@ export fn Lens.clear_own(edit self, surface: SurfaceId, column: Column, zoom: Zo
 
 // Adds a zoom setting that starts with the same rules as another.
 export fn Lens.add_zoom(edit self, like: ZoomId) -> ZoomId fails Refusal {
-  claim succeeds == (old @zooms).has(like)
+  claim succeeds == ((old @zooms).has(like) and old @next_zoom < Int.max_value())
   claim if succeeds { @zooms == old @zooms + [result] }
 
   // **Zooms are separate.** The id has never been used, and no other setting changes.
@@ -229,6 +234,8 @@ export fn Lens.add_zoom(edit self, like: ZoomId) -> ZoomId fails Refusal {
   }
 
   @check_zoom(like)
+  if @next_zoom == Int.max_value() { fail :out_of_ids }
+
   zoom = ZoomId { number: @next_zoom }
   @next_zoom += 1
   @zooms.push(zoom)
@@ -263,6 +270,7 @@ spec fn Lens.has_scope(self, scope: Scope) -> Bool {
 spec fn may_insert(design: Lens, place: Size, surface: Surface) -> Bool {
   site = Site { is_object: false, gap_end: place }
   place > 0
+    and design.next_surface < Int.max_value()
     and not surface.name.is_blank()
     and design.rows.all(row => row.name != surface.name)
     and is_allowed(design.rows, site, :curvature(surface.curvature))

@@ -64,6 +64,8 @@ pub fn flipped(rows: [Row], low: Size, high: Size) -> List<Row> {
 // The row that ends up at an index. A gap and its material move together, and not with a surface,
 // since the space behind a surface is in front of it once it's turned.
 fn Flip.new_row(self, at: Size) -> Row {
+  proved require at < @rows.size
+
   claim if links_are_whole(@rows) { result.links_into(@rows) }
   claim if rules_make_sense(@rows) and ids_are_distinct(@rows) { copies_from_rows(result) }
 
@@ -143,7 +145,9 @@ fn Flip.swap_faces(self, id: SurfaceId) -> SurfaceId {
 
 // Where an index goes when `low..=high` is reversed.
 fn mirrored(at: Size, low: Size, high: Int) -> Size {
-  if low <= at <= high { low + high - at } else { at }
+  proved require high <= Size.largest()
+
+  if low <= at <= high { high - (at - low) } else { at }
 }
 
 // Subtracting keeps a flat surface from showing a curvature of -0.

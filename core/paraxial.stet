@@ -17,11 +17,17 @@ const axial_ray = Ray { height: 0.0, slope: 1.0 }
 
 // Crosses the gap that follows a row's surface.
 fn Ray.travel(edit self, sheet: Sheet, row: Size) {
+  proved require sheet.has(row, :gap), sheet.has(row, :material)
+
   @height += @slope * sheet.number(row, :gap) / sheet.number(row, :material)
 }
 
 // Passes through a row's surface, whose power is the same from either side.
 fn Ray.refract(edit self, sheet: Sheet, row: Size) {
+  proved require sheet.has(row - 1, :material),
+    sheet.has(row, :curvature),
+    sheet.has(row, :material)
+
   index_step = sheet.number(row, :material) - sheet.number(row - 1, :material)
   bend = @height * sheet.number(row, :curvature) * index_step
   @slope -= bend
@@ -30,6 +36,8 @@ fn Ray.refract(edit self, sheet: Sheet, row: Size) {
 
 // Takes a ray that has arrived at the first surface on through the surface in row `last`.
 fn Ray.pass_through(edit self, sheet: Sheet, last: Size) {
+  proved require has_front(sheet, last)
+
   for row in 1..=last {
     if row > 1 { @travel(sheet, row - 1) }
     @refract(sheet, row)
@@ -45,6 +53,8 @@ fn Ray.distance_to_fall(self, height: F64, index: F64) -> Value {
 
 // The effective focal length, which is 1 / power.
 pub fn focal_length(sheet: Sheet) -> Value {
+  proved require sheet.is_full()
+
   var ray = parallel_ray
   ray.pass_through(sheet, sheet.row_count() - 1)
   ray.distance_to_fall(parallel_ray.height, 1.0)
@@ -52,6 +62,8 @@ pub fn focal_length(sheet: Sheet) -> Value {
 
 // How far behind a row's surface the object is imaged by the surfaces up to that one.
 pub fn image_distance(sheet: Sheet, row: Size) -> Value {
+  proved require has_front(sheet, row)
+
   if row == 0 { return :known(0.0) }
 
   var ray = axial_ray
@@ -63,6 +75,8 @@ pub fn image_distance(sheet: Sheet, row: Size) -> Value {
 // The gap after a row's surface that focuses the object on the surface at `target`. The surfaces in
 // front of the gap form an image, which has to lie where those behind it need their object.
 pub fn focusing_gap(sheet: Sheet, row: Size, target: Size) -> Value {
+  proved require has_front(sheet, row), has_rows(sheet, row + 1, target)
+
   to_image = image_distance(sheet, row).number()
   from_object = object_distance(sheet, row, target).number()
   if to_image.is_finite() and from_object.is_finite() { return Value.of(to_image + from_object) }
@@ -71,6 +85,8 @@ pub fn focusing_gap(sheet: Sheet, row: Size, target: Size) -> Value {
 
 // How far in front of the end of a row's gap an object has to be, to be in focus at `target`.
 fn object_distance(sheet: Sheet, row: Size, target: Size) -> Value {
+  proved require sheet.has(row, :material), has_rows(sheet, row + 1, target)
+
   var ray = axial_ray
   for behind in reverse row + 1..target {
     ray.travel(sheet, behind)
@@ -78,4 +94,17 @@ fn object_distance(sheet: Sheet, row: Size, target: Size) -> Value {
   }
 
   ray.distance_to_fall(ray.height, sheet.number(row, :material))
+}
+
+// Whether all is worked out that light meets, from the object until it has passed a row's surface.
+pub spec fn has_front(sheet: Sheet, last: Int) -> Bool {
+  sheet.has(0, :material) and every row in 1..=last {
+    sheet.has(row - 1, :gap) and sheet.has(row, :curvature) and sheet.has(row, :material)
+  }
+}
+
+pub spec fn has_rows(sheet: Sheet, from: Int, to: Int) -> Bool {
+  every row in from..to {
+    sheet.has(row, :curvature) and sheet.has(row, :gap) and sheet.has(row, :material)
+  }
 }

@@ -71,6 +71,8 @@ pub fn Prescription.of(entries: [Entry]) -> Prescription {
 
 // The faults of the cells that are themselves to blame.
 fn faults_in(entries: [Entry], sheet: Sheet) -> List<Fault> {
+  proved require sheet.is_full(), sheet.row_count() == entries.size
+
   var faults = List<Fault>()
   for row, entry in entries {
     for column in Column.all {
@@ -84,6 +86,10 @@ fn faults_in(entries: [Entry], sheet: Sheet) -> List<Fault> {
 
 // The position of each row's surface, and then the image plane's.
 fn positions_in(sheet: Sheet) -> List<Value> {
+  proved require sheet.is_full()
+
+  claim result.size == sheet.row_count() + 1
+
   object_gap = sheet.value(0, :gap)
   object_position = if object_gap is :known(gap) { Value.of(-gap) } else { object_gap }
 
@@ -96,6 +102,8 @@ fn positions_in(sheet: Sheet) -> List<Value> {
 }
 
 fn image_position_in(sheet: Sheet, positions: [Value]) -> Value {
+  proved require sheet.is_full(), positions.size == sheet.row_count() + 1
+
   last = sheet.row_count() - 1
   distance = paraxial.image_distance(sheet, last) catch fault { :unresolved(fault) }
   advance(positions[last], distance)

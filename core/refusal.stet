@@ -20,6 +20,8 @@ pub type Refusal =
   // The names of the surfaces whose solved gaps a flip would move out of a length, or behind a
   // focus.
   | breaks_solves(List<Text>)
+  // The lens has given out all of its 2^63 ids for surfaces, or for zoom settings.
+  | out_of_ids
 
 pub Refusal is Shown {
   fn text(self) -> Text { @message() }
@@ -39,5 +41,6 @@ export fn Refusal.message(self) -> Text {
     :misplaced_rule => "that rule makes no sense in that row"
     :in_use(names) => "can't delete what these surfaces rely on: {names.join(", ")}"
     :breaks_solves(names) => "the flip would break the solves of: {names.join(", ")}"
+    :out_of_ids => "the lens has no ids left"
   }
 }

@@ -3,7 +3,8 @@
 import ./order { Inputs, steps_for }
 import ./paraxial
 import ./rules {
-  Column, Entry, Length, Pickup, SurfaceId, has_place, image_plane, is_table, place_in,
+  Column, Entry, Length, Pickup, SurfaceId, has_place, image_plane, is_table, links_are_placed,
+  place_in,
 }
 import ./values { CellId, Fault, Sheet, Value, cell_at, locate }
 
@@ -27,6 +28,7 @@ pub fn solve(entries: [Entry]) -> Solution {
 
   // **No stale numbers.**
   claim result.sheet.cells.size == 3 * entries.size
+  claim result.sheet.is_full(), result.materials.size == entries.size
   claim copies_are_current(entries, result.sheet)
 
   table = Table.new(entries)
@@ -34,7 +36,12 @@ pub fn solve(entries: [Entry]) -> Solution {
   var materials: List<Text?> = List.filled(entries.size, none)
 
   inputs = List.filled_by(sheet.cells.size, cell => table.inputs(cell))
-  for step in steps_for(inputs) {
+  steps = steps_for(inputs)
+  for turn, step in steps {
+    invariant every other, each in steps {
+      (sheet.cells.get(each.cell) is some(some(_))) == (other < turn)
+    }
+
     invariant sheet.cells.size == 3 * entries.size
     invariant copies_are_current(entries, sheet)
 
@@ -43,6 +50,16 @@ pub fn solve(entries: [Entry]) -> Solution {
     if step.is_circular {
       sheet.fill(step.cell, :unresolved(Fault { cause: :circular, origin: id }))
       continue
+    }
+
+    prove every other in 0..entries.size {
+      every kind: Column {
+        if needs(entries, row, column, other, kind) { sheet.has(other, kind) }
+      }
+    } by {
+      prove if needs(entries, row, column, other, kind) {
+        order.reads(inputs, step.cell, 3 * other + Int(kind))
+      }
     }
 
     value = table.evaluate(sheet, row, column) catch fault { :unresolved(fault) }
@@ -65,6 +82,10 @@ fn Table.new(entries: [Entry]) -> Table {
 }
 
 fn Table.place(self, id: SurfaceId) -> Size {
+  proved require has_place(@entries, id)
+
+  claim result == place_in(@entries, id)
+
   @places.get(id) else panic("a rule only names surfaces that are in the table")
 }
 
@@ -73,6 +94,10 @@ fn Table.inputs(self, cell: Size) -> Inputs {
   proved require cell < 3 * @entries.size
 
   claim result.to <= 3 * @entries.size
+  claim every input: Size {
+    result.has(input)
+      == needs(@entries, locate(cell).0, locate(cell).1, locate(input).0, locate(input).1)
+  }
 
   (row, column) = locate(cell)
   match @entries[row].rule(column) {
@@ -97,6 +122,8 @@ fn Table.inputs(self, cell: Size) -> Inputs {
 
 // Fails with the fault of an input that's unresolved.
 fn Table.evaluate(self, sheet: Sheet, row: Size, column: Column) -> Value {
+  proved require row < @entries.size, has_inputs(@entries, sheet, row, column)
+
   claim if succeeds
       and result is :known(number)
       and @entries[row].rule(column) is :curvature(:pickup(pickup)) | :gap(:pickup(pickup)) {
@@ -117,6 +144,11 @@ fn Table.evaluate(self, sheet: Sheet, row: Size, column: Column) -> Value {
 
 // What the other gaps leave of a length for this row's.
 fn Table.remainder(self, sheet: Sheet, row: Size, length: Length) -> Value {
+  proved require links_are_placed(@entries, row, :gap(:length(length)))
+  proved require every other in place_in(@entries, length.from)..place_in(@entries, length.to) {
+    other == row or sheet.has(other, :gap)
+  }
+
   var rest = length.total
   for other in @place(length.from)..@place(length.to) {
     if other != row { rest -= sheet.number(other, :gap) }
@@ -126,6 +158,8 @@ fn Table.remainder(self, sheet: Sheet, row: Size, length: Length) -> Value {
 }
 
 fn Table.material_name(self, names: [Text?], row: Size) -> Text? {
+  proved require row < @entries.size, names.size == @entries.size
+
   match @entries[row].material {
     :fixed(material) => material.name
     :pickup(source) => names[@place(source)]
@@ -151,4 +185,37 @@ spec fn copy_is_current(entries: [Entry], sheet: Sheet, row: Int, column: Column
 
 pub spec fn is_copy(number: F64, pickup: Pickup, source: Value?) -> Bool {
   source is some(:known(original)) and number == pickup.scale * original + pickup.offset
+}
+
+// Whether a cell's rule needs the value of another cell.
+spec fn needs(
+  entries: [Entry],
+  row: Int,
+  column: Column,
+  other_row: Int,
+  other_column: Column,
+) -> Bool {
+  entry = entries.get(row) else return false
+  match entry.rule(column) {
+    :curvature(:fixed(_)) | :gap(:fixed(_) | :infinite) | :material(:fixed(_)) => false
+    :curvature(:pickup(pickup)) | :gap(:pickup(pickup)) =>
+      other_row == place_in(entries, pickup.source) and other_column == column
+    :material(:pickup(source)) => other_row == place_in(entries, source) and other_column == column
+    :gap(:length(length)) => place_in(entries, length.from)
+        <= other_row
+        < place_in(entries, length.to)
+      and other_row != row
+      and other_column is :gap
+    :gap(:focus(target)) => 0 <= other_row < place_in(entries, target)
+      and (other_row, other_column) != (0, :curvature)
+      and (other_row, other_column) != (row, column)
+  }
+}
+
+spec fn has_inputs(entries: [Entry], sheet: Sheet, row: Int, column: Column) -> Bool {
+  every other_row in 0..entries.size {
+    every other_column: Column {
+      if needs(entries, row, column, other_row, other_column) { sheet.has(other_row, other_column) }
+    }
+  }
 }

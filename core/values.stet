@@ -75,15 +75,27 @@ pub fn Sheet.row_count(self) -> Size { @cells.size / Column.all.size }
 
 // A cell is only written once, so nothing that was worked out from it can go stale.
 pub fn Sheet.fill(edit self, cell: Size, value: Value) {
-  require cell < @cells.size and @cells[cell] is none
+  proved require cell < @cells.size and @cells[cell] is none
 
   @cells[cell] = value
 }
 
+pub spec fn Sheet.has(self, row: Int, column: Column) -> Bool {
+  @cells.get(3 * row + Int(column)) is some(some(_))
+}
+
+pub spec fn Sheet.is_full(self) -> Bool {
+  @cells.size >= 3 and every cell in @cells { cell is not none }
+}
+
 pub fn Sheet.value(self, row: Size, column: Column) -> Value {
+  proved require @has(row, column)
+
   @cells[cell_at(row, column)] else panic("a cell is worked out before those that read it")
 }
 
 pub fn Sheet.number(self, row: Size, column: Column) -> F64 fails Fault {
+  proved require @has(row, column)
+
   @value(row, column).number()
 }
