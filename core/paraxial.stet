@@ -1,6 +1,7 @@
 // First-order optics, by tracing rays close to the axis. Each function fails with the fault of the
 // first unresolved cell that it needs.
 
+import /model/optics
 import ./values { Fault, Sheet, Value, unblamed_overflow }
 
 // Rounding leaves light that should be parallel with a tiny slope, which would put its focus at a
@@ -10,7 +11,7 @@ const parallel_tolerance = 1e-12
 
 // `slope` is multiplied by the refractive index, so a flat surface leaves it alone. `bending` is
 // the sum of the sizes of all the changes to it.
-type Ray { height: F64, slope: F64, bending: F64 = 0.0 }
+pub data Ray { height: F64, slope: F64, bending: F64 = 0.0 }
 
 const parallel_ray = Ray { height: 1.0, slope: 0.0 }
 const axial_ray = Ray { height: 0.0, slope: 1.0 }
@@ -38,7 +39,13 @@ fn Ray.refract(edit self, sheet: Sheet, row: Size) {
 fn Ray.pass_through(edit self, sheet: Sheet, last: Size) {
   proved require has_front(sheet, last)
 
+  spec expected = optics.forward(old self, sheet, 1, last)
+  claim if succeeds { identical(expected, :passed(self)) }
+  claim if fails fault { expected == :stopped(fault) }
+
   for row in 1..=last {
+    invariant identical(optics.forward(self, sheet, row, last), expected)
+
     if row > 1 { @travel(sheet, row - 1) }
     @refract(sheet, row)
   }
@@ -55,6 +62,10 @@ fn Ray.distance_to_fall(self, height: F64, index: F64) -> Value {
 pub fn focal_length(sheet: Sheet) -> Value {
   proved require sheet.is_full()
 
+  spec expected = optics.focal_length(sheet)
+  claim if succeeds { identical(result, expected) }
+  claim if fails fault { expected == :unresolved(fault) }
+
   var ray = parallel_ray
   ray.pass_through(sheet, sheet.row_count() - 1)
   ray.distance_to_fall(parallel_ray.height, 1.0)
@@ -63,6 +74,10 @@ pub fn focal_length(sheet: Sheet) -> Value {
 // How far behind a row's surface the object is imaged by the surfaces up to that one.
 pub fn image_distance(sheet: Sheet, row: Size) -> Value {
   proved require has_front(sheet, row)
+
+  spec expected = optics.image_distance(sheet, row)
+  claim if succeeds { identical(result, expected) }
+  claim if fails fault { expected == :unresolved(fault) }
 
   if row == 0 { return :known(0.0) }
 
@@ -77,6 +92,10 @@ pub fn image_distance(sheet: Sheet, row: Size) -> Value {
 pub fn focusing_gap(sheet: Sheet, row: Size, target: Size) -> Value {
   proved require has_front(sheet, row), has_rows(sheet, row + 1, target)
 
+  spec expected = optics.focusing_gap(sheet, row, target)
+  claim if succeeds { identical(result, expected) }
+  claim if fails fault { expected == :unresolved(fault) }
+
   to_image = image_distance(sheet, row).number()
   from_object = object_distance(sheet, row, target).number()
   if to_image.is_finite() and from_object.is_finite() { return Value.of(to_image + from_object) }
@@ -87,8 +106,17 @@ pub fn focusing_gap(sheet: Sheet, row: Size, target: Size) -> Value {
 fn object_distance(sheet: Sheet, row: Size, target: Size) -> Value {
   proved require sheet.has(row, :material), has_rows(sheet, row + 1, target)
 
+  spec expected = optics.object_distance(sheet, row, target)
+  claim if succeeds { identical(result, expected) }
+  claim if fails fault { expected == :unresolved(fault) }
+
   var ray = axial_ray
   for behind in reverse row + 1..target {
+    invariant identical(
+      optics.backward(ray, sheet, behind - 1, row + 1),
+      optics.backward(axial_ray, sheet, target - 1, row + 1),
+    )
+
     ray.travel(sheet, behind)
     ray.refract(sheet, behind)
   }

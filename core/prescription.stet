@@ -1,5 +1,6 @@
 // What the caller gets back to draw and optimize: a table with every rule replaced by its value.
 
+import /model/optics
 import ./paraxial
 import ./rules { Column, Entry, SurfaceId, is_table }
 import ./solver { Solution, is_copy, solve }
@@ -38,6 +39,8 @@ pub fn Prescription.of(entries: [Entry]) -> Prescription {
   claim every row, entry in entries {
     shows_current_copies(result.surfaces, result.surfaces[row], entry)
   }
+
+  claim any sheet: Sheet { result.shows(sheet) }
 
   Solution { sheet, materials } = solve(entries)
   positions = positions_in(sheet)
@@ -89,12 +92,17 @@ fn positions_in(sheet: Sheet) -> List<Value> {
   proved require sheet.is_full()
 
   claim result.size == sheet.row_count() + 1
+  claim every row, position in result { identical(position, optics.position(sheet, row)) }
 
   object_gap = sheet.value(0, :gap)
   object_position = if object_gap is :known(gap) { Value.of(-gap) } else { object_gap }
 
   var positions: List<Value> = [object_position, :known(0.0)]
   for row in 1..sheet.row_count() {
+    invariant every done, position in positions {
+      identical(position, optics.position(sheet, done))
+    }
+
     positions.push(advance(positions[row], sheet.value(row, :gap)))
   }
 
@@ -113,6 +121,20 @@ fn advance(position: Value, distance: Value) -> Value {
   :known(start) = position else return position
   :known(step) = distance else return distance
   Value.of(start + step)
+}
+
+// These are the sheet's values, with the positions and the focal length that follow from them.
+pub spec fn Prescription.shows(self, sheet: Sheet) -> Bool {
+  sheet.cells.size == 3 * @surfaces.size
+    and identical(@focal_length, optics.focal_length(sheet))
+    and identical(@image_position, optics.image_position(sheet))
+    and identical(@image_plane_position, optics.position(sheet, @surfaces.size))
+    and every row, surface in @surfaces {
+      identical(surface.curvature, sheet.at(row, :curvature))
+        and identical(surface.gap, sheet.at(row, :gap))
+        and identical(surface.index, sheet.at(row, :material))
+        and identical(surface.position, optics.position(sheet, row))
+    }
 }
 
 // A copied curvature or gap is shown with a number only if its source is, and follows from that.

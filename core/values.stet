@@ -84,6 +84,11 @@ pub spec fn Sheet.has(self, row: Int, column: Column) -> Bool {
   @cells.get(3 * row + Int(column)) is some(some(_))
 }
 
+// A cell's value. No claim depends on what this gives for a cell that has none.
+pub spec fn Sheet.at(self, row: Int, column: Column) -> Value {
+  if @cells.get(3 * row + Int(column)) is some(some(value)) { value } else { :infinite }
+}
+
 pub spec fn Sheet.is_full(self) -> Bool {
   @cells.size >= 3 and every cell in @cells { cell is not none }
 }
