@@ -2,6 +2,7 @@
 
 // A panic would end the designer's whole program.
 must not panic
+must terminate
 
 import ./core/flip { flipped }
 import ./core/prescription { Prescription }
@@ -88,8 +89,7 @@ export fn Lens.entries(self, scope: Scope) -> List<Entry> fails Refusal {
 export fn Lens.resolve(self, zoom: ZoomId) -> Prescription fails Refusal {
   // **No stale numbers.** The answer is for this setting's rules, as they are now.
   claim succeeds == @zooms.has(zoom)
-  claim if succeeds { identical(result, Prescription.of(@entries(:zoom(zoom)))) }
-  claim terminates
+  claim if succeeds { result.follows_from(@entries(:zoom(zoom))) }
 
   Prescription.of(@entries(:zoom(zoom)))
 }

@@ -152,6 +152,7 @@ pub spec fn reads(inputs: [Inputs], cell: Int, input: Int) -> Bool {
   0 <= cell < inputs.size and 0 <= input < inputs[cell].to and inputs[cell].has(input)
 }
 
+// Unlike an Int, this has no limit in an `any`.
 pub spec data Hops { count: Int }
 
 // Whether a cell reads another, directly or through any number of others.
@@ -161,7 +162,7 @@ pub spec fn depends_on(inputs: [Inputs], cell: Int, source: Int) -> Bool {
   any hops: Hops { reaches(inputs, cell, source, hops.count) }
 }
 
-spec fn reaches(inputs: [Inputs], cell: Int, source: Int, hops: Int) -> Bool {
+pub spec fn reaches(inputs: [Inputs], cell: Int, source: Int, hops: Int) -> Bool {
   decreases max(hops, 0)
 
   if hops <= 0 { return reads(inputs, cell, source) }

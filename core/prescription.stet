@@ -1,5 +1,6 @@
 // What the caller gets back to draw and optimize: a table with every rule replaced by its value.
 
+import /model/cells
 import /model/optics
 import ./paraxial
 import ./rules { Column, Entry, SurfaceId, is_table }
@@ -35,12 +36,10 @@ pub fn Prescription.of(entries: [Entry]) -> Prescription {
   proved require is_table(entries)
 
   // **No stale numbers.**
-  claim result.surfaces.size == entries.size
+  claim result.follows_from(entries)
   claim every row, entry in entries {
     shows_current_copies(result.surfaces, result.surfaces[row], entry)
   }
-
-  claim any sheet: Sheet { result.shows(sheet) }
 
   Solution { sheet, materials } = solve(entries)
   positions = positions_in(sheet)
@@ -121,6 +120,16 @@ fn advance(position: Value, distance: Value) -> Value {
   :known(start) = position else return position
   :known(step) = distance else return distance
   Value.of(start + step)
+}
+
+// Everything that's shown, whether a number or a fault, is what these rules make of the rest.
+pub spec fn Prescription.follows_from(self, entries: [Entry]) -> Bool {
+  @surfaces.size == entries.size
+    and every row, entry in entries {
+      @surfaces[row].id == entry.id and @surfaces[row].name == entry.name
+    }
+    and cells.names_materials(entries, @surfaces.map(surface => surface.material))
+    and any sheet: Sheet { @shows(sheet) and cells.solves(entries, sheet) }
 }
 
 // These are the sheet's values, with the positions and the focal length that follow from them.

@@ -1,7 +1,11 @@
 // Works out the value of every cell in one zoom setting, each after the cells that it reads.
 
+part proofs/solver
+
+import /model/cells { Spot, is_circular, needs }
+import /model/optics
 import ./order { Inputs, steps_for }
-import ./paraxial
+import ./paraxial { Ray }
 import ./rules {
   Column, Entry, Length, Pickup, SurfaceId, has_place, image_plane, is_table, links_are_placed,
   place_in,
@@ -28,43 +32,51 @@ pub fn solve(entries: [Entry]) -> Solution {
 
   // **No stale numbers.**
   claim result.sheet.cells.size == 3 * entries.size
-  claim result.sheet.is_full(), result.materials.size == entries.size
+  claim result.sheet.is_full()
+  claim cells.solves(entries, result.sheet), cells.names_materials(entries, result.materials)
   claim copies_are_current(entries, result.sheet)
+  claim terminates
 
   table = Table.new(entries)
   var sheet = Sheet.new(entries.size)
   var materials: List<Text?> = List.filled(entries.size, none)
 
   inputs = List.filled_by(sheet.cells.size, cell => table.inputs(cell))
+  prove lists_needs(entries, inputs)
   steps = steps_for(inputs)
   for turn, step in steps {
     invariant every other, each in steps {
       (sheet.cells.get(each.cell) is some(some(_))) == (other < turn)
     }
 
-    invariant sheet.cells.size == 3 * entries.size
-    invariant copies_are_current(entries, sheet)
+    invariant is_right_so_far(entries, sheet, materials), copies_are_current(entries, sheet)
+    invariant every row, name in materials { name is none or sheet.has(row, :material) }
 
     (row, column) = locate(step.cell)
+    spec spot = Spot { row, column }
+    spec before = Solution { sheet, materials }
+    prove cell_of(spot) == step.cell
+    proof circles_match(entries, inputs, spot)
+
     id = CellId { surface: entries[row].id, column }
     if step.is_circular {
       sheet.fill(step.cell, :unresolved(Fault { cause: :circular, origin: id }))
-      continue
+    } else {
+      prove has_inputs(entries, sheet, spot)
+      value = table.evaluate(sheet, row, column) catch fault { :unresolved(fault) }
+      sheet.fill(step.cell, value.blaming(id))
+      if column is :material { materials[row] = table.material_name(materials, row) }
     }
 
-    prove every other in 0..entries.size {
-      every kind: Column {
-        if needs(entries, row, column, other, kind) { sheet.has(other, kind) }
-      }
-    } by {
-      prove if needs(entries, row, column, other, kind) {
-        order.reads(inputs, step.cell, 3 * other + Int(kind))
-      }
-    }
+    proof filling_a_cell_is_right(entries, before, Solution { sheet, materials }, spot)
+  }
 
-    value = table.evaluate(sheet, row, column) catch fault { :unresolved(fault) }
-    sheet.fill(step.cell, value.blaming(id))
-    if column is :material { materials[row] = table.material_name(materials, row) }
+  prove sheet.is_full()
+  prove every row in 0..entries.size {
+    materials[row] == cells.material_name(entries, materials, row)
+  } by {
+    spot = Spot { row, column: :material }
+    prove sheet.has(spot.row, spot.column)
   }
 
   Solution { sheet, materials }
@@ -94,9 +106,9 @@ fn Table.inputs(self, cell: Size) -> Inputs {
   proved require cell < 3 * @entries.size
 
   claim result.to <= 3 * @entries.size
-  claim every input: Size {
-    result.has(input)
-      == needs(@entries, locate(cell).0, locate(cell).1, locate(input).0, locate(input).1)
+  claim every other: Spot {
+    needs(@entries, spot_of(cell), other)
+      == (0 <= cell_of(other) < result.to and result.has(cell_of(other)))
   }
 
   (row, column) = locate(cell)
@@ -122,14 +134,18 @@ fn Table.inputs(self, cell: Size) -> Inputs {
 
 // Fails with the fault of an input that's unresolved.
 fn Table.evaluate(self, sheet: Sheet, row: Size, column: Column) -> Value {
-  proved require row < @entries.size, has_inputs(@entries, sheet, row, column)
+  proved require row < @entries.size, has_inputs(@entries, sheet, Spot { row, column })
 
+  spec expected = cells.by_rule(@entries, sheet, Spot { row, column })
+  claim if succeeds { identical(result, expected) }
+  claim if fails fault { expected == :unresolved(fault) }
   claim if succeeds
       and result is :known(number)
       and @entries[row].rule(column) is :curvature(:pickup(pickup)) | :gap(:pickup(pickup)) {
     is_copy(number, pickup, sheet.cells[cell_at(@places[pickup.source], column)])
   }
 
+  proof inputs_are_filled(@entries, sheet, Spot { row, column })
   match @entries[row].rule(column) {
     :curvature(:fixed(number)) | :gap(:fixed(number)) => Value.of(number)
     :curvature(:pickup(pickup)) | :gap(:pickup(pickup)) =>
@@ -149,8 +165,15 @@ fn Table.remainder(self, sheet: Sheet, row: Size, length: Length) -> Value {
     other == row or sheet.has(other, :gap)
   }
 
+  spec end = place_in(@entries, length.to)
+  spec expected = cells.remainder(sheet, length.total, place_in(@entries, length.from), end, row)
+  claim if succeeds { identical(result, expected) }
+  claim if fails fault { expected == :unresolved(fault) }
+
   var rest = length.total
   for other in @place(length.from)..@place(length.to) {
+    invariant identical(cells.remainder(sheet, rest, other, end, row), expected)
+
     if other != row { rest -= sheet.number(other, :gap) }
   }
 
@@ -185,37 +208,4 @@ spec fn copy_is_current(entries: [Entry], sheet: Sheet, row: Int, column: Column
 
 pub spec fn is_copy(number: F64, pickup: Pickup, source: Value?) -> Bool {
   source is some(:known(original)) and number == pickup.scale * original + pickup.offset
-}
-
-// Whether a cell's rule needs the value of another cell.
-spec fn needs(
-  entries: [Entry],
-  row: Int,
-  column: Column,
-  other_row: Int,
-  other_column: Column,
-) -> Bool {
-  entry = entries.get(row) else return false
-  match entry.rule(column) {
-    :curvature(:fixed(_)) | :gap(:fixed(_) | :infinite) | :material(:fixed(_)) => false
-    :curvature(:pickup(pickup)) | :gap(:pickup(pickup)) =>
-      other_row == place_in(entries, pickup.source) and other_column == column
-    :material(:pickup(source)) => other_row == place_in(entries, source) and other_column == column
-    :gap(:length(length)) => place_in(entries, length.from)
-        <= other_row
-        < place_in(entries, length.to)
-      and other_row != row
-      and other_column is :gap
-    :gap(:focus(target)) => 0 <= other_row < place_in(entries, target)
-      and (other_row, other_column) != (0, :curvature)
-      and (other_row, other_column) != (row, column)
-  }
-}
-
-spec fn has_inputs(entries: [Entry], sheet: Sheet, row: Int, column: Column) -> Bool {
-  every other_row in 0..entries.size {
-    every other_column: Column {
-      if needs(entries, row, column, other_row, other_column) { sheet.has(other_row, other_column) }
-    }
-  }
 }
