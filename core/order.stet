@@ -42,7 +42,6 @@ pub fn steps_for(inputs: [Inputs]) -> List<Step> {
   claim has_each_cell_once(inputs, result)
   claim every step in result { step.is_circular == depends_on(inputs, step.cell, step.cell) }
   claim has_inputs_first(inputs, result)
-  claim terminates
 
   var search = Search { marks: List.filled(inputs.size, Mark.unseen) }
   for cell in 0..inputs.size {

@@ -41,6 +41,11 @@ pub fn Prescription.of(entries: [Entry]) -> Prescription {
     shows_current_copies(result.surfaces, result.surfaces[row], entry)
   }
 
+  // Every fault that's shown is reported, and no other is.
+  claim every fault: Fault {
+    result.faults.has(fault) == result.has_value(:unresolved(fault))
+  }
+
   Solution { sheet, materials } = solve(entries)
   positions = positions_in(sheet)
   surfaces = List.filled_by(entries.size, row => ResolvedSurface {
@@ -75,9 +80,29 @@ pub fn Prescription.of(entries: [Entry]) -> Prescription {
 fn faults_in(entries: [Entry], sheet: Sheet) -> List<Fault> {
   proved require sheet.is_full(), sheet.row_count() == entries.size
 
+  claim every fault: Fault {
+    result.has(fault) == cells.is_at_origin(entries, sheet, fault)
+  }
+
   var faults = List<Fault>()
   for row, entry in entries {
-    for column in Column.all {
+    invariant every fault in faults { cells.is_at_origin(entries, sheet, fault) }
+    invariant every done in 0..row {
+      every column: Column {
+        lists_own_fault(faults, entries[done].id, column, sheet.at(done, column))
+      }
+    }
+
+    for count, column in Column.all {
+      invariant every fault in faults { cells.is_at_origin(entries, sheet, fault) }
+      invariant every done in 0..=row {
+        every other: Column {
+          if done < row or Int(other) < count {
+            lists_own_fault(faults, entries[done].id, other, sheet.at(done, other))
+          }
+        }
+      }
+
       :unresolved(fault) = sheet.value(row, column) else continue
       if fault.origin == CellId { surface: entry.id, column } { faults.push(fault) }
     }
@@ -144,6 +169,24 @@ pub spec fn Prescription.shows(self, sheet: Sheet) -> Bool {
         and identical(surface.index, sheet.at(row, :material))
         and identical(surface.position, optics.position(sheet, row))
     }
+}
+
+pub spec fn Prescription.has_value(self, value: Value) -> Bool {
+  @focal_length == value
+    or @image_position == value
+    or @image_plane_position == value
+    or any surface in @surfaces {
+      surface.curvature == value
+        or surface.gap == value
+        or surface.index == value
+        or surface.position == value
+    }
+}
+
+spec fn lists_own_fault(faults: [Fault], surface: SurfaceId, column: Column, value: Value) -> Bool {
+  if value is :unresolved(fault) and fault.origin == CellId { surface, column } {
+    faults.has(fault)
+  }
 }
 
 // A copied curvature or gap is shown with a number only if its source is, and follows from that.

@@ -35,7 +35,7 @@ pub fn solve(entries: [Entry]) -> Solution {
   claim result.sheet.is_full()
   claim cells.solves(entries, result.sheet), cells.names_materials(entries, result.materials)
   claim copies_are_current(entries, result.sheet)
-  claim terminates
+  claim cells.faults_have_origins(entries, result.sheet)
 
   table = Table.new(entries)
   var sheet = Sheet.new(entries.size)
@@ -50,6 +50,7 @@ pub fn solve(entries: [Entry]) -> Solution {
     }
 
     invariant is_right_so_far(entries, sheet, materials), copies_are_current(entries, sheet)
+    invariant cells.faults_have_origins(entries, sheet)
     invariant every row, name in materials { name is none or sheet.has(row, :material) }
 
     (row, column) = locate(step.cell)

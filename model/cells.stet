@@ -4,7 +4,7 @@
 import /core/order { Hops }
 import /core/rules { Column, Entry, place_in }
 import /core/values { CellId, Fault, Sheet, Value }
-import ./optics { checked, focusing_gap, number_in }
+import ./optics { checked, focusing_gap, has_fault, number_in }
 
 pub spec data Spot { row: Int, column: Column }
 
@@ -50,6 +50,8 @@ pub spec fn is_circular(entries: [Entry], spot: Spot) -> Bool {
 pub spec fn remainder(sheet: Sheet, length: F64, from: Int, to: Int, skipped: Int) -> Value {
   decreases max(to - from, 0)
 
+  claim if result is :unresolved(fault) { fault.origin is none or has_fault(sheet, fault) }
+
   if from >= to { return checked(length) }
   if from == skipped { return remainder(sheet, length, from + 1, to, skipped) }
   gap = number_in(sheet.at(from, :gap)) catch fault { return :unresolved(fault) }
@@ -59,6 +61,8 @@ pub spec fn remainder(sheet: Sheet, length: F64, from: Int, to: Int, skipped: In
 // What a cell's rule gives. If it needs an unresolved cell, it has that cell's fault.
 pub spec fn by_rule(entries: [Entry], sheet: Sheet, spot: Spot) -> Value {
   require 0 <= spot.row < entries.size
+
+  claim if result is :unresolved(fault) { fault.origin is none or has_fault(sheet, fault) }
 
   match entries[spot.row].rule(spot.column) {
     :curvature(:fixed(number)) | :gap(:fixed(number)) => checked(number)
@@ -113,4 +117,17 @@ pub spec fn solves(entries: [Entry], sheet: Sheet) -> Bool {
 pub spec fn names_materials(entries: [Entry], names: [Text?]) -> Bool {
   names.size == entries.size
     and every row, name in names { name == material_name(entries, names, row) }
+}
+
+// The cell that a fault blames has that same fault.
+pub spec fn is_at_origin(entries: [Entry], sheet: Sheet, fault: Fault) -> Bool {
+  fault.origin is some(origin) and any row, entry in entries {
+    entry.id == origin.surface and sheet.at(row, origin.column) == :unresolved(fault)
+  }
+}
+
+pub spec fn faults_have_origins(entries: [Entry], sheet: Sheet) -> Bool {
+  every cell in sheet.cells {
+    if cell is some(:unresolved(fault)) { is_at_origin(entries, sheet, fault) }
+  }
 }

@@ -26,6 +26,10 @@ spec fn number_at(sheet: Sheet, row: Int, column: Column) -> F64 fails Fault {
   number_in(sheet.at(row, column))
 }
 
+pub spec fn has_fault(sheet: Sheet, fault: Fault) -> Bool {
+  any cell in sheet.cells { cell is some(:unresolved(found)) and found == fault }
+}
+
 // y' = y + nu t / n
 pub spec fn crossed(ray: Ray, sheet: Sheet, row: Int) -> Ray fails Fault {
   (gap, index) = (number_at(sheet, row, :gap), number_at(sheet, row, :material))
@@ -43,6 +47,8 @@ spec fn bent(ray: Ray, sheet: Sheet, row: Int) -> Ray fails Fault {
 pub spec fn forward(ray: Ray, sheet: Sheet, row: Int, last: Int) -> Trace {
   decreases max(last + 1 - row, 0)
 
+  claim if result is :stopped(fault) { has_fault(sheet, fault) }
+
   if row > last { return :passed(ray) }
   next = bent(if row > 1 { crossed(ray, sheet, row - 1) } else { ray }, sheet, row) catch fault {
     return :stopped(fault)
@@ -54,6 +60,8 @@ pub spec fn forward(ray: Ray, sheet: Sheet, row: Int, last: Int) -> Trace {
 // Toward the object, through the gap and then the surface of each row from `row` down to `first`.
 pub spec fn backward(ray: Ray, sheet: Sheet, row: Int, first: Int) -> Trace {
   decreases max(row + 1 - first, 0)
+
+  claim if result is :stopped(fault) { has_fault(sheet, fault) }
 
   if row < first { return :passed(ray) }
   next = bent(crossed(ray, sheet, row), sheet, row) catch fault { return :stopped(fault) }
@@ -120,6 +128,8 @@ spec fn plus(a: Value, b: Value) -> Value {
 // The sum of the gaps from the first surface to a row's, or to the image plane after the last row.
 pub spec fn position(sheet: Sheet, row: Int) -> Value {
   decreases max(row, 0)
+
+  claim if result is :unresolved(fault) { result == overflow() or has_fault(sheet, fault) }
 
   if row > 1 {
     return plus(position(sheet, row - 1), sheet.at(row - 1, :gap))

@@ -188,6 +188,9 @@ proof fn filling_a_cell_is_right(entries: [Entry], before: Solution, after: Solu
     }
 
   claim is_right_so_far(entries, after.sheet, after.materials)
+  claim if cells.faults_have_origins(entries, before.sheet) {
+    cells.faults_have_origins(entries, after.sheet)
+  }
 
   prove extends(after.sheet, before.sheet)
   prove every other: Spot {
