@@ -1,10 +1,17 @@
 // Turns a run of surfaces around, and rewrites each rule so that it still describes the same glass.
 
+part proofs/flip
+
+import /model/flips { Turn }
 import ./refusal { Refusal }
 import ./rows {
   Row, Site, fits, has_surface, ids_are_distinct, links_are_whole, makes_sense, rules_make_sense,
+  sound_rows_give_a_table,
 }
-import ./rules { CurvatureRule, GapRule, Length, MaterialRule, Pickup, SurfaceId, image_plane }
+import ./rules {
+  CurvatureRule, GapRule, Length, MaterialRule, Pickup, SurfaceId, has_place, image_plane,
+  links_are_placed, place_in,
+}
 import ./zooms { Scope }
 
 // The rows as they were before the flip, of which `low..=high` are turned.
@@ -13,38 +20,38 @@ type Flip { rows: [Row], low: Size, high: Size } where low <= high < rows.size
 // Returns the rows with `low..=high` turned around.
 pub fn flipped(rows: [Row], low: Size, high: Size) -> List<Row> {
   require low <= high < rows.size
+  proved require ids_are_distinct(rows), links_are_whole(rows), rules_make_sense(rows)
 
   claim if succeeds {
     result.size == rows.size
       and every at in 0..rows.size { result[at].id == rows[mirrored(at, low, high)].id }
   }
 
-  claim if succeeds and links_are_whole(rows) { links_are_whole(result) }
-  claim if succeeds and ids_are_distinct(rows) and rules_make_sense(rows) {
-    rules_make_sense(result)
+  claim if succeeds { links_are_whole(result) and rules_make_sense(result) }
+  claim if succeeds {
+    every scope: Scope { turn_of(rows, result, low, high, scope).keeps_the_glass() }
   }
 
   flip = Flip { rows, low, high }
   var turned = List<Row>()
   for at in 0..rows.size {
+    invariant every done, row in turned { done < rows.size and flip.is_new_row(done, row) }
     invariant every done in 0..at { turned[done].id == rows[mirrored(done, low, high)].id }
-    invariant if links_are_whole(rows) {
-      every row in turned { row.links_into(rows) }
-    }
-
-    invariant if rules_make_sense(rows) and ids_are_distinct(rows) {
-      every row in turned { copies_from_rows(row) }
-    }
+    invariant every row in turned { row.links_into(rows) and copies_from_rows(row) }
 
     turned.push(flip.new_row(at))
   }
 
   prove every at, row in rows { turned[mirrored(at, low, high)].id == row.id }
-  prove if ids_are_distinct(rows) { ids_are_distinct(turned) }
+  prove ids_are_distinct(turned)
+
+  prove every scope: Scope { turn_of(rows, turned, low, high, scope).keeps_the_glass() } by {
+    glass_is_kept(flip, turned, scope)
+  }
 
   var stranded = List<Text>()
   for at, row in turned {
-    invariant if stranded.is_empty() and ids_are_distinct(rows) {
+    invariant if stranded.is_empty() {
       every done in 0..at {
         every scope: Scope {
           makes_sense(turned, Site.of_row(done), :gap(turned[done].gap.rule(scope)))
@@ -66,6 +73,7 @@ pub fn flipped(rows: [Row], low: Size, high: Size) -> List<Row> {
 fn Flip.new_row(self, at: Size) -> Row {
   proved require at < @rows.size
 
+  claim @is_new_row(at, result)
   claim if links_are_whole(@rows) { result.links_into(@rows) }
   claim if rules_make_sense(@rows) and ids_are_distinct(@rows) { copies_from_rows(result) }
 
@@ -160,5 +168,15 @@ spec fn copies_from_rows(row: Row) -> Bool {
   every scope: Scope {
     not row.curvature.rule(scope).names(image_plane)
       and not row.material.rule(scope).names(image_plane)
+  }
+}
+
+// A flip as one scope sees it.
+pub spec fn turn_of(before: [Row], after: [Row], low: Int, high: Int, scope: Scope) -> Turn {
+  Turn {
+    before: before.map(row => row.entry(scope)),
+    after: after.map(row => row.entry(scope)),
+    low,
+    high,
   }
 }

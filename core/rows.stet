@@ -169,6 +169,12 @@ pub fn row_of(rows: [Row], id: SurfaceId) -> Size {
 
 // The indexes of the first and last rows of a run of surfaces, which can't include the object.
 pub fn range_of(rows: [Row], first: SurfaceId, last: SurfaceId) -> (Size, Size) {
+  claim if ids_are_distinct(rows) {
+    succeeds == any to in 1..rows.size {
+      rows[to].id == last and any from in 1..=to { rows[from].id == first }
+    }
+  }
+
   claim if succeeds {
     0 < result.0 <= result.1 < rows.size
       and rows[result.0].id == first
