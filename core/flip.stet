@@ -9,7 +9,7 @@ import ./rows {
   sound_rows_give_a_table,
 }
 import ./rules {
-  CurvatureRule, GapRule, Length, MaterialRule, Pickup, SurfaceId, has_place, image_plane,
+  CurvatureRule, GapRule, Length, MaterialRule, Pickup, Rule, SurfaceId, has_place, image_plane,
   links_are_placed, place_in,
 }
 import ./zooms { Scope }
@@ -37,7 +37,7 @@ pub fn flipped(rows: [Row], low: Size, high: Size) -> List<Row> {
   for at in 0..rows.size {
     invariant every done, row in turned { done < rows.size and flip.is_new_row(done, row) }
     invariant every done in 0..at { turned[done].id == rows[mirrored(done, low, high)].id }
-    invariant every row in turned { row.links_into(rows) and copies_from_rows(row) }
+    invariant every row in turned { row.links_into(rows) and is_usable(row) }
 
     turned.push(flip.new_row(at))
   }
@@ -75,7 +75,7 @@ fn Flip.new_row(self, at: Size) -> Row {
 
   claim @is_new_row(at, result)
   claim if links_are_whole(@rows) { result.links_into(@rows) }
-  claim if rules_make_sense(@rows) and ids_are_distinct(@rows) { copies_from_rows(result) }
+  claim if rules_make_sense(@rows) and ids_are_distinct(@rows) { is_usable(result) }
 
   surface = @rows[mirrored(at, @low, @high)]
   space = @rows[@old_place_of_gap(at)]
@@ -91,6 +91,8 @@ fn Flip.new_row(self, at: Size) -> Row {
 fn Flip.old_place_of_gap(self, at: Size) -> Size { mirrored(at, @low, @high - 1) }
 
 fn Flip.curvature_rule(self, rule: CurvatureRule, is_turned: Bool) -> CurvatureRule {
+  claim if Rule.curvature(rule).has_usable_numbers() { Rule.curvature(result).has_usable_numbers() }
+
   match rule {
     :fixed(curvature) => :fixed(negated_if(is_turned, curvature))
     :pickup(pickup) => :pickup(Pickup {
@@ -102,6 +104,7 @@ fn Flip.curvature_rule(self, rule: CurvatureRule, is_turned: Bool) -> CurvatureR
 }
 
 fn Flip.gap_rule(self, rule: GapRule) -> GapRule {
+  claim if Rule.gap(rule).has_usable_numbers() { Rule.gap(result).has_usable_numbers() }
   claim every id: SurfaceId {
     if result.names(id) { rule.names(id) or has_surface(@rows, id) }
   }
@@ -114,6 +117,7 @@ fn Flip.gap_rule(self, rule: GapRule) -> GapRule {
 }
 
 fn Flip.material_rule(self, rule: MaterialRule) -> MaterialRule {
+  claim if Rule.material(rule).has_usable_numbers() { Rule.material(result).has_usable_numbers() }
   claim every id: SurfaceId {
     if result.names(id) { rule.names(id) or has_surface(@rows, id) }
   }
@@ -163,10 +167,11 @@ fn negated_if(should_negate: Bool, number: F64) -> F64 {
   if should_negate { 0.0 - number } else { number }
 }
 
-// Neither a row's curvature nor its material is copied from the image plane.
-spec fn copies_from_rows(row: Row) -> Bool {
+// A row's numbers are usable, and neither its curvature nor its material copies the image plane.
+spec fn is_usable(row: Row) -> Bool {
   every scope: Scope {
-    not row.curvature.rule(scope).names(image_plane)
+    row.entry(scope).has_usable_numbers()
+      and not row.curvature.rule(scope).names(image_plane)
       and not row.material.rule(scope).names(image_plane)
   }
 }

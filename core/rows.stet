@@ -266,7 +266,8 @@ pub spec fn makes_sense(rows: [Row], site: Site, rule: Rule) -> Bool {
 
 pub spec fn Row.makes_sense_at(self, rows: [Row], site: Site) -> Bool {
   every scope: Scope {
-    makes_sense(rows, site, :curvature(@curvature.rule(scope)))
+    @entry(scope).has_usable_numbers()
+      and makes_sense(rows, site, :curvature(@curvature.rule(scope)))
       and makes_sense(rows, site, :gap(@gap.rule(scope)))
       and makes_sense(rows, site, :material(@material.rule(scope)))
   }

@@ -114,6 +114,12 @@ pub fn Rule.has_usable_numbers(self) -> Bool {
   }
 }
 
+pub spec fn Entry.has_usable_numbers(self) -> Bool {
+  @rule(:curvature).has_usable_numbers()
+    and @rule(:gap).has_usable_numbers()
+    and @rule(:material).has_usable_numbers()
+}
+
 // Whether a rule needs a surface to have a row, as the image plane doesn't.
 pub spec fn Rule.needs_row(self, id: SurfaceId) -> Bool {
   match self {
@@ -148,6 +154,7 @@ pub spec fn is_table(entries: [Entry]) -> Bool {
   entries.size > 0 and every row, entry in entries {
     entry.id != image_plane
       and place_in(entries, entry.id) == row
+      and entry.has_usable_numbers()
       and every column: Column { links_are_placed(entries, row, entry.rule(column)) }
   }
 }

@@ -1,0 +1,211 @@
+// The steps behind proved.stet.
+
+part of proved
+
+proof fn rule_is_shown(entries: [Entry], shown: Prescription, spot: Spot) {
+  require is_table(entries), shown.follows_from(entries), 0 <= spot.row < entries.size
+  require not is_circular(entries, spot)
+
+  spec value = value_at(shown, spot)
+  claim match entries[spot.row].rule(spot.column) {
+    :curvature(:fixed(typed)) | :gap(:fixed(typed)) =>
+      value is :known(number) and identical(number, typed)
+    :material(:fixed(typed)) => value is :known(index) and identical(index, typed.index)
+    :gap(:infinite) => value is :infinite
+    :curvature(:pickup(pickup)) | :gap(:pickup(pickup)) => if value_at(shown, Spot {
+      ..spot,
+      row: place_in(entries, pickup.source),
+    }) is :known(source) {
+      identical(value, optics.checked(pickup.scale * source + pickup.offset))
+        or (value is :unresolved(_) and not (pickup.scale * source + pickup.offset).is_finite())
+    } else {
+      value is :unresolved(_)
+    }
+    :material(:pickup(source)) =>
+      identical(value, value_at(shown, Spot { ..spot, row: place_in(entries, source) }))
+    :gap(:length(_) | :focus(_)) => true
+  }
+}
+
+// Two numbers are both out of range, or else equal but for this sign.
+spec fn agree(a: F64, b: F64, is_negated: Bool) -> Bool {
+  if a.is_finite() {
+    b == if is_negated { -a } else { a }
+  } else {
+    not b.is_finite()
+  }
+}
+
+proof fn signing_negates(number: F64, is_negated: Bool) {
+  require number.is_finite()
+
+  claim agree(number, signed(is_negated, number), is_negated)
+}
+
+proof fn products_agree(a: F64, b: F64, new_a: F64, new_b: F64, negates_a: Bool, negates_b: Bool) {
+  require a.is_finite(), b.is_finite(), agree(a, new_a, negates_a), agree(b, new_b, negates_b)
+
+  claim agree(a * b, new_a * new_b, negates_a != negates_b)
+
+  if a == 0.0 or b == 0.0 {
+    prove a * b == 0.0, new_a * new_b == 0.0
+  } else {
+    prove identical(new_a, if negates_a { -a } else { a }),
+      identical(new_b, if negates_b { -b } else { b })
+    prove identical((-a) * b, -(a * b)),
+      identical(a * (-b), -(a * b)),
+      identical((-a) * (-b), a * b)
+    prove identical(new_a * new_b, if negates_a != negates_b { -(a * b) } else { a * b })
+  }
+}
+
+proof fn sums_agree(a: F64, new_a: F64, offset: F64, is_negated: Bool) {
+  require agree(a, new_a, is_negated), offset == 0.0 or not is_negated
+
+  claim agree(a + offset, new_a + signed(is_negated, offset), is_negated) by {
+    cases is_negated, a.is_finite(), a == 0.0
+  }
+}
+
+proof fn signs_cancel(
+  scale: F64,
+  offset: F64,
+  was: F64,
+  now: F64,
+  turns_copy: Bool,
+  turns_source: Bool,
+) {
+  require was.is_finite(), scale.is_finite(), offset == 0.0 or not turns_copy
+  require now == if turns_source { -was } else { was }
+
+  claim is_same_number(
+    optics.checked(scale * was + offset),
+    optics.checked(signed(turns_copy != turns_source, scale) * now + signed(turns_copy, offset)),
+    turns_copy,
+  )
+
+  new_scale = signed(turns_copy != turns_source, scale)
+  signing_negates(scale, turns_copy != turns_source)
+  products_agree(scale, was, new_scale, now, turns_copy != turns_source, turns_source)
+  sums_agree(scale * was, new_scale * now, offset, turns_copy)
+}
+
+proof fn source_is_moved(turn: Turn, spot: Spot) {
+  require turn.keeps_the_glass(),
+    is_table(turn.before),
+    is_table(turn.after),
+    0 <= spot.row < turn.before.size
+
+  spec new_source = source_of(turn.after, moved(turn, spot))
+  claim if source_of(turn.before, spot) is some(source) {
+    new_source == moved(turn, source)
+  } else {
+    new_source is none
+  }
+
+  prove links_are_placed(turn.before, spot.row, turn.before[spot.row].rule(spot.column))
+}
+
+proof fn chain_is_moved(turn: Turn, spot: Spot, copies: Int) {
+  require turn.keeps_the_glass(), is_table(turn.before), is_table(turn.after)
+  require comes_from_fixed(turn.before, spot, copies)
+  decreases max(copies, 0)
+
+  claim comes_from_fixed(turn.after, moved(turn, spot), copies)
+
+  source_is_moved(turn, spot)
+  if source_of(turn.before, spot) is some(source) { chain_is_moved(turn, source, copies - 1) }
+}
+
+proof fn chain_gets_shorter(entries: [Entry], spot: Spot, other: Spot, copies: Int, count: Int) {
+  require comes_from_fixed(entries, spot, copies), needs_through(entries, spot, other, count)
+  decreases max(count, 0)
+
+  claim any fewer in 0..copies { comes_from_fixed(entries, other, fewer) }
+
+  if count > 0 and source_of(entries, spot) is some(source) {
+    chain_gets_shorter(entries, source, other, copies - 1, count - 1)
+  }
+}
+
+proof fn chain_is_not_circular(entries: [Entry], spot: Spot, copies: Int) {
+  require comes_from_fixed(entries, spot, copies)
+  decreases max(copies, 0)
+
+  claim not is_circular(entries, spot)
+
+  prove every fewer in 0..copies {
+    if comes_from_fixed(entries, spot, fewer) { not is_circular(entries, spot) }
+  } by {
+    chain_is_not_circular(entries, spot, fewer)
+  }
+
+  unfold is_circular(entries, spot)
+  prove every hops: Hops {
+    if needs_through(entries, spot, spot, hops.count) { not is_circular(entries, spot) }
+  } by {
+    chain_gets_shorter(entries, spot, spot, copies, hops.count)
+  }
+}
+
+proof fn forward_meets_every_fault(ray: Ray, sheet: Sheet, row: Int, last: Int, input: Spot) {
+  require 1 <= row <= last, sheet.at(input.row, input.column) is :unresolved(_)
+  require match input.column {
+    :curvature => row <= input.row <= last
+    :gap => max(row - 1, 1) <= input.row < last
+    :material => row - 1 <= input.row <= last
+  }
+
+  claim optics.forward(ray, sheet, row, last) is :stopped(_)
+}
+
+proof fn backward_meets_every_fault(ray: Ray, sheet: Sheet, row: Int, first: Int, input: Spot) {
+  require first <= input.row <= row, sheet.at(input.row, input.column) is :unresolved(_)
+
+  claim optics.backward(ray, sheet, row, first) is :stopped(_)
+}
+
+proof fn remainder_meets_every_fault(
+  sheet: Sheet,
+  length: F64,
+  from: Int,
+  to: Int,
+  skipped: Int,
+  row: Int,
+) {
+  require from <= row < to, row != skipped, sheet.at(row, :gap) is :unresolved(_)
+
+  claim cells.remainder(sheet, length, from, to, skipped) is :unresolved(_)
+}
+
+proof fn rule_meets_every_fault(entries: [Entry], sheet: Sheet, spot: Spot, input: Spot) {
+  require is_table(entries),
+    needs(entries, spot, input),
+    sheet.at(input.row, input.column) is :unresolved(_)
+
+  claim cells.by_rule(entries, sheet, spot) is :unresolved(_)
+
+  rule = entries[spot.row].rule(spot.column)
+  if rule is :gap(:length(length)) {
+    (from, to) = (place_in(entries, length.from), place_in(entries, length.to))
+    remainder_meets_every_fault(sheet, length.total, from, to, spot.row, input.row)
+  }
+
+  if rule is :gap(:focus(target)) {
+    if input.row > spot.row {
+      backward_meets_every_fault(
+        Ray { height: 0.0, slope: 1.0 },
+        sheet,
+        place_in(entries, target) - 1,
+        spot.row + 1,
+        input,
+      )
+    } else {
+      if spot.row > 0
+          and input != Spot { row: 0, column: :gap }
+          and optics.object_ray(sheet) returns ray {
+        forward_meets_every_fault(ray, sheet, 1, spot.row, input)
+      }
+    }
+  }
+}

@@ -1,0 +1,163 @@
+// What a designer can count on, in terms of the numbers that are shown. `Lens.resolve` and
+// `Lens.flip` claim what these require, so they're a check on the definitions in model/ too.
+
+part proofs/lemmas
+
+import ./core/prescription { Prescription }
+import ./core/rules { Column, Entry, is_table, links_are_placed, place_in }
+import ./core/values { Sheet, Value }
+import ./core/paraxial { Ray }
+import ./model/cells { Spot, is_circular, needs, needs_through }
+import ./model/flips { Turn, signed }
+import ./model/optics
+import ./core/order { Hops }
+
+spec fn value_at(shown: Prescription, spot: Spot) -> Value {
+  require 0 <= spot.row < shown.surfaces.size
+
+  surface = shown.surfaces[spot.row]
+  match spot.column {
+    :curvature => surface.curvature
+    :gap => surface.gap
+    :material => surface.index
+  }
+}
+
+// A fixed value is shown as it was typed, whatever is wrong with the rest of the table.
+pub proof fn fixed_values_are_shown(entries: [Entry], shown: Prescription, spot: Spot) {
+  require is_table(entries), shown.follows_from(entries), 0 <= spot.row < entries.size
+
+  spec value = value_at(shown, spot)
+  claim match entries[spot.row].rule(spot.column) {
+    :curvature(:fixed(typed)) | :gap(:fixed(typed)) => value is :known(number) and number == typed
+    :material(:fixed(typed)) => value is :known(index)
+      and index == typed.index
+      and shown.surfaces[spot.row].material == typed.name
+    :gap(:infinite) => value is :infinite
+    else => true
+  }
+
+  unfold is_circular(entries, spot)
+}
+
+// **No stale numbers.** A circular cell has no number, and nor has one that needs an unresolved
+// cell.
+pub proof fn faults_spread(entries: [Entry], shown: Prescription, spot: Spot, input: Spot) {
+  require is_table(entries), shown.follows_from(entries), needs(entries, spot, input)
+
+  claim if is_circular(entries, spot) or value_at(shown, input) is :unresolved(_) {
+    value_at(shown, spot) is :unresolved(_)
+  }
+
+  prove every sheet: Sheet {
+    if sheet.at(input.row, input.column) is :unresolved(_) {
+      cells.by_rule(entries, sheet, spot) is :unresolved(_)
+    }
+  } by {
+    rule_meets_every_fault(entries, sheet, spot, input)
+  }
+}
+
+// The cell that one copies, if it's a copy.
+spec fn source_of(entries: [Entry], spot: Spot) -> Spot? {
+  match (try entries.get(spot.row)).rule(spot.column) {
+    :curvature(:pickup(pickup)) | :gap(:pickup(pickup)) => Spot {
+      ..spot,
+      row: place_in(entries, pickup.source),
+    }
+    :material(:pickup(source)) => Spot { ..spot, row: place_in(entries, source) }
+    else => none
+  }
+}
+
+// Whether a cell is fixed, or leads to a fixed one through at most this many copies.
+spec fn comes_from_fixed(entries: [Entry], spot: Spot, copies: Int) -> Bool {
+  decreases max(copies, 0)
+
+  entry = entries.get(spot.row) else return false
+  source =
+    source_of(entries, spot) else return entry.rule(spot.column) is not :gap(:length(_) | :focus(_))
+  copies > 0 and comes_from_fixed(entries, source, copies - 1)
+}
+
+// Whether a chain of copies has a turned curvature with an offset. That case is only tested, since
+// the prover doesn't know that -a + -b rounds to -(a + b).
+spec fn turns_an_offset(turn: Turn, spot: Spot, copies: Int) -> Bool {
+  decreases max(copies, 0)
+
+  source = source_of(turn.before, spot) else return false
+  (negates(turn, spot)
+      and turn.before[spot.row].curvature is :pickup(pickup)
+      and pickup.offset != 0.0)
+    or (copies > 0 and turns_an_offset(turn, source, copies - 1))
+}
+
+spec fn is_same_number(was: Value, now: Value, is_negated: Bool) -> Bool {
+  match was {
+    :known(a) => now is :known(b) and b == if is_negated { -a } else { a }
+    else => now is not :known(_)
+  }
+}
+
+// **A flip keeps the glass.** A value that's fixed, or copied from a fixed one through any chain,
+// has the same number in its new place. A turned surface's curvature has the opposite sign.
+pub proof fn flips_keep_numbers(
+  turn: Turn,
+  before: Prescription,
+  after: Prescription,
+  spot: Spot,
+  copies: Int,
+) {
+  require turn.keeps_the_glass(), is_table(turn.before), is_table(turn.after)
+  require before.follows_from(turn.before), after.follows_from(turn.after)
+  require comes_from_fixed(turn.before, spot, copies), not turns_an_offset(turn, spot, copies)
+  decreases max(copies, 0)
+
+  claim is_same_number(
+    value_at(before, spot),
+    value_at(after, moved(turn, spot)),
+    negates(turn, spot),
+  )
+
+  chain_is_moved(turn, spot, copies)
+  chain_is_not_circular(turn.before, spot, copies)
+  chain_is_not_circular(turn.after, moved(turn, spot), copies)
+  source_is_moved(turn, spot)
+  rule_is_shown(turn.before, before, spot)
+  rule_is_shown(turn.after, after, moved(turn, spot))
+  if turn.before[spot.row].curvature is :fixed(typed) {
+    signing_negates(typed, turn.turns(spot.row))
+  }
+
+  if source_of(turn.before, spot) is some(source) {
+    flips_keep_numbers(turn, before, after, source, copies - 1)
+    if turn.before[spot.row].rule(spot.column) is :curvature(:pickup(pickup))
+          | :gap(:pickup(pickup))
+        and value_at(before, source) is :known(was)
+        and value_at(after, moved(turn, source)) is :known(now) {
+      signs_cancel(
+        pickup.scale,
+        pickup.offset,
+        was,
+        now,
+        negates(turn, spot),
+        negates(turn, source),
+      )
+    }
+  }
+}
+
+spec fn moved(turn: Turn, spot: Spot) -> Spot {
+  Spot {
+    ..spot,
+    row: if spot.column is :curvature {
+      turn.surface_row(spot.row)
+    } else {
+      turn.gap_row(spot.row)
+    },
+  }
+}
+
+spec fn negates(turn: Turn, spot: Spot) -> Bool {
+  spot.column is :curvature and turn.turns(spot.row)
+}
