@@ -106,6 +106,22 @@ static void a_circle_has_faults_in_place_of_numbers() {
   CHECK(fault.origin && fault.origin->surface == back && fault.origin->column == Column::gap);
 }
 
+static void unsolvable_and_overflowing_values_have_their_own_faults() {
+  auto [design, wide, front, back] = Singlet{};
+  design.set_gap(object, 100.0);
+  auto solved = design.resolve(wide);
+  CHECK(solved.image_position.number == INFINITY && !solved.image_plane_position.number);
+  CHECK(solved.faults.size() == 1 && solved.faults[0].cause == Cause::no_focus);
+
+  design.set_gap(object, Infinite{});
+  CHECK(is_near(design.resolve(wide).surfaces[2].gap, 96));
+
+  design.set_gap(front, 1e308);
+  design.set_gap(back, 1e308);
+  auto fault = design.resolve(wide).image_plane_position.fault.value();
+  CHECK(fault.cause == Cause::out_of_range && !fault.origin);
+}
+
 static void bad_calls_throw() {
   Singlet s;
   auto reticle = s.design.insert(image_plane, {"reticle"});
@@ -148,6 +164,7 @@ int main() {
   rules_read_back_as_they_were_set();
   zoom_settings_and_copies_are_separate();
   a_circle_has_faults_in_place_of_numbers();
+  unsolvable_and_overflowing_values_have_their_own_faults();
   bad_calls_throw();
   threads_read_one_lens_and_edit_their_own_copies();
   std::puts("The C++ tests passed.");

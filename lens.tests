@@ -1,0 +1,9 @@
+test "a lens that has given out its last ids refuses to give more" {
+  last = Int.max_value() - 1
+  var design = Lens { ..Lens.new(), next_surface: last, next_zoom: last }
+  stop = Surface { name: "stop", curvature: :fixed(0.0), gap: :fixed(1.0), material: :fixed(air) }
+  id = design.insert(image_plane, stop)
+  zoom = design.add_zoom(design.zooms[0])
+  expect design.insert(id, Surface { ..stop, name: "iris" }) fails :out_of_ids
+  expect design.add_zoom(zoom) fails :out_of_ids
+}
