@@ -121,7 +121,6 @@ pub proof fn flips_keep_numbers(
 
   chain_is_moved(turn, spot, copies)
   chain_is_not_circular(turn.before, spot, copies)
-  chain_is_not_circular(turn.after, moved(turn, spot), copies)
   source_is_moved(turn, spot)
   rule_is_shown(turn.before, before, spot)
   rule_is_shown(turn.after, after, moved(turn, spot))

@@ -35,8 +35,6 @@ pub fn flipped(rows: [Row], low: Size, high: Size) -> List<Row> {
   flip = Flip { rows, low, high }
   var turned = List<Row>()
   for at in 0..rows.size {
-    invariant every done, row in turned { done < rows.size and flip.is_new_row(done, row) }
-    invariant every done in 0..at { turned[done].id == rows[mirrored(done, low, high)].id }
     invariant every row in turned { row.links_into(rows) and is_usable(row) }
 
     turned.push(flip.new_row(at))

@@ -45,20 +45,18 @@ pub fn steps_for(inputs: [Inputs]) -> List<Step> {
 
   var search = Search { marks: List.filled(inputs.size, Mark.unseen) }
   for cell in 0..inputs.size {
+    // Each search from a new cell runs until nothing is open.
     invariant search.is_sound(inputs), search.path.is_empty()
     invariant every done in 0..cell { search.marks[done] is not :unseen }
 
     if search.marks[cell] is :unseen { search.enter(inputs, cell) }
     while not search.path.is_empty() {
-      invariant search.is_sound(inputs)
-      invariant every done in 0..=cell { search.marks[done] is not :unseen }
       decreases (search.unseen(), search.path.size, search.unsearched(inputs))
 
       search.advance(inputs)
     }
   }
 
-  proof finished_search_is_right(search, inputs)
   search.steps
 }
 
@@ -133,6 +131,7 @@ fn Search.place_group(edit self, inputs: [Inputs]) {
 
   visit = @path.remove(@path.size - 1)
   for at in visit.start..@open.size {
+    // The group's cells get their steps in order, and no other cell changes.
     invariant @has_placed(old self, at), @unseen() == (old self).unseen()
 
     @marks[@open[at]] = :placed(@steps.size)

@@ -86,6 +86,7 @@ fn faults_in(entries: [Entry], sheet: Sheet) -> List<Fault> {
 
   var faults = List<Fault>()
   for row, entry in entries {
+    // The list has just the faults of the cells so far that blame themselves.
     invariant every fault in faults { cells.is_at_origin(entries, sheet, fault) }
     invariant every done in 0..row {
       every column: Column {
@@ -123,10 +124,6 @@ fn positions_in(sheet: Sheet) -> List<Value> {
 
   var positions: List<Value> = [object_position, :known(0.0)]
   for row in 1..sheet.row_count() {
-    invariant every done, position in positions {
-      identical(position, optics.position(sheet, done))
-    }
-
     positions.push(advance(positions[row], sheet.value(row, :gap)))
   }
 

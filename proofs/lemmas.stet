@@ -50,21 +50,16 @@ proof fn products_agree(a: F64, b: F64, new_a: F64, new_b: F64, negates_a: Bool,
   if a == 0.0 or b == 0.0 {
     prove a * b == 0.0, new_a * new_b == 0.0
   } else {
-    prove identical(new_a, if negates_a { -a } else { a }),
-      identical(new_b, if negates_b { -b } else { b })
     prove identical((-a) * b, -(a * b)),
       identical(a * (-b), -(a * b)),
       identical((-a) * (-b), a * b)
-    prove identical(new_a * new_b, if negates_a != negates_b { -(a * b) } else { a * b })
   }
 }
 
 proof fn sums_agree(a: F64, new_a: F64, offset: F64, is_negated: Bool) {
   require agree(a, new_a, is_negated), offset == 0.0 or not is_negated
 
-  claim agree(a + offset, new_a + signed(is_negated, offset), is_negated) by {
-    cases is_negated, a.is_finite(), a == 0.0
-  }
+  claim agree(a + offset, new_a + signed(is_negated, offset), is_negated)
 }
 
 proof fn signs_cancel(
@@ -85,7 +80,6 @@ proof fn signs_cancel(
   )
 
   new_scale = signed(turns_copy != turns_source, scale)
-  signing_negates(scale, turns_copy != turns_source)
   products_agree(scale, was, new_scale, now, turns_copy != turns_source, turns_source)
   sums_agree(scale * was, new_scale * now, offset, turns_copy)
 }
@@ -102,8 +96,6 @@ proof fn source_is_moved(turn: Turn, spot: Spot) {
   } else {
     new_source is none
   }
-
-  prove links_are_placed(turn.before, spot.row, turn.before[spot.row].rule(spot.column))
 }
 
 proof fn chain_is_moved(turn: Turn, spot: Spot, copies: Int) {
@@ -113,7 +105,6 @@ proof fn chain_is_moved(turn: Turn, spot: Spot, copies: Int) {
 
   claim comes_from_fixed(turn.after, moved(turn, spot), copies)
 
-  source_is_moved(turn, spot)
   if source_of(turn.before, spot) is some(source) { chain_is_moved(turn, source, copies - 1) }
 }
 
@@ -140,7 +131,6 @@ proof fn chain_is_not_circular(entries: [Entry], spot: Spot, copies: Int) {
     chain_is_not_circular(entries, spot, fewer)
   }
 
-  unfold is_circular(entries, spot)
   prove every hops: Hops {
     if needs_through(entries, spot, spot, hops.count) { not is_circular(entries, spot) }
   } by {

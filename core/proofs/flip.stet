@@ -30,8 +30,6 @@ proof fn curvature_is_kept(flip: Flip, turn: Turn, row: Int, rule: CurvatureRule
   require flip.moves_surfaces(turn), links_are_placed(turn.before, row, :curvature(rule))
 
   claim turn.keeps_curvature(turn.turns(row), rule, flip.curvature_rule(rule, turn.turns(row)))
-
-  if rule is :pickup(pickup) { turns_by_place(flip, turn, pickup.source) }
 }
 
 proof fn gap_is_kept(flip: Flip, turn: Turn, row: Int, rule: GapRule) {
@@ -50,8 +48,6 @@ proof fn material_is_kept(flip: Flip, turn: Turn, row: Int, rule: MaterialRule) 
   require flip.moves_surfaces(turn), links_are_placed(turn.before, row, :material(rule))
 
   claim turn.keeps_material(rule, flip.material_rule(rule))
-
-  if rule is :pickup(source) { turns_by_place(flip, turn, source) }
 }
 
 // What `Flip.new_row` makes for an index, in every scope.

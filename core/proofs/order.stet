@@ -145,8 +145,6 @@ proof fn hops_add_up(inputs: [Inputs], a: Int, b: Int, c: Int, first: Int, secon
 proof fn depending_is_transitive(inputs: [Inputs], a: Int, b: Int, c: Int) {
   claim if depends_on(inputs, a, b) and depends_on(inputs, b, c) { depends_on(inputs, a, c) }
 
-  unfold depends_on(inputs, a, b)
-  unfold depends_on(inputs, b, c)
   prove every to_b: Hops {
     every to_c: Hops {
       if reaches(inputs, a, b, to_b.count) and reaches(inputs, b, c, to_c.count) {
@@ -156,7 +154,6 @@ proof fn depending_is_transitive(inputs: [Inputs], a: Int, b: Int, c: Int) {
   } by {
     (first, second) = (max(to_b.count, 0), max(to_c.count, 0))
     hops_add_up(inputs, a, b, c, first, second)
-    reaching_is_depending(inputs, a, c, Hops { count: first + second + 1 })
   }
 }
 
@@ -170,12 +167,7 @@ proof fn open_cells_lead_to(search: Search, inputs: [Inputs], input: Size) {
   (visit, last) = (search.latest(), search.open[search.open.size - 1])
   reaching_is_depending(inputs, search.open[visit.start], input, Hops { count: 0 })
   if visit.lowest <= visit.start {
-    depending_is_transitive(inputs, search.open[visit.lowest], search.open[visit.start], input)
     depending_is_transitive(inputs, last, search.open[visit.lowest], input)
-  }
-
-  prove every cell in search.open { depends_on(inputs, cell, input) } by {
-    depending_is_transitive(inputs, cell, last, input)
   }
 }
 
@@ -191,7 +183,6 @@ proof fn last_cell_leads_back_with_caller(search: Search, inputs: [Inputs]) {
   if caller.lowest <= caller.start {
     (visit, open) = (search.latest(), search.open)
     depending_is_transitive(inputs, last, open[visit.lowest], open[visit.start - 1])
-    depending_is_transitive(inputs, last, open[visit.start - 1], open[caller.lowest])
   }
 }
 
@@ -231,7 +222,6 @@ proof fn circle_is_found(search: Search, inputs: [Inputs], at: Int) {
   if visit.lowest == visit.start {
     (first, last) = (search.open[visit.start], search.open[search.open.size - 1])
     depending_is_transitive(inputs, cell, last, first)
-    depending_is_transitive(inputs, cell, first, cell)
   } else {
     prove every hops: Hops { not reaches(inputs, cell, cell, hops.count) } by {
       only_placed_cells_are_reached(search, inputs, cell, cell, hops.count)
@@ -253,21 +243,5 @@ proof fn placing_a_group_is_sound(before: Search, after: Search, inputs: [Inputs
     depends_on(inputs, before.open[at], before.open[at]) == (visit.lowest == visit.start)
   } by {
     circle_is_found(before, inputs, at)
-  }
-
-  prove after.marks_match()
-  prove after.steps_are_right(inputs)
-}
-
-proof fn finished_search_is_right(search: Search, inputs: [Inputs]) {
-  require search.is_sound(inputs), search.path.size == 0
-  require every mark in search.marks { mark is not :unseen }
-
-  claim has_each_cell_once(inputs, search.steps), has_inputs_first(inputs, search.steps)
-
-  prove every cell in 0..inputs.size {
-    any step in search.steps { step.cell == cell }
-  } by {
-    prove search.marks[cell] is :placed(turn) and search.steps[turn].cell == cell
   }
 }

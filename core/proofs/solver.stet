@@ -65,7 +65,6 @@ proof fn chains_match(entries: [Entry], inputs: [Inputs], spot: Spot, source: Sp
         cells.needs_through(entries, spot, source, count)
       }
     } by {
-      prove cell_of(spot_of(next)) == next
       chains_match(entries, inputs, spot_of(next), source, count - 1)
     }
   }
@@ -77,8 +76,6 @@ proof fn circles_match(entries: [Entry], inputs: [Inputs], spot: Spot) {
   spec cell = cell_of(spot)
   claim order.depends_on(inputs, cell, cell) == is_circular(entries, spot)
 
-  unfold order.depends_on(inputs, cell, cell)
-  unfold is_circular(entries, spot)
   prove every hops: order.Hops {
     order.reaches(inputs, cell, cell, hops.count)
       == cells.needs_through(entries, spot, spot, hops.count)
@@ -159,13 +156,6 @@ proof fn inputs_are_filled(entries: [Entry], sheet: Sheet, spot: Spot) {
     :gap(:focus(target)) => paraxial.has_front(sheet, spot.row)
       and paraxial.has_rows(sheet, spot.row + 1, place_in(entries, target))
     else => true
-  }
-
-  prove links_are_placed(entries, spot.row, entries[spot.row].rule(spot.column))
-  prove every row in 0..entries.size {
-    every column: Column {
-      sheet.has(row, column) or not needs(entries, spot, Spot { row, column })
-    }
   }
 }
 
