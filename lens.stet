@@ -8,9 +8,9 @@ import ./core/flip { flipped, turn_of }
 import ./core/prescription { Prescription }
 import ./core/refusal { Refusal }
 import ./core/rows {
-  Row, Site, check_name, check_rule, dependents, has_row, ids_are_distinct, is_allowed,
-  is_free_name, links_are_whole, names_relying_on, place_of, range_of, reused_rules_stay_sound,
-  row_of, rules_make_sense, sound_rows_give_a_table,
+  Row, Site, check_name, check_rule, dependents, has_row, ids_are_distinct, inserting_keeps_sense,
+  is_allowed, is_free_name, links_are_whole, names_relying_on, place_of, range_of,
+  reused_rules_stay_sound, row_of, rules_make_sense, sound_rows_give_a_table,
 }
 import ./core/rules { Column, Entry, Rule, Surface, SurfaceId, air, image_plane, is_table, object }
 import ./core/zooms { Scope, ZoomId }
@@ -130,6 +130,7 @@ export fn Lens.insert(edit self, before: SurfaceId, surface: Surface) -> Surface
   check_rule(@rows, site, :material(surface.material))
 
   @rows.insert(at, Row.new(id, surface))
+  proof inserting_keeps_sense(old @rows, @rows, at)
   @next_surface += 1
   id
 }

@@ -313,6 +313,18 @@ pub proof fn reused_rules_stay_sound(before: [Row], after: [Row], source: Scope)
   prove every at, row in after { row.makes_sense_at(before, Site.of_row(at)) }
 }
 
+pub proof fn inserting_keeps_sense(before: [Row], after: [Row], added: Size) {
+  require links_are_whole(before), rules_make_sense(before), added < after.size
+  require identical(after.without(added), before), not has_surface(before, after[added].id)
+  require after[added].links_into(before)
+  require after[added].makes_sense_at(before, Site { is_object: false, gap_end: added }), added > 0
+
+  claim rules_make_sense(after)
+
+  // No rule names the new surface, so it doesn't matter which side of a gap that's on.
+  prove every row in after { not row.relies_on(after[added].id) }
+}
+
 pub proof fn sound_rows_give_a_table(rows: [Row], scope: Scope, entries: [Entry]) {
   require rows.size > 0, ids_are_distinct(rows), links_are_whole(rows), rules_make_sense(rows)
   require entries.size == rows.size,
