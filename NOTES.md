@@ -17,8 +17,8 @@
 5. **Zooms are separate.** Editing one zoom setting's own value leaves the others unchanged.
 6. **A flip keeps the glass.** Turning an element around doesn't reshape it, or what copies it. The
    exception is a gap, even a glass's thickness, that's solved to keep focus, or to hold a length
-   between one of the element's inner surfaces and a surface outside. That's solved again for the new
-   layout, and any gap that's worked out from it follows.
+   between one of the element's inner surfaces and a surface outside. That's solved again for the
+   new layout, and any gap that's worked out from it follows.
 7. **A refused edit changes nothing.**
 
 ## Other rules
@@ -29,9 +29,11 @@
   image is then infinite, which isn't a fault. A focus solve there is unsolvable, except that one on
   the object's gap puts the object at infinity.
 - A copy of an infinite object distance, or a length that includes one, is out of range.
+- A focus solve depends on every other value in front of its target, except the object's curvature.
 - An edit that makes a circle is accepted, and the circle is reported when its setting is resolved.
 - A copy reads the same column in the same zoom setting, from any row before or after it.
 - A surface's name is UTF-8, isn't blank, and differs from every other.
+- A lens that has given out 2^63 ids for surfaces, or for zoom settings, refuses to add another.
 - The object and the image plane can't be removed or flipped. The image plane is flat, with no row.
 - A surface is inserted and deleted with the gap behind it, including any solve on that gap. The
   surface in front keeps its own gap's rule.
