@@ -25,9 +25,11 @@
 - All lengths are in one unit of the caller's choice. A curvature is positive if its center lies
   toward the image.
 - The focal length is 1 / power, even if the image is inside glass.
-- Light counts as parallel if its slope is at most 1e-12 of all its bending. The focal length or the
-  image is then infinite, which isn't a fault. A focus solve there is unsolvable, except that one on
-  the object's gap puts the object at infinity.
+- Light counts as parallel if its slope is at most 1e-12 of all its bending. In a beam that has
+  narrowed N times it may be N × 1e-14 of that bending, up to 1e-3 of the last bend. Beyond an N of
+  about 100,000, rounding can still give parallel light a distant focus.
+- For parallel light the focal length or the image is infinite, which isn't a fault. A focus solve
+  there is unsolvable, except that one on the object's gap puts the object at infinity.
 - A copy of an infinite object distance, or a length that includes one, is out of range.
 - A focus solve depends on every other value in front of its target, except the object's curvature.
 - An edit that makes a circle is accepted, and the circle is reported when its setting is resolved.

@@ -9,9 +9,25 @@ import ./values { Fault, Sheet, Value, unblamed_overflow }
 // none.
 const parallel_tolerance = 1e-12
 
-// `slope` is multiplied by the refractive index, so a flat surface leaves it alone. `bending` is
-// the sum of the sizes of all the changes to it.
-pub data Ray { height: F64, slope: F64, bending: F64 = 0.0 }
+// Narrowing a beam magnifies the errors in its slope. So the share may also be this one, times how
+// much the beam has narrowed.
+const narrowed_tolerance = 1e-14
+
+// A beam is narrow near a focus too, but keeps its slope there. So narrowing only accounts for a
+// slope below this share of the last bend.
+const last_bend_tolerance = 1e-3
+
+pub data Ray {
+  height: F64,
+  // This is multiplied by the refractive index, so a flat surface leaves it alone.
+  slope: F64,
+  // The sum of the sizes of all the changes to the slope.
+  bending: F64 = 0.0,
+  // The farthest from the axis that it has met a surface.
+  widest: F64 = 0.0,
+  // How much of the slope may be rounding that the beam's narrowing has magnified.
+  noise: F64 = 0.0,
+}
 
 const parallel_ray = Ray { height: 1.0, slope: 0.0 }
 const axial_ray = Ray { height: 0.0, slope: 1.0 }
@@ -33,6 +49,11 @@ fn Ray.refract(edit self, sheet: Sheet, row: Size) {
   bend = @height * sheet.number(row, :curvature) * index_step
   @slope -= bend
   @bending += bend.abs()
+  @widest = max(@widest, @height.abs())
+  if bend != 0.0 {
+    narrowing = @widest / @height.abs()
+    @noise = min(narrowed_tolerance * narrowing * @bending, last_bend_tolerance * bend.abs())
+  }
 }
 
 // Takes a ray that has arrived at the first surface on through the surface in row `last`.
@@ -54,7 +75,7 @@ fn Ray.pass_through(edit self, sheet: Sheet, last: Size) {
 // How far the ray goes, in a material of this index, to come down by `height`.
 fn Ray.distance_to_fall(self, height: F64, index: F64) -> Value {
   if not @height.is_finite() or not @bending.is_finite() { return :unresolved(unblamed_overflow) }
-  if @slope.abs() <= parallel_tolerance * @bending { return :infinite }
+  if @slope.abs() <= max(parallel_tolerance * @bending, @noise) { return :infinite }
   Value.of(-height * index / @slope)
 }
 

@@ -40,7 +40,14 @@ pub spec fn crossed(ray: Ray, sheet: Sheet, row: Int) -> Ray fails Fault {
 spec fn bent(ray: Ray, sheet: Sheet, row: Int) -> Ray fails Fault {
   (behind, in_front) = (number_at(sheet, row, :material), number_at(sheet, row - 1, :material))
   bend = ray.height * number_at(sheet, row, :curvature) * (behind - in_front)
-  Ray { ..ray, slope: ray.slope - bend, bending: ray.bending + bend.abs() }
+  (bending, widest) = (ray.bending + bend.abs(), max(ray.widest, ray.height.abs()))
+  noise = if bend != 0.0 {
+    min(1e-14 * (widest / ray.height.abs()) * bending, 1e-3 * bend.abs())
+  } else {
+    ray.noise
+  }
+
+  Ray { height: ray.height, slope: ray.slope - bend, bending, widest, noise }
 }
 
 // Through the surfaces `row..=last`, and the gap in front of each except for the object's.
@@ -70,7 +77,7 @@ pub spec fn backward(ray: Ray, sheet: Sheet, row: Int, first: Int) -> Trace {
 
 spec fn fall(ray: Ray, height: F64, index: F64) -> Value {
   if not (ray.height.is_finite() and ray.bending.is_finite()) { return overflow() }
-  if ray.slope.abs() <= 1e-12 * ray.bending {
+  if ray.slope.abs() <= max(1e-12 * ray.bending, ray.noise) {
     :infinite
   } else {
     checked(-height * index / ray.slope)
