@@ -95,6 +95,15 @@ static void zoom_settings_and_copies_are_separate() {
   CHECK(is_near(saved.resolve(tele).focal_length, 200));
 }
 
+static void an_undone_surfaces_id_never_finds_another() {
+  Singlet s;
+  Lens saved = s.design;
+  auto stop = s.design.insert(s.front, {"stop"});
+  s.design = saved;
+  s.design.insert(image_plane, {"window"});
+  CHECK(thrown_by([&] { s.design.remove(stop, stop); }).reason == lens_Refusal_unknown_surface);
+}
+
 static void a_circle_has_faults_in_place_of_numbers() {
   auto [design, wide, front, back] = Singlet{};
   design.set_gap(front, Pickup{back});
@@ -163,6 +172,7 @@ int main() {
   cooke_triplet_has_its_nominal_focal_length();
   rules_read_back_as_they_were_set();
   zoom_settings_and_copies_are_separate();
+  an_undone_surfaces_id_never_finds_another();
   a_circle_has_faults_in_place_of_numbers();
   unsolvable_and_overflowing_values_have_their_own_faults();
   bad_calls_throw();
