@@ -2,6 +2,8 @@
 #include <cmath>
 #include <cstdio>
 #include <cstdlib>
+#include <random>
+#include <set>
 #include <thread>
 
 #include "lens.hpp"
@@ -104,6 +106,33 @@ static void an_undone_surfaces_id_never_finds_another() {
   CHECK(thrown_by([&] { s.design.remove(stop, stop); }).reason == lens_Refusal_unknown_surface);
 }
 
+static void no_id_comes_twice_through_random_undos_and_redos() {
+  std::mt19937 random;
+  Lens design;
+  std::vector<Lens> history{design};
+  std::set<SurfaceId> surfaces{object, image_plane};
+  std::set<ZoomId> zooms{design.zooms()[0]};
+  for (int step = 0; step < 1000; step++) {
+    switch (random() % 4) {
+      case 0:
+        CHECK(surfaces.insert(design.insert(image_plane, {std::to_string(step)})).second);
+        break;
+      case 1:
+        CHECK(zooms.insert(design.add_zoom(design.zooms()[0])).second);
+        break;
+      case 2:
+        history.push_back(design);
+        break;
+      default:
+        const Lens &saved = random() % 10 == 0 ? design : history[random() % history.size()];
+        auto last = saved.entries().back();
+        design = saved;
+        CHECK(design.entries().back().id == last.id && design.entries().back().name == last.name);
+        CHECK(design.zooms() == saved.zooms());
+    }
+  }
+}
+
 static void a_circle_has_faults_in_place_of_numbers() {
   auto [design, wide, front, back] = Singlet{};
   design.set_gap(front, Pickup{back});
@@ -173,6 +202,7 @@ int main() {
   rules_read_back_as_they_were_set();
   zoom_settings_and_copies_are_separate();
   an_undone_surfaces_id_never_finds_another();
+  no_id_comes_twice_through_random_undos_and_redos();
   a_circle_has_faults_in_place_of_numbers();
   unsolvable_and_overflowing_values_have_their_own_faults();
   bad_calls_throw();
