@@ -36,7 +36,7 @@ pub type Lens { rows: List<Row>, zooms: List<ZoomId>, next_surface: Int, next_zo
     every zoom: ZoomId { @zooms.has(zoom) or not row.has_own(zoom) }
   }
   // Editing the surfaces never adds or drops a zoom setting.
-  claim every method except [add_zoom, remove_zoom] { @zooms == old @zooms }
+  claim every method except [add_zoom, remove_zoom, restore] { @zooms == old @zooms }
   // **A refused edit changes nothing.**
   claim every method {
     if fails { identical(self, old self) }
@@ -70,6 +70,19 @@ export fn Lens.new() -> Lens {
 
 // A separate copy with the same ids, for undo or for a trial step of an optimizer.
 export fn Lens.duplicate(self) -> Lens { self }
+
+// Takes on another lens's table, as for an undo. The ids that this one has given out stay used, so
+// one that the caller still holds can't come to stand for something that's added later.
+export fn Lens.restore(edit self, saved: Lens) {
+  claim identical(@rows, saved.rows), @zooms == saved.zooms
+  claim @next_surface >= saved.next_surface, @next_zoom >= saved.next_zoom
+
+  self = Lens {
+    ..saved,
+    next_surface: max(@next_surface, saved.next_surface),
+    next_zoom: max(@next_zoom, saved.next_zoom),
+  }
+}
 
 // The zoom settings, oldest first.
 export fn Lens.zoom_ids(self) -> [ZoomId] { @zooms }

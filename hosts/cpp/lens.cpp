@@ -161,8 +161,8 @@ Lens::Lens() { lens_Lens_new(&handle_); }
 Lens::Lens(const Lens &other) { lens_Lens_duplicate(&other.handle_, &handle_); }
 Lens::~Lens() { lens_drop_Lens(&handle_); }
 
-Lens &Lens::operator=(Lens other) {
-  std::swap(handle_, other.handle_);
+Lens &Lens::operator=(const Lens &other) {
+  if (this != &other) lens_Lens_restore(&handle_, &other.handle_);
   return *this;
 }
 

@@ -109,7 +109,8 @@ class Lens {
   // Starts with one zoom setting, and an object at infinity in air.
   Lens();
   Lens(const Lens &other);
-  Lens &operator=(Lens other);
+  // To undo, assign a saved copy. The ids of what was undone aren't given out again.
+  Lens &operator=(const Lens &other);
   ~Lens();
 
   SurfaceId insert(SurfaceId before, const Surface &surface);
