@@ -6,6 +6,10 @@
 #include <set>
 #include <thread>
 
+// This runs before any initializer in lens.hpp would, as a global in another file may.
+static std::size_t rows_in_a_singlet();
+static const std::size_t rows_before_main = rows_in_a_singlet();
+
 #include "lens.hpp"
 
 using namespace lens;
@@ -40,6 +44,10 @@ struct Singlet {
   SurfaceId front = design.insert(image_plane, {"front", 0.02, 6.0, Material{"glass", 1.5}});
   SurfaceId back = design.insert(image_plane, {"back", 0.0, Focus{}});
 };
+
+static std::size_t rows_in_a_singlet() { return Singlet{}.design.entries().size(); }
+
+static void a_global_can_build_a_lens() { CHECK(rows_before_main == 3); }
 
 // The well-known 50 mm f/5 sample design, with its indexes at 550 nm.
 static void cooke_triplet_has_its_nominal_focal_length() {
@@ -198,6 +206,7 @@ static void threads_read_one_lens_and_edit_their_own_copies() {
 }
 
 int main() {
+  a_global_can_build_a_lens();
   cooke_triplet_has_its_nominal_focal_length();
   rules_read_back_as_they_were_set();
   zoom_settings_and_copies_are_separate();
