@@ -47,6 +47,9 @@ struct Singlet {
 
 static std::size_t rows_in_a_singlet() { return Singlet{}.design.entries().size(); }
 
+// An id that the compiler knows can't be read too early.
+static_assert(object != image_plane && Focus{}.target == image_plane);
+
 static void a_global_can_build_a_lens() { CHECK(rows_before_main == 3); }
 
 // The well-known 50 mm f/5 sample design, with its indexes at 550 nm.
