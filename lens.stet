@@ -42,11 +42,12 @@ pub type Lens { rows: List<Row>, zooms: List<ZoomId>, next_surface: Int, next_zo
     if fails { identical(self, old self) }
   }
 
-// The first row of every lens. Its gap is the object distance.
-export fn object_id() -> SurfaceId { object }
+// The id of every lens's first row, whose gap is the object distance. It's a bare number, since C++
+// can't use a struct from the C header as a constant.
+export const object_id = object.number
 
-// The plane where every lens's last gap ends. It has no row.
-export fn image_plane_id() -> SurfaceId { image_plane }
+// The id of the plane where every lens's last gap ends. It has no row.
+export const image_plane_id = image_plane.number
 
 // Passing a name that isn't UTF-8 stops a C program, so ask this first about any from outside.
 export fn is_utf8(bytes: [u8]) -> Bool { bytes.utf8() is not none }

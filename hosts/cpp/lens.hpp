@@ -22,8 +22,8 @@ namespace lens {
 enum class SurfaceId : std::int64_t {};
 enum class ZoomId : std::int64_t {};
 
-inline const SurfaceId object{lens_object_id().number};
-inline const SurfaceId image_plane{lens_image_plane_id().number};
+inline constexpr SurfaceId object{lens_object_id};
+inline constexpr SurfaceId image_plane{lens_image_plane_id};
 
 // A zoom setting, for its own rules, or `shared` for those that all the settings start from.
 using Scope = std::optional<ZoomId>;
