@@ -5,6 +5,7 @@
 #include <random>
 #include <set>
 #include <thread>
+#include <utility>
 
 // This runs before any initializer in lens.hpp would, as a global in another file may.
 static std::size_t rows_in_a_singlet();
@@ -88,6 +89,17 @@ static void rules_read_back_as_they_were_set() {
   CHECK(rows[2].id == back && rows[2].name == "Rückseite" && !rows[2].has_own_gap);
   CHECK(std::get<double>(design.entries()[1].gap) == 6);
   CHECK(std::get<Focus>(Singlet{}.design.entries()[2].gap).target == image_plane);
+}
+
+// Whether `Rule{parts...}` compiles.
+template <class Rule, class... Parts, class = decltype(Rule{std::declval<Parts>()...})>
+static bool can_write(Parts...) { return true; }
+template <class Rule>
+static bool can_write(...) { return false; }
+
+static void a_rule_needs_its_number() {
+  CHECK(can_write<Material>("N-BK7", 1.5168) && !can_write<Material>("N-BK7"));
+  CHECK(can_write<Length>(object, image_plane, 70.0) && !can_write<Length>(object, image_plane));
 }
 
 static void zoom_settings_and_copies_are_separate() {
@@ -212,6 +224,7 @@ int main() {
   a_global_can_build_a_lens();
   cooke_triplet_has_its_nominal_focal_length();
   rules_read_back_as_they_were_set();
+  a_rule_needs_its_number();
   zoom_settings_and_copies_are_separate();
   an_undone_surfaces_id_never_finds_another();
   no_id_comes_twice_through_random_undos_and_redos();
