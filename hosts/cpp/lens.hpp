@@ -6,6 +6,7 @@
 #include <optional>
 #include <stdexcept>
 #include <string>
+#include <utility>
 #include <variant>
 #include <vector>
 
@@ -35,11 +36,25 @@ enum class Column {
   material = lens_Column_material,
 };
 
-struct Material { std::string name = "air"; double index = 1; };
+// There's no catalog of glasses, so a name has to come with its index.
+struct Material {
+  Material() = default;
+  Material(std::string name, double index) : name(std::move(name)), index(index) {}
+  std::string name = "air";
+  double index = 1;
+};
+
+// Holds the distance between two surfaces.
+struct Length {
+  Length() = default;
+  Length(SurfaceId from, SurfaceId to, double total) : from(from), to(to), total(total) {}
+  SurfaceId from, to;
+  double total;
+};
+
 struct SameAs { SurfaceId source; };                                // Another surface's material.
 struct Pickup { SurfaceId source; double scale = 1, offset = 0; };  // scale * its value + offset.
 struct Infinite {};                                                 // For the object's gap alone.
-struct Length { SurfaceId from, to; double total; };                // Holds this distance.
 struct Focus { SurfaceId target = image_plane; };                   // Keeps the image here.
 
 using CurvatureRule = std::variant<double, Pickup>;
