@@ -199,6 +199,7 @@ static void bad_calls_throw() {
   CHECK(thrown_by([&] { s.design.entries(ZoomId{-1}); }).reason == lens_Refusal_unknown_zoom);
   thrown_by<std::invalid_argument>([&] { s.design.rename(s.back, "R\xfc"); });
   thrown_by<std::invalid_argument>([&] { s.design.set_material(s.back, Material{"\xff", 1.5}); });
+  thrown_by<std::invalid_argument>([&] { s.design.clear_own(s.back, Column{3}, s.wide); });
 
   s.design.remove(window, window);
   CHECK(s.design.entries().size() == 4);
