@@ -205,6 +205,23 @@ static void bad_calls_throw() {
   CHECK(s.design.entries().size() == 4);
 }
 
+// These are all the enums that a caller passes in. The C interface has one byte for each.
+static void an_enum_value_with_no_name_throws() {
+  Singlet s;
+  s.design.set_curvature(s.front, 0.01, s.wide);
+  for (int n = -256; n <= 512; n++) {
+    if (0 <= n && n < 3) continue;
+    thrown_by<std::invalid_argument>([&] { s.design.clear_own(s.front, Column{n}, s.wide); });
+    thrown_by<std::invalid_argument>([&] { message(Cause{n}); });
+  }
+  CHECK(s.design.entries(s.wide)[1].has_own_curvature);
+
+  for (int n = 0; n < 3; n++) {
+    s.design.clear_own(s.front, Column{n}, s.wide);
+    CHECK(!message(Cause{n}).empty());
+  }
+}
+
 static void threads_read_one_lens_and_edit_their_own_copies() {
   const Singlet s;
   std::vector<std::thread> threads;
@@ -232,6 +249,7 @@ int main() {
   a_circle_has_faults_in_place_of_numbers();
   unsolvable_and_overflowing_values_have_their_own_faults();
   bad_calls_throw();
+  an_enum_value_with_no_name_throws();
   threads_read_one_lens_and_edit_their_own_copies();
   std::puts("The C++ tests passed.");
 }
