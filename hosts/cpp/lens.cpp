@@ -28,6 +28,25 @@ lens_Text to_c(const std::string &text) {
   return {text.data(), text.size(), 0};
 }
 
+// An enum can hold any int, and the library would stop the program for one that it doesn't know.
+lens_Column to_c(Column column) {
+  switch (column) {
+    case Column::curvature:
+    case Column::gap:
+    case Column::material: return static_cast<lens_Column>(column);
+  }
+  throw std::invalid_argument("there's no such column");
+}
+
+lens_Cause to_c(Cause cause) {
+  switch (cause) {
+    case Cause::circular:
+    case Cause::no_focus:
+    case Cause::out_of_range: return static_cast<lens_Cause>(cause);
+  }
+  throw std::invalid_argument("there's no such cause");
+}
+
 lens_Scope to_c(Scope scope) {
   if (scope) return {.kind = lens_Scope_zoom, .zoom = to_c(*scope)};
   return {.kind = lens_Scope_shared, .zoom = {}};
@@ -153,7 +172,7 @@ void check(lens_NothingOrRefusal result) {
 }  // namespace
 
 std::string message(Cause cause) {
-  lens_Str text = lens_Cause_message(static_cast<lens_Cause>(cause));
+  lens_Str text = lens_Cause_message(to_c(cause));
   return {text.data, text.size};
 }
 
@@ -212,7 +231,7 @@ void Lens::set_material(SurfaceId surface, const MaterialRule &rule, Scope scope
 void Lens::clear_own(SurfaceId surface, Column column, ZoomId zoom) {
   auto c_surface = to_c(surface);
   auto c_zoom = to_c(zoom);
-  check(lens_Lens_clear_own(&handle_, &c_surface, static_cast<lens_Column>(column), &c_zoom));
+  check(lens_Lens_clear_own(&handle_, &c_surface, to_c(column), &c_zoom));
 }
 
 ZoomId Lens::add_zoom(ZoomId like) {

@@ -117,8 +117,9 @@ struct Refused : std::runtime_error {
   std::vector<std::string> names;  // The surfaces that stand in the way of a removal or a flip.
 };
 
-// Its calls throw Refused, or std::invalid_argument for a name that isn't UTF-8. As with a standard
-// container, several threads may read one at once, as long as none edits it.
+// Its calls throw Refused, or std::invalid_argument for a name that isn't UTF-8 or a column that
+// doesn't exist. As with a standard container, several threads may read one at once, as long as
+// none edits it.
 class Lens {
  public:
   // Starts with one zoom setting, and an object at infinity in air.
