@@ -70,7 +70,11 @@ export fn Lens.new() -> Lens {
 }
 
 // A separate copy with the same ids, for undo or for a trial step of an optimizer.
-export fn Lens.duplicate(self) -> Lens { self }
+export fn Lens.duplicate(self) -> Lens {
+  claim identical(result, self)
+
+  self
+}
 
 // Takes on another lens's table, as for an undo. The ids that this one has given out stay used, so
 // one that the caller still holds can't come to stand for something that's added later.
@@ -104,6 +108,7 @@ export fn Lens.resolve(self, zoom: ZoomId) -> Prescription fails Refusal {
   // **No stale numbers.** The answer is for this setting's rules, as they are now.
   claim succeeds == @zooms.has(zoom)
   claim if succeeds { result.follows_from(@entries(:zoom(zoom))) }
+  claim if succeeds { result.lists_its_faults() }
 
   Prescription.of(@entries(:zoom(zoom)))
 }
@@ -160,6 +165,8 @@ export fn Lens.remove(edit self, first: SurfaceId, last: SurfaceId) fails Refusa
     } else {
       fails :in_use(given) and given == expected
     }
+  } else {
+    fails
   }
 
   (low, high) = range_of(@rows, first, last)

@@ -41,10 +41,7 @@ pub fn Prescription.of(entries: [Entry]) -> Prescription {
     shows_current_copies(result.surfaces, result.surfaces[row], entry)
   }
 
-  // Every fault that's shown is reported, and no other is.
-  claim every fault: Fault {
-    result.faults.has(fault) == result.has_value(:unresolved(fault))
-  }
+  claim result.lists_its_faults()
 
   Solution { sheet, materials } = solve(entries)
   positions = positions_in(sheet)
@@ -166,6 +163,11 @@ pub spec fn Prescription.shows(self, sheet: Sheet) -> Bool {
         and identical(surface.index, sheet.at(row, :material))
         and identical(surface.position, optics.position(sheet, row))
     }
+}
+
+// Every fault that's shown is reported, and no other is.
+pub spec fn Prescription.lists_its_faults(self) -> Bool {
+  every fault: Fault { @faults.has(fault) == @has_value(:unresolved(fault)) }
 }
 
 pub spec fn Prescription.has_value(self, value: Value) -> Bool {
