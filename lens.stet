@@ -4,7 +4,7 @@
 must not panic
 must terminate
 
-import ./core/flip { flipped, turn_of }
+import ./core/flip { flipped, may_flip, turn_of }
 import ./core/prescription { Prescription }
 import ./core/refusal { Refusal }
 import ./core/rows {
@@ -178,6 +178,9 @@ export fn Lens.remove(edit self, first: SurfaceId, last: SurfaceId) fails Refusa
 // Turns the surfaces from `first` to `last` around, with the gaps and materials between them. The
 // gaps on either side stay where they are, and rules are rewritten to describe the same glass.
 export fn Lens.flip(edit self, first: SurfaceId, last: SurfaceId) fails Refusal {
+  claim succeeds
+    == (range_of(old @rows, first, last) returns (from, to) and may_flip(old @rows, from, to))
+
   // **A flip keeps the glass.**
   claim if succeeds {
     (from, to) = range_of(old @rows, first, last)

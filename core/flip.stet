@@ -2,15 +2,15 @@
 
 part proofs/flip
 
-import /model/flips { Turn }
+import /model/flips { Turn, is_stranded }
 import ./refusal { Refusal }
 import ./rows {
-  Row, Site, fits, has_surface, ids_are_distinct, links_are_whole, makes_sense, rules_make_sense,
-  sound_rows_give_a_table,
+  Row, Site, fits, has_surface, has_surfaces_for, ids_are_distinct, links_are_whole, makes_sense,
+  rules_make_sense, sound_rows_give_a_table,
 }
 import ./rules {
-  CurvatureRule, GapRule, Length, MaterialRule, Pickup, Rule, SurfaceId, has_place, image_plane,
-  links_are_placed, place_in,
+  CurvatureRule, Entry, GapRule, Length, MaterialRule, Pickup, Rule, SurfaceId, has_place,
+  image_plane, links_are_placed, place_in,
 }
 import ./zooms { Scope }
 
@@ -19,9 +19,10 @@ type Flip { rows: [Row], low: Size, high: Size } where low <= high < rows.size
 
 // Returns the rows with `low..=high` turned around.
 pub fn flipped(rows: [Row], low: Size, high: Size) -> List<Row> {
-  require low <= high < rows.size
+  require 0 < low <= high < rows.size
   proved require ids_are_distinct(rows), links_are_whole(rows), rules_make_sense(rows)
 
+  claim succeeds == may_flip(rows, low, high)
   claim if succeeds {
     result.size == rows.size
       and every at in 0..rows.size { result[at].id == rows[mirrored(at, low, high)].id }
@@ -47,8 +48,10 @@ pub fn flipped(rows: [Row], low: Size, high: Size) -> List<Row> {
     glass_is_kept(flip, turned, scope)
   }
 
+  proof solves_fit_unless_stranded(flip, turned)
   var stranded = List<Text>()
   for at, row in turned {
+    invariant if may_flip(rows, low, high) { stranded.is_empty() }
     invariant if stranded.is_empty() {
       every done in 0..at {
         every scope: Scope {
@@ -171,6 +174,15 @@ spec fn is_usable(row: Row) -> Bool {
     row.entry(scope).has_usable_numbers()
       and not row.curvature.rule(scope).names(image_plane)
       and not row.material.rule(scope).names(image_plane)
+  }
+}
+
+// No solve stands in the way of a flip, whether it's shared or a zoom setting's own.
+pub spec fn may_flip(rows: [Row], low: Int, high: Int) -> Bool {
+  every scope: Scope {
+    every at in 0..rows.size {
+      not is_stranded(rows.map(row => row.entry(scope)), at, low, high)
+    }
   }
 }
 

@@ -42,6 +42,10 @@ pub fn Cell.any<R: Owned + Copy, E>(self, passes: fn(R) -> Bool fails E) -> Bool
     every scope: Scope { passes(@rule(scope)) returns false }
   }
 
+  claim if every scope: Scope { passes(@rule(scope)) returns false } { succeeds and not result }
+
+  prove identical(@rule(:shared), @shared)
+  prove every zoom, own in @own { identical(@rule(:zoom(zoom)), own) }
   if passes(@shared) { return true }
   for _, rule in @own {
     invariant every zoom, own in @own { _rest.has(zoom) or passes(own) returns false }

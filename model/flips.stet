@@ -56,7 +56,9 @@ pub spec fn Turn.keeps_gap(self, was: GapRule, now: GapRule) -> Bool {
   match (was, now) {
     (:pickup(a), :pickup(b)) => place_in(@after, b.source) == @gap_row(place_in(@before, a.source))
       and identical((b.scale, b.offset), (a.scale, a.offset))
-    (:length(a), :length(b)) if not @leaves_from_inside(a) => identical(b.total, a.total)
+    (:length(a), :length(b)) if not leaves_from_inside(@before, a, @low, @high) => identical(
+      b.total, a.total,
+    )
       and every row in 0..@before.size {
         covers(@before, a, row) == covers(@after, b, @gap_row(row))
       }
@@ -72,9 +74,19 @@ pub spec fn Turn.keeps_material(self, was: MaterialRule, now: MaterialRule) -> B
 }
 
 // Whether a length is between an inner surface of the run and a surface outside it.
-pub spec fn Turn.leaves_from_inside(self, length: Length) -> Bool {
-  (from, to) = (place_in(@before, length.from), place_in(@before, length.to))
-  from < @low < to < @high or @low < from < @high < to
+spec fn leaves_from_inside(entries: [Entry], length: Length, low: Int, high: Int) -> Bool {
+  (from, to) = (place_in(entries, length.from), place_in(entries, length.to))
+  from < low < to < high or low < from < high < to
+}
+
+// Whether a row's gap is inside the run, and couldn't be solved once that's turned.
+pub spec fn is_stranded(entries: [Entry], row: Int, low: Int, high: Int) -> Bool {
+  entry = entries.get(row) else return false
+  low <= row < high and match entry.gap {
+    :fixed(_) | :infinite | :pickup(_) => false
+    :length(length) => leaves_from_inside(entries, length, low, high)
+    :focus(target) => place_in(entries, target) <= high
+  }
 }
 
 spec fn covers(entries: [Entry], length: Length, row: Int) -> Bool {

@@ -103,3 +103,90 @@ proof fn glass_is_kept(flip: Flip, turned: [Row], scope: Scope) {
     material_is_kept(flip, turn, row, entry.material)
   }
 }
+
+proof fn gap_fits_unless_stranded(flip: Flip, turn: Turn, row: Int) {
+  require flip.moves_surfaces(turn), 0 <= row < turn.before.size
+  require links_are_placed(turn.before, row, :gap(turn.before[row].gap))
+
+  claim links_are_placed(turn.after, turn.gap_row(row), :gap(flip.gap_rule(turn.before[row].gap)))
+    == not is_stranded(turn.before, row, flip.low, flip.high)
+
+  rule = turn.before[row].gap
+  if rule is :pickup(pickup) { turns_by_place(flip, turn, pickup.source) }
+  if rule is :focus(target) { turns_by_place(flip, turn, target) }
+  if rule is :length(length) {
+    turns_by_place(flip, turn, length.from)
+    turns_by_place(flip, turn, length.to)
+  }
+}
+
+proof fn sense_by_place(turned: [Row], entries: [Entry], at: Size, rule: GapRule) {
+  require at < turned.size,
+    entries.size == turned.size,
+    place_in(entries, image_plane) == turned.size
+  require every place, row in turned {
+    entries[place].id == row.id and place_in(entries, row.id) == place
+  }
+
+  require has_surfaces_for(turned, :gap(rule)), at == 0 or rule is not :infinite
+
+  claim makes_sense(turned, Site.of_row(at), :gap(rule))
+    == links_are_placed(entries, at, :gap(rule))
+}
+
+proof fn solve_fits_unless_stranded(flip: Flip, turned: [Row], scope: Scope, at: Size) {
+  require ids_are_distinct(flip.rows), links_are_whole(flip.rows), rules_make_sense(flip.rows)
+  require turned.size == flip.rows.size, every place, row in turned { flip.is_new_row(place, row) }
+  require flip.low > 0, at < turned.size, has_surfaces_for(turned, :gap(turned[at].gap.rule(scope)))
+
+  spec turn = turn_of(flip.rows, turned, flip.low, flip.high, scope)
+  spec was_at = flip.old_place_of_gap(at)
+  claim makes_sense(turned, Site.of_row(at), :gap(turned[at].gap.rule(scope)))
+    == not is_stranded(turn.before, was_at, flip.low, flip.high)
+
+  sound_rows_give_a_table(flip.rows, scope, turn.before)
+  prove every place, row in flip.rows { turn.after[turn.surface_row(place)].id == row.id }
+  prove flip.moves_surfaces(turn)
+  prove links_are_placed(turn.before, was_at, turn.before[was_at].rule(:gap))
+  gap_fits_unless_stranded(flip, turn, was_at)
+  sense_by_place(turned, turn.after, at, turned[at].gap.rule(scope))
+}
+
+proof fn solves_fit_unless_stranded(flip: Flip, turned: [Row]) {
+  require ids_are_distinct(flip.rows), links_are_whole(flip.rows), rules_make_sense(flip.rows)
+  require turned.size == flip.rows.size, every at, row in turned { flip.is_new_row(at, row) }
+  require flip.low > 0, links_are_whole(turned)
+
+  claim every row in turned {
+    every scope: Scope { has_surfaces_for(turned, :gap(row.gap.rule(scope))) }
+  }
+
+  claim may_flip(flip.rows, flip.low, flip.high) == every scope: Scope {
+    every at, row in turned {
+      makes_sense(turned, Site.of_row(at), :gap(row.gap.rule(scope)))
+    }
+  }
+
+  prove every scope: Scope {
+    every at in 0..turned.size {
+      makes_sense(turned, Site.of_row(at), :gap(turned[at].gap.rule(scope))) == not is_stranded(
+        flip.rows.map(row => row.entry(scope)),
+        flip.old_place_of_gap(at),
+        flip.low,
+        flip.high,
+      )
+    }
+  } by {
+    solve_fits_unless_stranded(flip, turned, scope, at)
+  }
+
+  prove every scope: Scope {
+    every was_at in 0..turned.size {
+      at = flip.old_place_of_gap(was_at)
+      makes_sense(turned, Site.of_row(at), :gap(turned[at].gap.rule(scope)))
+        == not is_stranded(flip.rows.map(row => row.entry(scope)), was_at, flip.low, flip.high)
+    }
+  } by {
+    solve_fits_unless_stranded(flip, turned, scope, flip.old_place_of_gap(was_at))
+  }
+}
