@@ -1,4 +1,4 @@
-import /core/rules { Material, image_plane, object }
+import /core/rules { Length, Material, Pickup, Rule, image_plane, object }
 import /lens { Lens }
 import ./samples { add_singlet, names, surface, wide }
 
@@ -57,6 +57,26 @@ test "a number that isn't finite is refused" {
   expect design.set(front, :gap(:fixed(bad))) fails :bad_number
   expect design.insert(front, surface("B", curvature: bad)) fails :bad_number
   expect design.insert(front, surface("B", gap: bad)) fails :bad_number
+}
+
+test "each number in a rule is accepted just if it's usable" (drawn: F64) {
+  var design = Lens.new()
+  (front, back) = add_singlet(edit design, "A")
+  number = each(drawn, 0.0 / 0.0, F64.infinity())
+  pickup = each(Pickup { source: back, scale: number }, Pickup { source: back, offset: number })
+  rule = each(
+    Rule.curvature(:fixed(number)),
+    Rule.curvature(:pickup(pickup)),
+    Rule.gap(:fixed(number)),
+    Rule.gap(:pickup(pickup)),
+    Rule.gap(:length(Length { from: front, to: image_plane, total: number })),
+    Rule.material(:fixed(Material { name: "odd", index: number })),
+  )
+  if number.is_finite() and (number > 0.0 or rule is not :material(_)) {
+    expect design.set(front, rule) succeeds
+  } else {
+    expect design.set(front, rule) fails :bad_number
+  }
 }
 
 test "a refractive index has to be positive and finite" {
