@@ -7,6 +7,14 @@
   the caller supplies.
 - **Is a negative gap a fault?** It's returned as a number, since virtual images and dummy surfaces
   need one. So a held length that's too short for its contents gives a negative gap.
+- **Should a solve outlive the surface that carries it?** Deleting the last element deletes its focus
+  solve, so the lens goes out of focus with no fault. A held length goes the same way. The solve
+  could instead pass to the gap in front, or the deletion could be refused.
+- **May a flip change a glass's thickness?** It does under rule 6's exception, even to a negative one.
+  Such a flip could instead be refused.
+- **Should half of a cemented doublet be flipped or deleted alone?** Both are accepted. A flip gives
+  the other half a new joint, and deleting the rear half's two surfaces leaves the front glass with
+  no back. They could instead be refused.
 
 ## Rules that must always hold
 1. **Links stay put.** My links point at the same surfaces, whatever I insert.
@@ -35,6 +43,8 @@
 - An edit that makes a circle is accepted, and the circle is reported when its setting is resolved.
 - A copy reads the same column in the same zoom setting, from any row before or after it.
 - A surface's name is UTF-8, isn't blank, and differs from every other.
+- Assigning a saved copy to a lens, as an undo does, doesn't free the ids that it has given out since.
+  Two copies that are edited apart may give the same id to different things.
 - A lens that has given out 2^63 ids for surfaces, or for zoom settings, refuses to add another.
 - The object and the image plane can't be removed or flipped. The image plane is flat, with no row.
 - A surface is inserted and deleted with the gap behind it, including any solve on that gap. The
