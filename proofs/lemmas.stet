@@ -25,6 +25,17 @@ proof fn rule_is_shown(entries: [Entry], shown: Prescription, spot: Spot) {
       identical(value, value_at(shown, Spot { ..spot, row: place_in(entries, source) }))
     :gap(:length(_) | :focus(_)) => true
   }
+
+  // A copy's source has a row, so what's shown for it is what the copy was worked out from.
+  if source_of(entries, spot) is some(copied) {
+    prove links_are_placed(entries, spot.row, entries[spot.row].rule(spot.column))
+    prove every sheet: Sheet {
+      if shown.shows(sheet) {
+        identical(value, sheet.at(spot.row, spot.column))
+          and identical(value_at(shown, copied), sheet.at(copied.row, copied.column))
+      }
+    }
+  }
 }
 
 // Two numbers are both out of range, or else equal but for this sign.
