@@ -36,6 +36,7 @@ pub fn flipped(rows: [Row], low: Size, high: Size) -> List<Row> {
   flip = Flip { rows, low, high }
   var turned = List<Row>()
   for at in 0..rows.size {
+    // Rewriting a row keeps its links whole and its numbers usable.
     invariant every row in turned { row.links_into(rows) and is_usable(row) }
 
     turned.push(flip.new_row(at))

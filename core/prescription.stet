@@ -92,6 +92,7 @@ fn faults_in(entries: [Entry], sheet: Sheet) -> List<Fault> {
     }
 
     for count, column in Column.all {
+      // The same holds partway through a row.
       invariant every fault in faults { cells.is_at_origin(entries, sheet, fault) }
       invariant every done in 0..=row {
         every other: Column {

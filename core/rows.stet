@@ -105,6 +105,7 @@ pub fn Row.copy_own(edit self, from: ZoomId, to: ZoomId) {
 pub fn Row.relies_on(self, id: SurfaceId) -> Bool {
   claim result == any scope: Scope { links_in(@entry(scope)).has(id) }
 
+  // Each stored rule is seen from some scope.
   prove if @curvature.shared.names(id) or @gap.shared.names(id) or @material.shared.names(id) {
     links_in(@entry(:shared)).has(id)
   }

@@ -48,8 +48,6 @@ pub fn Cell.any<R: Owned + Copy, E>(self, passes: fn(R) -> Bool fails E) -> Bool
   prove every zoom, own in @own { identical(@rule(:zoom(zoom)), own) }
   if passes(@shared) { return true }
   for _, rule in @own {
-    invariant every zoom, own in @own { _rest.has(zoom) or passes(own) returns false }
-
     if passes(rule) { return true }
   }
 

@@ -147,7 +147,6 @@ proof fn solve_fits_unless_stranded(flip: Flip, turned: [Row], scope: Scope, at:
   sound_rows_give_a_table(flip.rows, scope, turn.before)
   prove every place, row in flip.rows { turn.after[turn.surface_row(place)].id == row.id }
   prove flip.moves_surfaces(turn)
-  prove links_are_placed(turn.before, was_at, turn.before[was_at].rule(:gap))
   gap_fits_unless_stranded(flip, turn, was_at)
   sense_by_place(turned, turn.after, at, turned[at].gap.rule(scope))
 }
@@ -186,7 +185,5 @@ proof fn solves_fit_unless_stranded(flip: Flip, turned: [Row]) {
       makes_sense(turned, Site.of_row(at), :gap(turned[at].gap.rule(scope)))
         == not is_stranded(flip.rows.map(row => row.entry(scope)), was_at, flip.low, flip.high)
     }
-  } by {
-    solve_fits_unless_stranded(flip, turned, scope, flip.old_place_of_gap(was_at))
   }
 }
