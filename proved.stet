@@ -4,7 +4,7 @@
 part proofs/lemmas
 
 import ./core/prescription { Prescription }
-import ./core/rules { Column, Entry, is_table, links_are_placed, place_in }
+import ./core/rules { Column, Entry, Pickup, is_table, links_are_placed, place_in }
 import ./core/values { Sheet, Value }
 import ./core/paraxial { Ray }
 import ./model/cells { Spot, is_circular, needs, needs_through }

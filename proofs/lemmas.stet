@@ -12,29 +12,47 @@ proof fn rule_is_shown(entries: [Entry], shown: Prescription, spot: Spot) {
       value is :known(number) and identical(number, typed)
     :material(:fixed(typed)) => value is :known(index) and identical(index, typed.index)
     :gap(:infinite) => value is :infinite
-    :curvature(:pickup(pickup)) | :gap(:pickup(pickup)) => if value_at(shown, Spot {
-      ..spot,
-      row: place_in(entries, pickup.source),
-    }) is :known(source) {
-      identical(value, optics.checked(pickup.scale * source + pickup.offset))
-        or (value is :unresolved(_) and not (pickup.scale * source + pickup.offset).is_finite())
-    } else {
-      value is :unresolved(_)
-    }
+    :curvature(:pickup(pickup)) | :gap(:pickup(pickup)) => is_copied(
+      value,
+      pickup,
+      value_at(shown, Spot { ..spot, row: place_in(entries, pickup.source) }),
+    )
     :material(:pickup(source)) =>
       identical(value, value_at(shown, Spot { ..spot, row: place_in(entries, source) }))
     :gap(:length(_) | :focus(_)) => true
   }
 
-  // A copy's source has a row, so what's shown for it is what the copy was worked out from.
-  if source_of(entries, spot) is some(copied) {
+  // A copy and its source are shown from the same sheet.
+  if entries[spot.row].rule(spot.column) is :curvature(:pickup(pickup)) | :gap(:pickup(pickup)) {
+    copied = Spot { ..spot, row: place_in(entries, pickup.source) }
     prove links_are_placed(entries, spot.row, entries[spot.row].rule(spot.column))
     prove every sheet: Sheet {
-      if shown.shows(sheet) {
-        identical(value, sheet.at(spot.row, spot.column))
-          and identical(value_at(shown, copied), sheet.at(copied.row, copied.column))
+      if shown.shows(sheet) and cells.solves(entries, sheet) {
+        is_copied(value, pickup, value_at(shown, copied))
       }
+    } by {
+      prove identical(value, sheet.at(spot.row, spot.column))
+      prove identical(value_at(shown, copied), sheet.at(copied.row, copied.column))
+      copy_follows_source(entries, sheet, spot)
     }
+
+    prove is_copied(value, pickup, value_at(shown, copied))
+  }
+}
+
+spec fn is_copied(value: Value, pickup: Pickup, source: Value) -> Bool {
+  :known(number) = source else return value is :unresolved(_)
+  identical(value, optics.checked(pickup.scale * number + pickup.offset))
+    or (value is :unresolved(_) and not (pickup.scale * number + pickup.offset).is_finite())
+}
+
+proof fn copy_follows_source(entries: [Entry], sheet: Sheet, spot: Spot) {
+  require 0 <= spot.row < entries.size, not is_circular(entries, spot)
+
+  claim if entries[spot.row].rule(spot.column) is :curvature(:pickup(pickup))
+      | :gap(:pickup(pickup)) {
+    source = sheet.at(place_in(entries, pickup.source), spot.column)
+    is_copied(cells.value_of(entries, sheet, spot), pickup, source)
   }
 }
 
