@@ -1,20 +1,7 @@
 # Notes
 
 ## Open questions
-- **Should solves that depend on each other be solved together?** A group that slides to keep focus
-  inside a held length needs that, and usually has two answers or none. It's reported as circular.
-- **Are mirrors or several wavelengths needed?** A material is a name and one positive index, which
-  the caller supplies.
-- **Is a negative gap a fault?** It's returned as a number, since virtual images and dummy surfaces
-  need one. So a held length that's too short for its contents gives a negative gap.
-- **Should a solve outlive the surface that carries it?** Deleting the last element deletes its focus
-  solve, so the lens goes out of focus with no fault. A held length goes the same way. The solve
-  could instead pass to the gap in front, or the deletion could be refused.
-- **May a flip change a glass's thickness?** It does under rule 6's exception, even to a negative one.
-  Such a flip could instead be refused.
-- **Should half of a cemented doublet be flipped or deleted alone?** Both are accepted. A flip gives
-  the other half a new joint, and deleting the rear half's two surfaces leaves the front glass with
-  no back. They could instead be refused.
+None.
 
 ## Rules that must always hold
 1. **Links stay put.** My links point at the same surfaces, whatever I insert.
@@ -24,14 +11,22 @@
 4. **Solves hold.** A copy matches its source, a held length adds up, and a focused image is sharp.
 5. **Zooms are separate.** Editing one zoom setting's own value leaves the others unchanged.
 6. **A flip keeps the glass.** Turning an element around doesn't reshape it, or what copies it. The
-   exception is a gap, even a glass's thickness, that's solved to keep focus, or to hold a length
-   between one of the element's inner surfaces and a surface outside. That's solved again for the
-   new layout, and any gap that's worked out from it follows.
+   exception is a gap, even a glass's thickness, that slides or is solved to keep focus, or that
+   holds a length between one of the element's inner surfaces and a surface outside. That's solved
+   again for the new layout, and any gap that's worked out from it follows.
 7. **A refused edit changes nothing.**
+8. **A slide's number is right.** It's within the travel, the image is sharp on its target, and every
+   copy and held length holds too.
+9. **A slide misses no focus.** I get the smallest position that focuses, and am told that it can't
+   focus only when none does.
+10. **A slide has no memory.** Its answer follows from that zoom setting's rules as they are now, and
+    never from an earlier answer or another setting.
 
 ## Other rules
 - All lengths are in one unit of the caller's choice. A curvature is positive if its center lies
   toward the image.
+- There are no mirrors or wavelengths. A material is a name and one positive index.
+- A negative gap is a number and not a fault, as when a held length is too short for its contents.
 - The focal length is 1 / power, even if the image is inside glass.
 - Light counts as parallel if its slope is at most 1e-12 of all its bending. In a beam that has
   narrowed N times it may be N × 1e-14 of that bending, up to 1e-3 of the last bend. Beyond an N of
@@ -39,8 +34,18 @@
 - For parallel light the focal length or the image is infinite, which isn't a fault. A focus solve
   there is unsolvable, except that one on the object's gap puts the object at infinity.
 - A copy of an infinite object distance, or a length that includes one, is out of range.
-- A focus solve depends on every other value in front of its target, except the object's curvature.
-- An edit that makes a circle is accepted, and the circle is reported when its setting is resolved.
+- A focus solve or a slide depends on every other value in front of its target, except the object's
+  curvature.
+- An edit that makes a circle is accepted. When its setting is resolved the circle is reported, unless
+  it's one slide and at most three followers, each a copied gap or a held length, of which none would
+  be circular if the slide were a typed number.
+- A slide that focuses everywhere takes the least of its travel. One on the object's gap never puts
+  the object at infinity.
+- A slide and its followers all have numbers, or all have one fault. That's the first of these: a
+  fault of a value that one of them needs, "out of range" at a follower that's so throughout the
+  travel, and "can't focus" at the slide. If its rays overflow, the slide is out of range.
+- A slide is refused as `backward_travel` if its least exceeds its most, and otherwise as `bad_number`
+  if either isn't finite. Apart from that, edits treat it as a focus solve, and keep its travel.
 - A copy reads the same column in the same zoom setting, from any row before or after it.
 - A surface's name is UTF-8, isn't blank, and differs from every other.
 - Assigning a saved copy to a lens, as an undo does, doesn't free the ids that it has given out since.
@@ -54,6 +59,7 @@
 - A flip applies to all zoom settings, and leaves the gaps on either side in place. A link to a gap
   or a material follows that piece of glass or air, and a copied curvature changes sign as needed.
   Solved gaps are solved again, even inside the element. Flipping twice restores the table.
+- Half of a cemented doublet may be flipped or deleted alone.
 - After a flip a held length covers the same gaps, unless it leads from an inner surface of the
   flipped run to one outside, when it keeps its two surfaces. A flip is refused, with names, if a
   solved gap would end up outside its length or behind its focus target.
