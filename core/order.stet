@@ -17,7 +17,8 @@ pub fn Inputs.has(self, cell: Size) -> Bool {
   @from <= cell < @to and @skipped != cell
 }
 
-pub data Step { cell: Size, is_circular: Bool }
+// The steps `from..to` are this one's group: its cell, and any others in that cell's circle.
+pub data Step { cell: Size, is_circular: Bool, from: Size, to: Size }
 
 // An open cell has been met, but has no step yet. The numbers are indexes into `open` and `steps`.
 type Mark = unseen | open(Size) | placed(Size)
@@ -130,12 +131,13 @@ fn Search.place_group(edit self, inputs: [Inputs]) {
   claim @is_sound(inputs), @has_seen_all_of(old self), @is_further_than(old self, inputs)
 
   visit = @path.remove(@path.size - 1)
+  (from, to) = (@steps.size, @steps.size + @open.size - visit.start)
   for at in visit.start..@open.size {
     // The group's cells get their steps in order, and no other cell changes.
     invariant @has_placed(old self, at), @unseen() == (old self).unseen()
 
     @marks[@open[at]] = :placed(@steps.size)
-    @steps.push(Step { cell: @open[at], is_circular: visit.lowest == visit.start })
+    @steps.push(Step { cell: @open[at], is_circular: visit.lowest == visit.start, from, to })
   }
 
   @open.truncate(visit.start)

@@ -22,6 +22,15 @@ test "the search finds the same circles as the graph library" (seed: u64) {
     }
   })
 
-  found = steps_for(inputs).sorted_by(step => step.cell).map(step => step.is_circular)
-  expect found == reads.cycles().map(cycle => cycle is not none)
+  (steps, cycles) = (steps_for(inputs), reads.cycles())
+  found = steps.sorted_by(step => step.cell).map(step => step.is_circular)
+  expect found == cycles.map(cycle => cycle is not none)
+
+  for step in steps {
+    for turn, other in steps {
+      shares_circle = step.is_circular and cycles[other.cell] == cycles[step.cell]
+      expect (step.from <= turn < step.to) == (other == step or shares_circle)
+      expect turn < step.to or not inputs[step.cell].has(other.cell)
+    }
+  }
 }
