@@ -1,0 +1,102 @@
+// Searches a slide's travel for the first position that focuses.
+//
+// A polynomial only rises or only falls between the zeros of its derivative, so it has at most one
+// zero of its own there. Working down from the miss's highest derivative therefore finds every
+// zero, however close two are. Each position gets a ray of its own, since one polynomial for the
+// whole travel would lose its digits far from where it was made.
+
+import ./motion { LightPath, Sample }
+import ./polynomial { Degree, max_degree }
+import ./values { Fault }
+
+// Newton's method gets this many tries at a zero, before halving takes over.
+const newton_steps = 20
+
+// Halving brings any two floats together in this many steps.
+const halving_steps = 2100
+
+// The smallest position in `least..=most` that focuses, if any does. Fails if the rays overflow.
+pub fn first_focus(path: LightPath, least: F64, most: F64) -> F64? fails Fault {
+  proved require least <= most
+
+  // A term that's only rounding, as in parallel light, would give a false focus far away.
+  origin = path.sample(0.0)
+  degree = true_degree(origin) else return least
+  if degree == 0 { return none }
+
+  reach = reach_of_zeros(origin, degree)
+  (low, high) = (max(least, 0.0 - reach), min(most, reach))
+  if not (low <= high) { return none }
+
+  var samples: List<Sample> = [path.sample(low)]
+  if low < 0.0 < high { samples.push(origin) }
+  samples.push(path.sample(high))
+  for derivative in reverse 0..degree { samples = with_zeros(path, samples, derivative) }
+  samples.first_where(sample => sample.vanishes(0))?.position
+}
+
+// This is none if every position focuses.
+fn true_degree(sample: Sample) -> Degree? {
+  for degree in reverse 0..max_degree + 1 {
+    if not sample.vanishes(degree) { return degree }
+  }
+
+  none
+}
+
+// No zero is this far from the sample, by Fujiwara's bound.
+fn reach_of_zeros(sample: Sample, degree: Degree) -> F64 {
+  var reach = 0.0
+  for lower in 0..degree {
+    size = sample.miss.terms[lower].abs() + sample.noise.terms[lower]
+    ratio = size / sample.miss.terms[degree].abs()
+    reach = max(reach, 2.0 * ratio.pow(1.0 / F64(degree - lower)))
+  }
+
+  reach
+}
+
+// Adds a sample at a derivative's zero, wherever it changes sign between two. A sample where it
+// vanishes stands for the zero beside it, so that rounding can't lose or split one.
+fn with_zeros(path: LightPath, samples: [Sample], derivative: Degree) -> List<Sample> {
+  proved require derivative < max_degree
+
+  var refined = List<Sample>()
+  for sample in samples {
+    if refined.last() is some(last)
+        and not (last.vanishes(derivative) or sample.vanishes(derivative))
+        and not have_same_sign(last, sample, derivative) {
+      refined.push(zero_between(path, last, sample, derivative))
+    }
+
+    refined.push(sample)
+  }
+
+  refined
+}
+
+fn have_same_sign(a: Sample, b: Sample, derivative: Degree) -> Bool {
+  (a.miss.terms[derivative] < 0.0) == (b.miss.terms[derivative] < 0.0)
+}
+
+fn zero_between(path: LightPath, first: Sample, last: Sample, derivative: Degree) -> Sample {
+  proved require derivative < max_degree
+
+  var low = first.position, high = last.position, latest = first
+  for step in 0..newton_steps + halving_steps {
+    slope = F64(derivative + 1) * latest.miss.terms[derivative + 1]
+    guess = latest.position - latest.miss.terms[derivative] / slope
+    is_useful = step < newton_steps and low < guess < high
+    is_settled = latest.vanishes(derivative)
+    position = if is_useful { guess } else { low / 2.0 + high / 2.0 }
+    if (is_settled and not is_useful) or not (low < position < high) { break }
+
+    latest = path.sample(position)
+    if have_same_sign(first, latest, derivative) { low = position } else { high = position }
+
+    // One step from inside the tolerance gets the last digits.
+    if is_settled and latest.vanishes(derivative) { break }
+  }
+
+  latest
+}
