@@ -75,8 +75,8 @@ spec fn comes_from_fixed(entries: [Entry], spot: Spot, copies: Int) -> Bool {
   decreases max(copies, 0)
 
   entry = entries.get(spot.row) else return false
-  source =
-    source_of(entries, spot) else return entry.rule(spot.column) is not :gap(:length(_) | :focus(_))
+  source = source_of(entries, spot)
+    else return entry.rule(spot.column) is not :gap(:length(_) | :focus(_) | :slide(_))
   copies > 0 and comes_from_fixed(entries, source, copies - 1)
 }
 

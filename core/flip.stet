@@ -112,7 +112,7 @@ fn Flip.gap_rule(self, rule: GapRule) -> GapRule {
   }
 
   match rule {
-    :fixed(_) | :infinite | :focus(_) => rule
+    :fixed(_) | :infinite | :focus(_) | :slide(_) => rule
     :pickup(pickup) => :pickup(Pickup { ..pickup, source: @new_owner_of_gap(pickup.source) })
     :length(length) => :length(@length(length))
   }

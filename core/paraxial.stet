@@ -2,7 +2,7 @@
 // first unresolved cell that it needs.
 
 import /model/optics
-import ./values { Fault, Sheet, Value, unblamed_overflow }
+import ./values { Fault, Sheet, Value, unblamed_no_focus, unblamed_overflow }
 
 // Rounding leaves light that should be parallel with a tiny slope, which would put its focus at a
 // huge, meaningless distance. So a slope below this share of the ray's total bending counts as
@@ -120,7 +120,7 @@ pub fn focusing_gap(sheet: Sheet, row: Size, target: Size) -> Value {
   to_image = image_distance(sheet, row).number()
   from_object = object_distance(sheet, row, target).number()
   if to_image.is_finite() and from_object.is_finite() { return Value.of(to_image + from_object) }
-  if row == 0 { :infinite } else { :unresolved(Fault { cause: :no_focus, origin: none }) }
+  if row == 0 { :infinite } else { :unresolved(unblamed_no_focus) }
 }
 
 // How far in front of the end of a row's gap an object has to be, to be in focus at `target`.

@@ -13,7 +13,7 @@ pub type Refusal =
   | name_taken(Text)
   | bad_number
   // An infinite gap that isn't the object's, a copy from the image plane, a length that doesn't
-  // include its gap, or a focus that isn't behind its gap.
+  // include its gap, or a target that isn't behind its gap.
   | misplaced_rule
   // The names of the surfaces that rely on what was to be deleted.
   | in_use(List<Text>)
@@ -22,6 +22,8 @@ pub type Refusal =
   | breaks_solves(List<Text>)
   // The lens has given out all of its 2^63 ids for surfaces, or for zoom settings.
   | out_of_ids
+  // The least of a slide's travel exceeds the most.
+  | backward_travel
 
 pub Refusal is Shown {
   fn text(self) -> Text { @message() }
@@ -42,5 +44,6 @@ export fn Refusal.message(self) -> Text {
     :in_use(names) => "can't delete what these surfaces rely on: {names.join(", ")}"
     :breaks_solves(names) => "the flip would break the solves of: {names.join(", ")}"
     :out_of_ids => "the lens has no ids left"
+    :backward_travel => "the least of a slide's travel exceeds the most"
   }
 }

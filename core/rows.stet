@@ -2,7 +2,7 @@
 
 import ./refusal { Refusal }
 import ./rules {
-  Column, CurvatureRule, Entry, GapRule, MaterialRule, Rule, Surface, SurfaceId, image_plane,
+  Column, CurvatureRule, Entry, GapRule, MaterialRule, Rule, Slide, Surface, SurfaceId, image_plane,
   is_table, links_are_placed, place_in,
 }
 import ./zooms { Cell, Scope, ZoomId }
@@ -205,6 +205,7 @@ pub fn check_rule(rows: [Row], site: Site, rule: Rule) {
     succeeds == is_allowed(rows, site, rule)
   }
 
+  if rule is :gap(:slide(slide)) and slide.least > slide.most { fail Refusal.backward_travel }
   if not rule.has_usable_numbers() { fail Refusal.bad_number }
   if not fits(rows, site, rule) { fail Refusal.misplaced_rule }
 }
@@ -223,7 +224,7 @@ pub fn fits(rows: [Row], site: Site, rule: Rule) -> Bool {
     :material(:pickup(source)) => place_of(rows, source) < rows.size
     :gap(:infinite) => site.is_object
     :gap(:length(length)) => place_of(rows, length.from) < site.gap_end <= place_of(rows, length.to)
-    :gap(:focus(target)) => site.gap_end <= place_of(rows, target)
+    :gap(:focus(target) | :slide(Slide { target, .. })) => site.gap_end <= place_of(rows, target)
   }
 }
 
@@ -368,6 +369,7 @@ spec fn links_in(entry: Entry) -> [SurfaceId] {
   if entry.gap is :pickup(pickup) { links = links + [pickup.source] }
   if entry.gap is :length(length) { links = links + [length.from, length.to] }
   if entry.gap is :focus(target) { links = links + [target] }
+  if entry.gap is :slide(slide) { links = links + [slide.target] }
   if entry.material is :pickup(source) { links = links + [source] }
   links
 }

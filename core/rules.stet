@@ -20,6 +20,9 @@ pub data Pickup { source: SurfaceId, scale: F64 = 1.0, offset: F64 = 0.0 }
 // The distance along the axis from one surface to a later one.
 pub data Length { from: SurfaceId, to: SurfaceId, total: F64 }
 
+// A gap's travel, from `least` to `most`, and the surface that it keeps the image on.
+pub data Slide { target: SurfaceId = image_plane, least: F64, most: F64 }
+
 // A curvature is 1 / radius, and is positive if the center lies toward the image.
 pub type CurvatureRule = fixed(F64) | pickup(Pickup)
 
@@ -32,6 +35,8 @@ pub type GapRule =
   | length(Length)
   // Solved to keep the object in focus on a later surface, or on the image plane.
   | focus(SurfaceId)
+  // Keeps focus within a travel, together with the copied gaps and held lengths that follow it.
+  | slide(Slide)
 
 pub type MaterialRule = fixed(Material) | pickup(SurfaceId)
 
@@ -91,7 +96,7 @@ pub fn GapRule.names(self, id: SurfaceId) -> Bool {
     :fixed(_) | :infinite => false
     :pickup(pickup) => pickup.source == id
     :length(length) => length.from == id or length.to == id
-    :focus(target) => target == id
+    :focus(target) | :slide(Slide { target, .. }) => target == id
   }
 }
 
@@ -102,7 +107,7 @@ pub fn MaterialRule.names(self, id: SurfaceId) -> Bool {
   }
 }
 
-// Whether a rule's numbers are finite, and a refractive index is positive too.
+// Whether a rule's numbers are finite, a refractive index is positive, and a travel is in order.
 pub fn Rule.has_usable_numbers(self) -> Bool {
   match self {
     :curvature(:fixed(number)) | :gap(:fixed(number)) => number.is_finite()
@@ -110,6 +115,8 @@ pub fn Rule.has_usable_numbers(self) -> Bool {
     :curvature(:pickup(pickup)) | :gap(:pickup(pickup)) =>
       pickup.scale.is_finite() and pickup.offset.is_finite()
     :gap(:length(length)) => length.total.is_finite()
+    :gap(:slide(Slide { least, most, .. })) =>
+      least.is_finite() and most.is_finite() and least <= most
     :gap(:infinite | :focus(_)) | :material(:pickup(_)) => true
   }
 }
@@ -126,7 +133,9 @@ pub spec fn Rule.needs_row(self, id: SurfaceId) -> Bool {
     :curvature(:pickup(pickup)) | :gap(:pickup(pickup)) => pickup.source == id
     :material(:pickup(source)) => source == id
     :gap(:length(length)) => length.from == id
-    :curvature(:fixed(_)) | :gap(:fixed(_) | :infinite | :focus(_)) | :material(:fixed(_)) => false
+    :curvature(:fixed(_))
+      | :gap(:fixed(_) | :infinite | :focus(_) | :slide(_))
+      | :material(:fixed(_)) => false
   }
 }
 
@@ -137,7 +146,8 @@ pub spec fn GapRule.starts_at(self, id: SurfaceId) -> Bool {
 
 // Whether a solve ends at a surface, which has to be behind its gap.
 pub spec fn GapRule.ends_at(self, id: SurfaceId) -> Bool {
-  (self is :length(length) and length.to == id) or (self is :focus(target) and target == id)
+  (self is :length(length) and length.to == id)
+    or (self is :focus(target) | :slide(Slide { target, .. }) and target == id)
 }
 
 // Where a surface is along the axis. The image plane comes just after the last entry.
@@ -167,6 +177,7 @@ pub spec fn links_are_placed(entries: [Entry], row: Int, rule: Rule) -> Bool {
     :material(:pickup(source)) => place_in(entries, source) < entries.size
     :gap(:length(length)) => has_place(entries, length.to)
       and place_in(entries, length.from) <= row < place_in(entries, length.to)
-    :gap(:focus(target)) => has_place(entries, target) and row < place_in(entries, target)
+    :gap(:focus(target) | :slide(Slide { target, .. })) =>
+      has_place(entries, target) and row < place_in(entries, target)
   }
 }

@@ -1,16 +1,18 @@
 // Works out the value of every cell in one zoom setting, each after the cells that it reads.
 
-part proofs/solver
+part slides, proofs/solver
 
 import /model/cells { Spot, is_circular, needs }
 import /model/optics
+import ./motion { LightPath, Motion, Stage }
 import ./order { Inputs, steps_for }
 import ./paraxial { Ray }
 import ./rules {
-  Column, Entry, Length, Pickup, SurfaceId, has_place, image_plane, is_table, links_are_placed,
-  place_in,
+  Column, Entry, Length, Pickup, Slide, SurfaceId, has_place, image_plane, is_table,
+  links_are_placed, place_in,
 }
-import ./values { CellId, Fault, Sheet, Value, cell_at, locate }
+import ./travel
+import ./values { CellId, Fault, Sheet, Value, cell_at, locate, unblamed_no_focus }
 
 pub data Solution {
   sheet: Sheet,
@@ -125,7 +127,7 @@ fn Table.inputs(self, cell: Size) -> Inputs {
       skipped: cell,
     }
     // This starts after the object's curvature, which bends no ray.
-    :gap(:focus(target)) => Inputs {
+    :gap(:focus(target) | :slide(Slide { target, .. })) => Inputs {
       from: cell_at(0, :gap),
       to: cell_at(@place(target), :curvature),
       skipped: cell,
@@ -154,6 +156,7 @@ fn Table.evaluate(self, sheet: Sheet, row: Size, column: Column) -> Value {
     :gap(:infinite) => :infinite
     :gap(:length(length)) => @remainder(sheet, row, length)
     :gap(:focus(target)) => paraxial.focusing_gap(sheet, row, @place(target))
+    :gap(:slide(slide)) => @slide(sheet, row, slide)
     :material(:fixed(material)) => Value.of(material.index)
     :material(:pickup(source)) => sheet.value(@place(source), column)
   }

@@ -8,7 +8,8 @@ pub data CellId { surface: SurfaceId, column: Column }
 pub type Cause =
   // The cell depends on itself, directly or through others.
   | circular
-  // The gap can't set the focus, because the light in it is parallel, or would have to be.
+  // The gap can't set the focus, because the light in it is parallel, or would have to be. For a
+  // slide, no position in its travel focuses.
   | no_focus
   // The number overflows, or is worked out from an infinite object distance.
   | out_of_range
@@ -27,6 +28,7 @@ export fn Cause.message(self) -> Str {
 pub data Fault { cause: Cause, origin: CellId? }
 
 pub const unblamed_overflow = Fault { cause: :out_of_range, origin: none }
+pub const unblamed_no_focus = Fault { cause: :no_focus, origin: none }
 
 pub type Finite = F64 where it.is_finite()
 

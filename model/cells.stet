@@ -2,7 +2,7 @@
 // this.
 
 import /core/order { Hops }
-import /core/rules { Column, Entry, place_in }
+import /core/rules { Column, Entry, Slide, place_in }
 import /core/values { CellId, Fault, Sheet, Value }
 import ./optics { checked, focusing_gap, has_fault, number_in }
 
@@ -21,7 +21,9 @@ pub spec fn needs(entries: [Entry], spot: Spot, other: Spot) -> Bool {
         < place_in(entries, length.to)
       and other.column is :gap
       and other != spot
-    :gap(:focus(target)) => 0 <= other.row < place_in(entries, target)
+    :gap(:focus(target) | :slide(Slide { target, .. })) => 0
+        <= other.row
+        < place_in(entries, target)
       and other != Spot { row: 0, column: :curvature }
       and other != spot
   }
@@ -78,6 +80,8 @@ pub spec fn by_rule(entries: [Entry], sheet: Sheet, spot: Spot) -> Value {
       remainder(sheet, length.total, from, to, spot.row)
     }
     :gap(:focus(target)) => focusing_gap(sheet, spot.row, place_in(entries, target))
+    // A slide is searched for, and has no formula.
+    :gap(:slide(_)) => sheet.at(spot.row, :gap)
   }
 }
 

@@ -1,7 +1,7 @@
 // What a flip of the rows `low..=high` should do to one zoom setting's rules. Only claims use this.
 // It goes by where things are along the axis, while the code goes by ids.
 
-import /core/rules { CurvatureRule, Entry, GapRule, Length, MaterialRule, place_in }
+import /core/rules { CurvatureRule, Entry, GapRule, Length, MaterialRule, Slide, place_in }
 
 pub spec data Turn { before: List<Entry>, after: List<Entry>, low: Int, high: Int }
 
@@ -85,7 +85,7 @@ pub spec fn is_stranded(entries: [Entry], row: Int, low: Int, high: Int) -> Bool
   low <= row < high and match entry.gap {
     :fixed(_) | :infinite | :pickup(_) => false
     :length(length) => leaves_from_inside(entries, length, low, high)
-    :focus(target) => place_in(entries, target) <= high
+    :focus(target) | :slide(Slide { target, .. }) => place_in(entries, target) <= high
   }
 }
 

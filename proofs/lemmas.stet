@@ -19,7 +19,7 @@ proof fn rule_is_shown(entries: [Entry], shown: Prescription, spot: Spot) {
     )
     :material(:pickup(source)) =>
       identical(value, value_at(shown, Spot { ..spot, row: place_in(entries, source) }))
-    :gap(:length(_) | :focus(_)) => true
+    :gap(:length(_) | :focus(_) | :slide(_)) => true
   }
 
   // A copy and its source are shown from the same sheet.

@@ -121,6 +121,7 @@ fn expect_rule_holds(entries: [Entry], rows: [ResolvedSurface], at: Int, column:
       }
     }
     (:gap, _, :focus(target), _) => expect_focus(rows[..place(entries, target)], at)
+    (:gap, _, :slide(_), _) => panic("the sessions make no slides yet")
     (:material, _, _, :fixed(material)) =>
       expect rows[at].material == material.name and float(value) == material.index
     (:material, _, _, :pickup(source)) => {

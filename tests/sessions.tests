@@ -3,7 +3,8 @@
 import random { Rng }
 import /core/refusal { Refusal }
 import /core/rules {
-  Column, Entry, GapRule, Length, Material, Pickup, Rule, Surface, SurfaceId, air, image_plane,
+  Column, Entry, GapRule, Length, Material, Pickup, Rule, Slide, Surface, SurfaceId, air,
+  image_plane,
 }
 import /core/values { Value }
 import /core/zooms { Scope, ZoomId }
@@ -82,7 +83,7 @@ fn links_of(rule: Rule) -> List<SurfaceId> {
     :curvature(:fixed(_)) | :gap(:fixed(_) | :infinite) | :material(:fixed(_)) => []
     :curvature(:pickup(pickup)) | :gap(:pickup(pickup)) => [pickup.source]
     :gap(:length(length)) => [length.from, length.to]
-    :gap(:focus(id)) | :material(:pickup(id)) => [id]
+    :gap(:focus(id) | :slide(Slide { target: id, .. })) | :material(:pickup(id)) => [id]
   }
 }
 

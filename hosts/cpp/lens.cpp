@@ -60,6 +60,10 @@ lens_Length to_c(Length length) {
   return {.from = to_c(length.from), .to = to_c(length.to), .total = length.total};
 }
 
+lens_Slide to_c(Slide slide) {
+  return {.target = to_c(slide.target), .least = slide.least, .most = slide.most};
+}
+
 lens_Material to_c(const Material &material) {
   return {.name = to_c(material.name), .index = material.index};
 }
@@ -80,6 +84,7 @@ lens_GapRule to_c(const GapRule &rule) {
     [](Pickup pickup) { return C{.kind = lens_GapRule_pickup, .pickup = to_c(pickup)}; },
     [](Length length) { return C{.kind = lens_GapRule_length, .length = to_c(length)}; },
     [](Focus focus) { return C{.kind = lens_GapRule_focus, .focus = to_c(focus.target)}; },
+    [](Slide slide) { return C{.kind = lens_GapRule_slide, .slide = to_c(slide)}; },
   }, rule);
 }
 
@@ -96,6 +101,7 @@ ZoomId from_c(lens_ZoomId id) { return ZoomId{id.number}; }
 std::string from_c(const lens_Text &text) { return {text.data, text.data + text.size}; }
 Pickup from_c(const lens_Pickup &c) { return {from_c(c.source), c.scale, c.offset}; }
 Length from_c(const lens_Length &c) { return {from_c(c.from), from_c(c.to), c.total}; }
+Slide from_c(const lens_Slide &c) { return {c.least, c.most, from_c(c.target)}; }
 
 CurvatureRule from_c(const lens_CurvatureRule &rule) {
   if (rule.kind == lens_CurvatureRule_pickup) return from_c(rule.pickup);
@@ -109,6 +115,7 @@ GapRule from_c(const lens_GapRule &rule) {
     case lens_GapRule_pickup: return from_c(rule.pickup);
     case lens_GapRule_length: return from_c(rule.length);
     case lens_GapRule_focus: return Focus{from_c(rule.focus)};
+    case lens_GapRule_slide: return from_c(rule.slide);
   }
   throw std::logic_error("lens.cpp is older than the library");
 }

@@ -52,13 +52,22 @@ struct Length {
   double total;
 };
 
+// Keeps the image on the target, by the smallest gap from `least` to `most` that does. Up to three
+// copied gaps or held lengths in its circle move with it.
+struct Slide {
+  Slide(double least, double most, SurfaceId target = image_plane)
+      : least(least), most(most), target(target) {}
+  double least, most;
+  SurfaceId target;
+};
+
 struct SameAs { SurfaceId source; };                                // Another surface's material.
 struct Pickup { SurfaceId source; double scale = 1, offset = 0; };  // scale * its value + offset.
 struct Infinite {};                                                 // For the object's gap alone.
 struct Focus { SurfaceId target = image_plane; };                   // Keeps the image here.
 
 using CurvatureRule = std::variant<double, Pickup>;
-using GapRule = std::variant<double, Infinite, Pickup, Length, Focus>;
+using GapRule = std::variant<double, Infinite, Pickup, Length, Focus, Slide>;
 using MaterialRule = std::variant<Material, SameAs>;
 
 // The gap and the material are those that follow the surface.

@@ -100,6 +100,25 @@ static bool can_write(...) { return false; }
 static void a_rule_needs_its_number() {
   CHECK(can_write<Material>("N-BK7", 1.5168) && !can_write<Material>("N-BK7"));
   CHECK(can_write<Length>(object, image_plane, 70.0) && !can_write<Length>(object, image_plane));
+  CHECK(can_write<Slide>(0.0, 70.0) && !can_write<Slide>(70.0) && !can_write<Slide>());
+}
+
+static void a_slide_is_set_read_back_and_solved() {
+  Singlet s;
+  auto reticle = s.design.insert(image_plane, {"reticle", 0.0, Slide{-1, 2}});
+  s.design.set_gap(s.back, Slide{10, 200, reticle}, s.wide);
+  auto own = std::get<Slide>(s.design.entries(s.wide)[2].gap);
+  auto inserted = std::get<Slide>(s.design.entries()[3].gap);
+  CHECK(own.least == 10 && own.most == 200 && own.target == reticle);
+  CHECK(inserted.least == -1 && inserted.most == 2 && inserted.target == image_plane);
+
+  auto reason = [&](Slide bad) { return thrown_by([&] { s.design.set_gap(s.back, bad); }).reason; };
+  CHECK(reason({70, 0}) == lens_Refusal_backward_travel);
+  CHECK(reason({0, INFINITY}) == lens_Refusal_bad_number);
+  CHECK(reason({0, 70, s.back}) == lens_Refusal_misplaced_rule);
+
+  auto solved = s.design.resolve(s.wide);
+  CHECK(is_near(solved.surfaces[2].gap, 96) && is_near(solved.surfaces[3].gap, 0));
 }
 
 static void zoom_settings_and_copies_are_separate() {
@@ -243,6 +262,7 @@ int main() {
   cooke_triplet_has_its_nominal_focal_length();
   rules_read_back_as_they_were_set();
   a_rule_needs_its_number();
+  a_slide_is_set_read_back_and_solved();
   zoom_settings_and_copies_are_separate();
   an_undone_surfaces_id_never_finds_another();
   no_id_comes_twice_through_random_undos_and_redos();
