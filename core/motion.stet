@@ -35,6 +35,16 @@ pub fn Motion.plus(self, other: Motion) -> Motion {
   }
 }
 
+// The part of a travel in which the gap is in range, if it is anywhere.
+pub fn Motion.finite_part(self, least: F64, most: F64) -> (F64, F64)? {
+  if not @base.is_finite() or not @rate.is_finite() { return none }
+  if @rate == 0.0 { return (least, most) }
+
+  (a, b) = ((F64.max_value() - @base) / @rate, (-F64.max_value() - @base) / @rate)
+  (low, high) = (max(least, min(a, b)), min(most, max(a, b)))
+  if low <= high { (low, high) } else { none }
+}
+
 fn Motion.around(self, position: F64) -> Polynomial {
   Polynomial.line(@base + @rate * position, @rate)
 }

@@ -5,7 +5,7 @@ part slides, proofs/solver
 import /model/cells { Spot, is_circular, needs }
 import /model/optics
 import ./motion { LightPath, Motion, Stage }
-import ./order { Inputs, steps_for }
+import ./order { Inputs, Step, steps_for }
 import ./paraxial { Ray }
 import ./rules {
   Column, Entry, Length, Pickup, Slide, SurfaceId, has_place, image_plane, is_table,
@@ -60,6 +60,13 @@ pub fn solve(entries: [Entry]) -> Solution {
     spec before = Solution { sheet, materials }
     prove cell_of(spot) == step.cell
     proof circles_match(entries, inputs, spot)
+
+    // A slide's whole circle is solved at its first step.
+    if sheet.cells[step.cell] is not none { continue }
+    if table.circle_of(inputs, steps[step.from..step.to]) is some(circle) {
+      table.solve_circle(edit sheet, circle)
+      continue
+    }
 
     id = CellId { surface: entries[row].id, column }
     if step.is_circular {
@@ -156,7 +163,7 @@ fn Table.evaluate(self, sheet: Sheet, row: Size, column: Column) -> Value {
     :gap(:infinite) => :infinite
     :gap(:length(length)) => @remainder(sheet, row, length)
     :gap(:focus(target)) => paraxial.focusing_gap(sheet, row, @place(target))
-    :gap(:slide(slide)) => @slide(sheet, row, slide)
+    :gap(:slide(_)) => panic("a slide is solved with its circle")
     :material(:fixed(material)) => Value.of(material.index)
     :material(:pickup(source)) => sheet.value(@place(source), column)
   }

@@ -75,7 +75,8 @@ pub fn Sheet.new(row_count: Size) -> Sheet {
 
 pub fn Sheet.row_count(self) -> Size { @cells.size / Column.all.size }
 
-// A cell is only written once, so nothing that was worked out from it can go stale.
+// A cell is only filled once, so nothing that was worked out from it can go stale. A slide's circle
+// may still trade its numbers for a fault, before any other cell has read them.
 pub fn Sheet.fill(edit self, cell: Size, value: Value) {
   proved require cell < @cells.size and @cells[cell] is none
 

@@ -1,8 +1,11 @@
 import /core/prescription { Prescription }
 import /core/refusal { Refusal }
-import /core/rules { Length, Material, Rule, Slide, Surface, SurfaceId, image_plane, object }
+import /core/rules {
+  Length, Material, Pickup, Rule, Slide, Surface, SurfaceId, image_plane, object,
+}
+import /core/values { Fault }
 import /lens { Lens }
-import ./samples { add_singlet, fault_at, is_near, surface, wide }
+import ./samples { add_singlet, fault_at, glass, is_near, surface, wide }
 
 fn slides(least: F64, most: F64, target: SurfaceId = image_plane) -> Rule {
   :gap(:slide(Slide { target, least, most }))
@@ -10,6 +13,10 @@ fn slides(least: F64, most: F64, target: SurfaceId = image_plane) -> Rule {
 
 fn holds(total: F64, from: SurfaceId, to: SurfaceId = image_plane) -> Rule {
   :gap(:length(Length { from, to, total }))
+}
+
+fn copies(source: SurfaceId, scale: F64 = 1.0, offset: F64 = 0.0) -> Rule {
+  :gap(:pickup(Pickup { source, scale, offset }))
 }
 
 fn id_of(design: Lens, name: Str) -> SurfaceId {
@@ -34,6 +41,27 @@ fn zoom_lens() -> Lens {
   design.set(id_of(design, "D"), slides(0.0, 70.0))
   design.set(id_of(design, "F"), holds(135.0, id_of(design, "A")))
   design
+}
+
+// A thin lens of focal length 100, which slides between the object and the image plane.
+fn relay(total: F64 = 450.0) -> Lens {
+  var design = Lens.new()
+  _ = design.insert(image_plane, surface("P", 0.01, 0.0, glass))
+  q = design.insert(image_plane, surface("Q", -0.01))
+  design.set(object, slides(0.0, 450.0))
+  design.set(q, holds(total, object))
+  design
+}
+
+// The table has just this fault, and just these gaps show it.
+fn expect_fault(solved: Prescription, fault: Fault, names: [Text]) {
+  expect solved.faults == [fault]
+  expect solved.surfaces.filter(row => row.gap == :unresolved(fault)).map(row => row.name) == names
+}
+
+fn expect_circular(design: Lens, names: [Str]) {
+  expect design.resolve(wide).faults
+    == names.map(name => fault_at(:circular, id_of(design, name), :gap))
 }
 
 // The numbers are rounded to four places.
@@ -94,4 +122,168 @@ test "a flip takes a sliding thickness along, unless it would pass its target" {
 
   design.set(back, slides(1.0, 90.0, front))
   expect design.flip(back, front) fails :breaks_solves(["A back"])
+}
+
+test "a zoom keeps its image on the sensor, each setting by its own rules" {
+  var design = zoom_lens()
+  (b, d) = (id_of(design, "B"), id_of(design, "D"))
+  middle = design.add_zoom(wide)
+  tele = design.add_zoom(wide)
+  design.set(b, :gap(:fixed(30.0)), :zoom(middle))
+  design.set(b, :gap(:fixed(50.0)), :zoom(tele))
+  for (zoom, slid, rest, focal_length) in [
+    (wide, 59.9524, 53.0476, 30.5919),
+    (middle, 37.3626, 55.6374, 50.6586),
+    (tele, 18.8584, 54.1416, 81.0794),
+  ] {
+    solved = design.resolve(zoom)
+    expect_gaps(solved, [("D", slid), ("F", rest)])
+    expect is_near(solved.focal_length, focal_length, 5e-5)
+    expect is_near(solved.image_position, 135.0) and is_near(solved.image_plane_position, 135.0)
+  }
+
+  before = design.resolve(wide)
+  design.set(object, :gap(:fixed(1000.0)), :zoom(middle))
+  design.set(d, slides(20.0, 70.0), :zoom(tele))
+  expect design.resolve(wide) == before
+  expect_gaps(design.resolve(middle), [("D", 33.7371), ("F", 59.2629)])
+  expect_fault(design.resolve(tele), fault_at(:no_focus, d, :gap), ["D", "F"])
+  expect design.resolve(tele).focal_length is :unresolved(_)
+}
+
+test "the travel chooses between a relay's two positions" {
+  var design = relay()
+  for (least, most, gap) in [
+    (0.0, 450.0, 150.0),
+    (200.0, 450.0, 300.0),
+    (200.0, 300.0, 300.0),
+    (150.0, 150.0, 150.0),
+  ] {
+    design.set(object, slides(least, most))
+    expect_gaps(design.resolve(wide), [("object", gap), ("Q", 450.0 - gap)])
+  }
+
+  design.set(object, slides(160.0, 290.0))
+  expect_fault(design.resolve(wide), fault_at(:no_focus, object, :gap), ["object", "Q"])
+}
+
+test "a relay focuses at life size, but in no shorter length" {
+  expect_gaps(relay(400.0).resolve(wide), [("object", 200.0), ("Q", 200.0)])
+
+  solved = relay(399.0).resolve(wide)
+  expect_fault(solved, fault_at(:no_focus, object, :gap), ["object", "Q"])
+  expect is_near(solved.focal_length, 100.0)
+}
+
+test "a slide keeps focus as a filter comes and goes, and its group is flipped" {
+  var design = zoom_lens()
+  g = design.insert(image_plane, surface("G", 0.0, 3.0, glass))
+  h = design.insert(image_plane, surface("H", 0.0, 2.0))
+  expect_gaps(design.resolve(wide), [("D", 58.73), ("F", 49.27)])
+
+  design.remove(g, h)
+  expect_gaps(design.resolve(wide), [("D", 59.9524), ("F", 53.0476)])
+
+  design.flip(id_of(design, "E"), id_of(design, "F"))
+  expect_gaps(design.resolve(wide), [("D", 61.7558), ("E", 51.2442)])
+}
+
+test "three followers move with a slide, but four are circular" {
+  var design = zoom_lens()
+  d = id_of(design, "D")
+  stop = design.insert(id_of(design, "E"), surface("S"))
+  design.set(stop, copies(d, 2.0))
+  design.set(id_of(design, "B"), copies(d, -1.0, 40.0))
+  expect_gaps(design.resolve(wide), [
+    ("B", 26.1194),
+    ("D", 13.8806),
+    ("S", 27.7612),
+    ("F", 55.2388),
+  ])
+
+  design.set(object, copies(d, offset: 1000.0))
+  expect_circular(design, ["object", "B", "D", "S", "F"])
+}
+
+test "a circle with a focus solve, a second slide or a circle of its own is circular" {
+  var design = zoom_lens()
+  (b, d, f) = (id_of(design, "B"), id_of(design, "D"), id_of(design, "F"))
+  (changed, rule) = each(
+    (f, Rule.gap(:focus(image_plane))),
+    (d, Rule.gap(:focus(image_plane))),
+    (f, slides(0.0, 70.0)),
+    (b, copies(f, 0.1)),
+  )
+  design.set(changed, rule)
+  if changed == b {
+    expect_circular(design, ["B", "D", "F"])
+  } else {
+    expect_circular(design, ["D", "F"])
+  }
+}
+
+test "a slide relies on its target" {
+  var design = zoom_lens()
+  r = design.insert(image_plane, surface("R"))
+  design.set(id_of(design, "D"), slides(0.0, 70.0, r))
+  expect_gaps(design.resolve(wide), [("D", 59.9524)])
+  expect design.remove(r, r) fails :in_use(["D"])
+}
+
+test "slides in separate circles are each solved, and the first's fault reaches the second" {
+  var design = relay()
+  r = design.insert(image_plane, surface("R"))
+  _ = design.insert(image_plane, surface("T", 0.01, 0.0, glass))
+  u = design.insert(image_plane, surface("U", -0.01))
+  design.set(object, slides(0.0, 450.0, r))
+  design.set(id_of(design, "Q"), holds(450.0, object, r))
+  design.set(r, slides(200.0, 450.0))
+  design.set(u, holds(900.0, object))
+  expect_gaps(design.resolve(wide), [("object", 150.0), ("Q", 300.0), ("R", 300.0), ("U", 150.0)])
+
+  design.set(object, slides(0.0, 100.0, r))
+  expect_fault(design.resolve(wide), fault_at(:no_focus, object, :gap), ["object", "Q", "R", "U"])
+}
+
+test "a flat plate in a held length focuses at the least of its travel, or nowhere" {
+  var design = Lens.new()
+  (front, back) = add_singlet(edit design, "A")
+  _ = design.insert(image_plane, surface("G", 0.0, 3.0, glass))
+  h = design.insert(image_plane, surface("H"))
+  design.set(back, slides(100.0, each(120.0, F64.max_value())))
+  design.set(h, holds(103.0, front))
+  expect_gaps(design.resolve(wide), [("A back", 100.0), ("H", -6.0)])
+
+  design.set(h, holds(103.000001, front))
+  expect_fault(design.resolve(wide), fault_at(:no_focus, back, :gap), ["A back", "H"])
+}
+
+test "a fault that only a follower needs spoils the whole circle" {
+  var design = zoom_lens()
+  r = design.insert(image_plane, surface("R"))
+  design.set(id_of(design, "D"), slides(0.0, each(1.0, 70.0), r))
+  design.set(r, copies(r))
+  expect_fault(design.resolve(wide), fault_at(:circular, r, :gap), ["D", "F", "R"])
+}
+
+test "a follower that's out of range at every position is the cell to mend" {
+  var design = zoom_lens()
+  (d, f) = (id_of(design, "D"), id_of(design, "F"))
+  design.set(d, slides(10.0, 70.0))
+  design.set(id_of(design, "B"), copies(d))
+  design.set(f, each(holds(135.0, object), copies(d, 1e308), copies(d, -1e308)))
+  expect_fault(design.resolve(wide), fault_at(:out_of_range, f, :gap), ["B", "D", "F"])
+}
+
+test "a follower that's out of range at some positions rules out just those" {
+  var design = relay()
+  q = id_of(design, "Q")
+  r = design.insert(image_plane, surface("R"))
+  design.set(r, copies(object, 1e306))
+  design.set(q, copies(r, -1e-306, 450.0))
+  design.set(object, slides(-1000.0, 1000.0, r))
+  expect_gaps(design.resolve(wide), [("object", 150.0), ("Q", 300.0)])
+
+  design.set(object, slides(160.0, 1000.0, r))
+  expect_fault(design.resolve(wide), fault_at(:no_focus, object, :gap), ["object", "Q", "R"])
 }
