@@ -2,7 +2,7 @@
 // finds circles by a plain search, and puts each answer back into ray transfer matrices.
 
 import /core/prescription { Prescription, ResolvedSurface }
-import /core/rules { Column, Entry, SurfaceId }
+import /core/rules { Column, Entry, Slide, SurfaceId }
 import /core/values { Fault, Value }
 import ./samples { fault_at }
 
@@ -15,6 +15,14 @@ pub fn expect_resolved(entries: [Entry], solved: Prescription) {
   rows = solved.surfaces
   expect rows.map(row => (row.id, row.name)) == entries.map(entry => (entry.id, entry.name))
 
+  var sliding = List<Spot>()
+  for at, entry in entries {
+    :slide(slide) = entry.gap else continue
+    circle = sliding_circle(entries, at) else continue
+    expect_slide(entries, rows, slide, circle)
+    sliding.extend(circle)
+  }
+
   var faults = List<Fault>()
   for at, entry in entries {
     for column in Column.all {
@@ -22,7 +30,11 @@ pub fn expect_resolved(entries: [Entry], solved: Prescription) {
       spoiled = inputs(entries, (at, column))
         .map(spot => value_at(rows, spot))
         .filter(input => input is :unresolved(_))
-      if is_circular(entries, (at, column)) {
+      if sliding.has((at, column)) {
+        if value is :unresolved(fault) and fault != fault_at(fault.cause, entry.id, column) {
+          continue
+        }
+      } else if is_circular(entries, (at, column)) {
         expect value == :unresolved(fault_at(:circular, entry.id, column))
       } else if spoiled.is_empty() {
         expect_rule_holds(entries, rows, at, column)
@@ -71,7 +83,7 @@ fn inputs(entries: [Entry], spot: Spot) -> List<Spot> {
     (:gap, _, :length(length), _) => {
       for at in place(entries, length.from)..place(entries, length.to) { found.push((at, :gap)) }
     }
-    (:gap, _, :focus(target), _) => {
+    (:gap, _, :focus(target) | :slide(Slide { target, .. }), _) => {
       for at in 0..place(entries, target) {
         if at > 0 { found.push((at, :curvature)) }
         found.push((at, :gap))
@@ -121,7 +133,7 @@ fn expect_rule_holds(entries: [Entry], rows: [ResolvedSurface], at: Int, column:
       }
     }
     (:gap, _, :focus(target), _) => expect_focus(rows[..place(entries, target)], at)
-    (:gap, _, :slide(_), _) => panic("the sessions make no slides yet")
+    (:gap, _, :slide(slide), _) => expect slide.least <= float(value) <= slide.most
     (:material, _, _, :fixed(material)) =>
       expect rows[at].material == material.name and float(value) == material.index
     (:material, _, _, :pickup(source)) => {
@@ -152,6 +164,120 @@ fn miss(rows: [ResolvedSurface], at: Int, gap: F64) -> F64 {
   if rows.size == 1 { return gap }
   (height, slope) = leaving_ray(trial)
   height + slope * float(trial[rows.size - 1].gap)
+}
+
+// A slide and then its followers, if their circle is one that's solved.
+fn sliding_circle(entries: [Entry], at: Int) -> List<Spot>? {
+  slide = (at, Column.gap)
+  followers = all_inputs(entries, slide)
+    .filter(spot => spot != slide and all_inputs(entries, spot).has(slide))
+  var typed = copy entries
+  typed[at].gap = :fixed(0.0)
+  for spot in followers {
+    if spot.1 is not :gap or entries[spot.0].gap is not :pickup(_) | :length(_) { return none }
+    if is_circular(typed, spot) { return none }
+  }
+
+  if followers.size <= 3 { [slide] + followers } else { none }
+}
+
+fn expect_slide(entries: [Entry], rows: [ResolvedSurface], slide: Slide, circle: [Spot]) {
+  value = value_at(rows, circle[0])
+  var spoiled = List<Value>(), overflows = List<Value>()
+  for spot in circle {
+    if value is :known(_) {
+      expect value_at(rows, spot) is :known(_)
+      expect_rule_holds(entries, rows, spot.0, :gap)
+    } else {
+      expect value_at(rows, spot) == value
+    }
+
+    for input in inputs(entries, spot).filter(other => not circle.has(other)) {
+      if value_at(rows, input) is :unresolved(_) { spoiled.push(value_at(rows, input)) }
+      if value_at(rows, input) is :infinite and spot != circle[0] {
+        overflows.push(:unresolved(fault_at(:out_of_range, rows[spot.0].id, :gap)))
+      }
+    }
+  }
+
+  if not spoiled.is_empty() {
+    expect spoiled.has(value)
+  } else if not overflows.is_empty() {
+    expect overflows.has(value)
+  } else if value is :known(position) {
+    expect_sharp(entries, rows, slide.target, circle)
+    if position - 1e-2 >= slide.least {
+      expect_no_focus(entries, rows, Slide { ..slide, most: position - 1e-2 }, circle)
+    }
+  } else {
+    expect value == :unresolved(fault_at(:no_focus, rows[circle[0].0].id, :gap))
+    expect_no_focus(entries, rows, slide, circle)
+  }
+}
+
+// Steps through a travel, as a designer would by hand. The ray has to stay on one side of the axis.
+fn expect_no_focus(entries: [Entry], rows: [ResolvedSurface], slide: Slide, circle: [Spot]) {
+  blurs = List.filled_by(41, step => {
+    position = slide.least + (slide.most - slide.least) * F64(step) / 40.0
+    blur_at(entries, rows, slide.target, circle, position)
+  })
+
+  expect blurs.all(found => found > 1e-15) or blurs.all(found => found < -1e-15)
+}
+
+// In a very sensitive lens, even the nearest float leaves a blur. The ray then has to cross the
+// axis within the position's last few digits.
+fn expect_sharp(entries: [Entry], rows: [ResolvedSurface], target: SurfaceId, circle: [Spot]) {
+  if blur(rows[..place(entries, target)]).abs() <= 1e-10 { return }
+
+  position = float(value_at(rows, circle[0]))
+  step = 1e-12 * (1.0 + position.abs())
+  before = blur_at(entries, rows, target, circle, position - step)
+  expect before * blur_at(entries, rows, target, circle, position + step) < 0.0
+}
+
+fn blur_at(
+  entries: [Entry],
+  rows: [ResolvedSurface],
+  target: SurfaceId,
+  circle: [Spot],
+  position: F64,
+) -> F64 {
+  var trial = copy rows
+  for (at, _) in circle { trial[at].gap = :known(position) }
+
+  // Each pass settles at least one more follower.
+  for _ in circle[1..] {
+    for (at, _) in circle[1..] { trial[at].gap = :known(following_gap(entries, trial, at)) }
+  }
+
+  blur(trial[..place(entries, target)])
+}
+
+fn following_gap(entries: [Entry], rows: [ResolvedSurface], at: Int) -> F64 {
+  match entries[at].gap {
+    :pickup(link) => float(rows[place(entries, link.source)].gap) * link.scale + link.offset
+    :length(length) => length.total
+      - total_gap(rows[place(entries, length.from)..at])
+      - total_gap(rows[at + 1..place(entries, length.to)])
+    else => panic("it isn't a follower")
+  }
+}
+
+// A ray's height at the end of these rows, as a share of the farthest that it is from the axis.
+fn blur(rows: [ResolvedSurface]) -> F64 {
+  var height = 1.0, slope = 0.0
+  if rows[0].gap is not :infinite { (height, slope) = (float(rows[0].gap), 1.0) }
+
+  var widest = max(1.0, height.abs())
+  for at in 1..rows.size {
+    surface = system_matrix(rows[at - 1..=at])
+    slope = surface.c * height + surface.d * slope
+    height += slope * float(rows[at].gap)
+    widest = max(widest, height.abs())
+  }
+
+  height / widest
 }
 
 // From just in front of the first surface to just behind the last.

@@ -35,11 +35,12 @@ fn random_surface(edit rng: Rng, ids: [SurfaceId], name: Str) -> Surface {
       0 => :pickup(random_pickup(edit rng, ids, curvatures))
       else => :fixed(pick(edit rng, curvatures))
     },
-    gap: match rng.below(6) {
+    gap: match rng.below(7) {
       0 => :infinite
       1 => :pickup(random_pickup(edit rng, ids, gaps))
       2 => :length(Length { from: source, to: other, total: gap })
       3 => :focus(source)
+      4 => :slide(Slide { target: source, least: gap - 100.0, most: pick(edit rng, gaps) })
       else => :fixed(gap)
     },
     material: match rng.below(2) {
@@ -93,6 +94,7 @@ fn makes_sense(rule: Rule, behind: [SurfaceId], is_object: Bool) -> Bool {
     :gap(:infinite) => is_object
     :gap(:length(length)) => not behind.has(length.from) and behind.has(length.to)
     :gap(:focus(target)) => behind.has(target)
+    :gap(:slide(slide)) => behind.has(slide.target) and slide.least <= slide.most
     else => not links_of(rule).has(image_plane)
   }
 }
@@ -143,7 +145,10 @@ fn try_flip(edit design: Lens, low: Int, high: Int) {
   var is_valid = low > 0 and ids[high] != image_plane
   for rows in all_rules(design) {
     for row in rows[low..high] {
-      if row.gap is :focus(target) and ids[low..=high].has(target) { is_valid = false }
+      if row.gap is :focus(target) | :slide(Slide { target, .. }) and ids[low..=high].has(target) {
+        is_valid = false
+      }
+
       if leaves_from_inside(row.gap, ids[low..=high]) { is_valid = false }
     }
   }
@@ -269,7 +274,8 @@ fn turned<T: Copy + Owned>(rows: [T], from: Int, to: Int) -> List<T> {
 fn is_solved_again(entries: [Entry], at: Int, run: [SurfaceId]) -> Bool {
   spot = (at, Column.gap)
   (all_inputs(entries, spot) + [spot]).any(
-    ((row, _)) => entries[row].gap is :focus(_) or leaves_from_inside(entries[row].gap, run)
+    ((row, _)) => entries[row].gap is :focus(_) | :slide(_)
+      or leaves_from_inside(entries[row].gap, run)
   )
 }
 
@@ -300,7 +306,7 @@ fn expect_flipped(before: Lens, after: Lens, low: Int, high: Int) {
 
       // The oracle then checks that these solves hold in the new table.
       rule = old_rules[old_gaps[at]].gap
-      if rule is :focus(_) or leaves_from_inside(rule, ids[low..=high]) {
+      if rule is :focus(_) | :slide(_) or leaves_from_inside(rule, ids[low..=high]) {
         expect new_rules[at].gap == rule
       }
     }

@@ -1,10 +1,13 @@
+import math
+import random
 import /core/prescription { Prescription }
 import /core/refusal { Refusal }
 import /core/rules {
-  Length, Material, Pickup, Rule, Slide, Surface, SurfaceId, image_plane, object,
+  Length, Material, Pickup, Rule, Slide, Surface, SurfaceId, air, image_plane, object,
 }
 import /core/values { Fault }
 import /lens { Lens }
+import ./oracle { expect_resolved }
 import ./samples { add_singlet, fault_at, glass, is_near, surface, wide }
 
 fn slides(least: F64, most: F64, target: SurfaceId = image_plane) -> Rule {
@@ -286,4 +289,92 @@ test "a follower that's out of range at some positions rules out just those" {
 
   design.set(object, slides(160.0, 1000.0, r))
   expect_fault(design.resolve(wide), fault_at(:no_focus, object, :gap), ["object", "Q", "R"])
+}
+
+test "narrowing the travel goes through each focus of a random lens in turn" (seed: u64) {
+  var rng = random.new(seed), design = Lens.new()
+  design.set(object, :gap(:fixed(300.0 * rng.float())))
+  for row in 0..4 + rng.below(5) {
+    material = if row % 2 == 0 { glass } else { air }
+    added = surface("{row}", 0.2 * rng.float() - 0.1, 80.0 * rng.float(), material)
+    _ = design.insert(image_plane, added)
+  }
+
+  // The lens is focused first, and then linked so that its gaps are one of the slide's positions.
+  ids = design.entries(:shared).map(entry => entry.id)
+  design.set(ids[ids.size - 1], :gap(:focus(image_plane)))
+  gaps = design.resolve(wide).surfaces.map(row => row.gap.number())
+  design.set(ids[ids.size - 1], :gap(:fixed(gaps[ids.size - 1])))
+
+  var rows = List.filled_by(ids.size, row => row)
+  rng.shuffle(edit rows)
+  followers = rng.below(4)
+  for at in 1..=followers {
+    (row, source, scale) = (rows[at], rows[rng.below(at)], 4.0 * rng.float() - 2.0)
+    design.set(ids[row], copies(ids[source], scale, gaps[row] - scale * gaps[source]))
+    if at == followers and rng.below(2) == 0 { design.set(ids[row], holds(math.sum(gaps), object)) }
+  }
+
+  (slider, planted) = (rows[0], gaps[rows[0]])
+  most = planted + each(0.0, 500.0)
+  var least = planted - each(0.0, 500.0), found = List<F64>()
+  while least <= most {
+    design.set(ids[slider], slides(least, most))
+    solved = design.resolve(wide)
+    expect_resolved(design.entries(:shared), solved)
+    :known(position) = solved.surfaces[slider].gap else break
+    found.push(position)
+    expect found.size <= followers + 1
+    least = position + 1e-6 * (1.0 + position.abs())
+  }
+
+  expect found.any(position => position.is_near(planted, 1e-6 * (1.0 + planted.abs())))
+}
+
+test "extreme numbers give a whole circle numbers or one fault" (
+  a: F64,
+  b: F64,
+  scale: F64,
+  total: F64,
+) {
+  if not [a, b, scale, total].all(number => number.is_finite()) { return }
+
+  var design = relay(each(450.0, total))
+  design.set(object, slides(min(a, b), max(a, b)))
+  design.set(id_of(design, "P"), copies(object, each(0.0, scale)))
+  solved = design.resolve(wide)
+  if solved.surfaces[0].gap is :unresolved(fault) {
+    expect_fault(solved, fault, ["object", "P", "Q"])
+  } else {
+    expect min(a, b) <= solved.surfaces[0].gap.number() <= max(a, b)
+    expect solved.surfaces.all(row => row.gap is :known(_))
+  }
+}
+
+test "a lens that blurs at the slide's last digit gets the nearest position" {
+  var design = Lens.new()
+  design.set(object, :gap(:fixed(170.88243650768604)))
+  for added in [
+    surface("A", -0.061481307108922995, 17.975207640834636, glass),
+    surface("B", 0.00998547375217465),
+    surface("C", -0.086955798637183, 0.0, glass),
+    surface("D", 0.099654874301816, 2.633642208686968),
+    surface("E", 0.0404928408088398, 0.0, glass),
+    surface("F", 0.06940441582921172, 31.780583090542862),
+    surface("G", -0.08018986093393109, 0.0, glass),
+    surface("H", -0.08759488248207957, 35968.383724914755),
+  ] {
+    _ = design.insert(image_plane, added)
+  }
+
+  (e, g) = (id_of(design, "E"), id_of(design, "G"))
+  design.set(e, slides(30.0, 500.0))
+  design.set(id_of(design, "B"), copies(g, -1.9174427059703434, 93.79019429489128))
+  design.set(id_of(design, "C"), copies(e, 0.20820232958000728, 69.22631796079165))
+  design.set(g, copies(e, 1.354215626291666, -27.8499754166146))
+  solved = design.resolve(wide)
+  expect_resolved(design.entries(:shared), solved)
+
+  // This was checked with exact fractions.
+  expect is_near(solved.surfaces[5].gap, 76.20879991973962, 3e-14)
 }

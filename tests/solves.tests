@@ -1,4 +1,4 @@
-import /core/rules { GapRule, Length, Material, Pickup, Rule, Surface, image_plane, object }
+import /core/rules { GapRule, Length, Material, Pickup, Rule, Slide, Surface, image_plane, object }
 import /lens { Lens }
 import ./samples { add_singlet, fault_at, glass, is_near, surface, wide }
 
@@ -120,8 +120,11 @@ test "a solved gap has to lie inside its length, or in front of its focus" {
   ids = [object, front, back, image_plane]
   (from, to) = (each(0..4), each(0..4))
   length = Length { from: ids[from], to: ids[to], total: 9.0 }
-  (rule, is_allowed) =
-    each((GapRule.length(length), from <= 1 < to), (GapRule.focus(ids[to]), 1 < to))
+  (rule, is_allowed) = each(
+    (GapRule.length(length), from <= 1 < to),
+    (GapRule.focus(ids[to]), 1 < to),
+    (GapRule.slide(Slide { target: ids[to], least: 0.0, most: 9.0 }), 1 < to),
+  )
   between = Surface { ..surface("between"), gap: rule }
   if is_allowed {
     expect design.set(front, :gap(rule)) succeeds
