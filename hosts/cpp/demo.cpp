@@ -35,7 +35,7 @@ int main() {
   Lens design;
   auto add = [&](const Surface &surface) { return design.insert(image_plane, surface); };
 
-  // The variator slides between two fixed elements, and the image plane follows the focus.
+  // The variator moves between two fixed elements, and the image plane follows the focus.
   auto front = add({"front 1", 0.016, 5.0, Material{"N-BK7", 1.5168}});
   auto front_back = add({"front 2", 0.0, 10.0});
   auto variator = add({"variator 1", -0.02, 2.0, Material{"F2", 1.62}});
@@ -51,6 +51,16 @@ int main() {
   std::puts("Zoom 1:");
   print_table(design.resolve(wide));
   print_zooms("At each setting:", design);
+
+  // Here the sensor stays 135 behind the front, and the rear element slides to keep focus on it.
+  Lens camera = design;
+  camera.set_gap(variator_back, Slide{0, 70});
+  camera.set_gap(rear_back, Length{front, image_plane, 135});
+  std::puts("\nZoom 1 of a copy whose rear element slides:");
+  print_table(camera.resolve(wide));
+  print_zooms("At each setting:", camera);
+  camera.set_gap(variator_back, Slide{20, 70}, tele);
+  print_zooms("With too little travel in zoom 3:", camera);
 
   design.insert(rear, {"stop", 0.0, 4.0});
   design.flip(rear, rear_back);

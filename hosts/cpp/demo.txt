@@ -13,6 +13,26 @@ At each setting:
   zoom 2: focal length 53.7085, image position 131.758
   zoom 3: focal length 87.1939, image position 130.432
 
+Zoom 1 of a copy whose rear element slides:
+  surface          curvature       gap  material
+  object                   0       inf  air
+  front 1              0.016         5  N-BK7
+  front 2                  0        10  air
+  variator 1           -0.02         2  F2
+  variator 2            0.02   59.9524  air
+  rear 1               0.012         5  N-BK7
+  rear 2               -0.04   53.0476  air
+
+At each setting:
+  zoom 1: focal length 30.5919, image position 135
+  zoom 2: focal length 50.6586, image position 135
+  zoom 3: focal length 81.0794, image position 135
+
+With too little travel in zoom 3:
+  zoom 1: focal length 30.5919, image position 135
+  zoom 2: focal length 50.6586, image position 135
+  zoom 3: focal length can't focus, image position can't focus
+
 Zoom 1, with a stop inserted and the rear element flipped:
   surface          curvature       gap  material
   object                   0       inf  air

@@ -37,6 +37,43 @@ static void run_relay(int stages, bool solves_each_stage, int repeats) {
               solves_each_stage ? stages : 1, spent.count() / repeats);
 }
 
+// The same relay, in which a singlet slides between its two stops. It's at life size, where its two
+// positions merge, so this is where the rounding of a long table could lose them. Either every
+// stage slides, or only the last does.
+static void run_slides(int stages, bool slides_each_stage, int repeats) {
+  Lens design;
+  design.set_gap(object, 200.0);
+  SurfaceId from = object, stop = object, back = object;
+  for (int stage = 1; stage <= stages; stage++) {
+    auto number = std::to_string(stage);
+    from = stop;
+    design.insert(image_plane, {"front " + number, 0.02, 6.0, Material{"glass", 1.5}});
+    back = design.insert(image_plane, {"back " + number, 0.0, 196.0});
+    stop = design.insert(image_plane, {"stop " + number, 0.0, 200.0});
+    if (slides_each_stage || stage == stages) {
+      design.set_gap(from, Slide{0, 396, stop});
+      design.set_gap(back, Length{from, stop, 402});
+    }
+  }
+
+  auto start = std::chrono::steady_clock::now();
+  for (int i = 0; i < repeats; i++) {
+    design.set_gap(back, Length{from, stop, 402});
+    auto solved = design.resolve(design.zooms()[0]);
+    if (std::abs(solved.surfaces[3 * stages - 1].gap.number.value() - 196) > 1e-6) {
+      throw std::logic_error("the slide is out of place");
+    }
+  }
+  std::chrono::duration<double, std::micro> spent = std::chrono::steady_clock::now() - start;
+  std::printf("%5d rows, %4d slides: %.1f us to edit and resolve\n", 3 * stages,
+              slides_each_stage ? stages : 1, spent.count() / repeats);
+
+  design.set_gap(back, Length{from, stop, 401.9999});
+  if (design.resolve(design.zooms()[0]).faults.size() != 1) {
+    throw std::logic_error("a near miss was taken for a focus");
+  }
+}
+
 // Each gap copies the one behind it, so the search for an order goes as deep as the table is long.
 static void run_chain(int rows) {
   Lens design;
@@ -59,5 +96,8 @@ int main() {
   run_relay(20, false, 10000);
   run_relay(10000, false, 3);
   run_relay(1000, true, 3);
+  run_slides(20, false, 10000);
+  run_slides(10000, false, 3);
+  run_slides(1000, true, 1);
   run_chain(10000);
 }
