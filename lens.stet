@@ -345,3 +345,16 @@ pub proof fn other_zooms_resolve_alike(edited: ZoomId, other: ZoomId, a: Lens, b
     b.rows.map(row => row.entry(:zoom(other))),
   )
 }
+
+// **A slide has no memory.** Settings with the same rules get the same answer, however each came by
+// them, and whatever other settings there are.
+pub proof fn like_rules_resolve_alike(a: Lens, first: ZoomId, b: Lens, second: ZoomId) {
+  require identical(
+    a.rows.map(row => row.entry(:zoom(first))),
+    b.rows.map(row => row.entry(:zoom(second))),
+  )
+
+  claim if a.resolve(first) returns one and b.resolve(second) returns other {
+    identical(one, other)
+  }
+}

@@ -10,6 +10,8 @@ import ./core/paraxial { Ray }
 import ./model/cells { Spot, is_circular, needs, needs_through }
 import ./model/flips { Turn, signed }
 import ./model/optics
+import ./model/slides { follows, gap_at, go_together, is_moved, is_settled, is_solved }
+import ./core/solver { followers_depend_on_themselves }
 import ./core/order { Hops }
 
 spec fn value_at(shown: Prescription, spot: Spot) -> Value {
@@ -37,25 +39,68 @@ pub proof fn fixed_values_are_shown(entries: [Entry], shown: Prescription, spot:
     else => true
   }
 
-  unfold is_circular(entries, spot)
+  unfold cells.depends(entries, spot, spot)
 }
 
-// **No stale numbers.** A circular cell has no number, and nor has one that needs an unresolved
-// cell.
+// **No stale numbers.** A cell in a circle has no number, unless a slide solves that circle. Nor
+// has one that needs an unresolved cell.
 pub proof fn faults_spread(entries: [Entry], shown: Prescription, spot: Spot, input: Spot) {
   require is_table(entries), shown.follows_from(entries), needs(entries, spot, input)
 
-  claim if is_circular(entries, spot) or value_at(shown, input) is :unresolved(_) {
+  claim if (is_circular(entries, spot) and not is_moved(entries, spot))
+      or value_at(shown, input) is :unresolved(_) {
     value_at(shown, spot) is :unresolved(_)
   }
 
   prove every sheet: Sheet {
-    if sheet.at(input.row, input.column) is :unresolved(_) {
-      cells.by_rule(entries, sheet, spot) is :unresolved(_)
+    if cells.solves(entries, sheet) and sheet.at(input.row, input.column) is :unresolved(_) {
+      sheet.at(spot.row, spot.column) is :unresolved(_)
     }
   } by {
-    rule_meets_every_fault(entries, sheet, spot, input)
+    fault_spreads_in_sheet(entries, sheet, spot, input)
   }
+}
+
+// **A slide's number is right,** as far as its travel goes. Each follower has a number too, or else
+// they have the same fault.
+pub proof fn slides_stay_in_their_travel(
+  entries: [Entry],
+  shown: Prescription,
+  row: Int,
+  other: Spot,
+) {
+  require shown.follows_from(entries), slides.is_slide(entries, gap_at(row))
+
+  claim is_shown_settled(entries, shown, row, other)
+
+  prove every sheet: Sheet {
+    if shown.shows(sheet) and cells.solves(entries, sheet) {
+      is_shown_settled(entries, shown, row, other)
+    }
+  } by {
+    slide_is_shown(entries, shown, sheet, row, other)
+  }
+}
+
+spec fn is_shown_settled(entries: [Entry], shown: Prescription, row: Int, other: Spot) -> Bool {
+  require shown.surfaces.size == entries.size, 0 <= row < entries.size
+
+  :slide(slide) = entries[row].gap else return false
+  is_follower = is_solved(entries, row) and follows(entries, row, other)
+  match shown.surfaces[row].gap {
+    :known(position) => slide.least <= position <= slide.most
+      and is_solved(entries, row)
+      and (not is_follower or value_at(shown, other) is :known(_))
+    :infinite => false
+    :unresolved(fault) => not is_follower or value_at(shown, other) == :unresolved(fault)
+  }
+}
+
+// A table with no slide has no exception to what `cells.value_of` says of each cell.
+pub proof fn only_slides_move_cells(entries: [Entry], spot: Spot) {
+  require every entry in entries { entry.gap is not :slide(_) }
+
+  claim not is_moved(entries, spot)
 }
 
 // The cell that one copies, if it's a copy.

@@ -79,6 +79,9 @@ pub fn Sample.vanishes(self, degree: Degree) -> Bool {
 }
 
 pub fn LightPath.sample(self, position: F64) -> Sample fails Fault {
+  claim if succeeds { identical(result.position, position) }
+  claim if fails fault { fault == unblamed_overflow }
+
   var height = zero, slope = one
   if @is_from_infinity { swap(edit height, edit slope) }
 
@@ -105,4 +108,11 @@ pub fn LightPath.sample(self, position: F64) -> Sample fails Fault {
 
   if not height.is_finite() or not noise.is_finite() { fail unblamed_overflow }
   Sample { position, miss: height, noise }
+}
+
+// Whether a sample is what this path gives at its position.
+pub spec fn LightPath.gives(self, sample: Sample) -> Bool {
+  not sample.position.is_nan()
+    and @sample(sample.position) returns traced
+    and identical(traced, sample)
 }

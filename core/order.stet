@@ -43,6 +43,7 @@ pub fn steps_for(inputs: [Inputs]) -> List<Step> {
   claim has_each_cell_once(inputs, result)
   claim every step in result { step.is_circular == depends_on(inputs, step.cell, step.cell) }
   claim has_inputs_first(inputs, result)
+  claim every turn in 0..result.size { has_its_group(inputs, result, turn) }
 
   var search = Search { marks: List.filled(inputs.size, Mark.unseen) }
   for cell in 0..inputs.size {
@@ -56,6 +57,10 @@ pub fn steps_for(inputs: [Inputs]) -> List<Step> {
 
       search.advance(inputs)
     }
+  }
+
+  prove every turn in 0..search.steps.size { has_its_group(inputs, search.steps, turn) } by {
+    group_is_whole(search, inputs, turn)
   }
 
   search.steps
@@ -188,5 +193,22 @@ pub spec fn has_inputs_first(inputs: [Inputs], steps: [Step]) -> Bool {
         any earlier in 0..turn { steps[earlier].cell == input }
       }
     }
+  }
+}
+
+pub spec fn share_a_group(inputs: [Inputs], a: Int, b: Int) -> Bool {
+  a == b or (depends_on(inputs, a, b) and depends_on(inputs, b, a))
+}
+
+// A step's group is just its circle, and reads nothing that comes later.
+pub spec fn has_its_group(inputs: [Inputs], steps: [Step], turn: Int) -> Bool {
+  opaque
+
+  step = steps.get(turn) else return false
+  step.from <= turn < step.to <= steps.size and every at, other in steps {
+    (step.from <= at < step.to) == share_a_group(inputs, step.cell, other.cell)
+      and every member in step.from..step.to {
+        at < step.to or not reads(inputs, steps[member].cell, other.cell)
+      }
   }
 }

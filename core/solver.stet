@@ -1,9 +1,12 @@
 // Works out the value of every cell in one zoom setting, each after the cells that it reads.
 
-part slides, proofs/solver
+part circles, proofs/circles, proofs/slides, proofs/solver
 
-import /model/cells { Spot, is_circular, needs }
+import /model/cells { Spot, depends, is_circular, needs }
 import /model/optics
+import /model/slides {
+  follows, gap_at, go_together, is_moved, is_settled, is_slide, is_solved, may_follow, typed,
+}
 import ./motion { LightPath, Motion, Stage }
 import ./order { Inputs, Step, steps_for }
 import ./paraxial { Ray }
@@ -40,56 +43,75 @@ pub fn solve(entries: [Entry]) -> Solution {
   claim cells.faults_have_origins(entries, result.sheet)
 
   table = Table.new(entries)
-  var sheet = Sheet.new(entries.size)
-  var materials: List<Text?> = List.filled(entries.size, none)
+  var solution = Solution {
+    sheet: Sheet.new(entries.size),
+    materials: List.filled(entries.size, none),
+  }
 
-  inputs = List.filled_by(sheet.cells.size, cell => table.inputs(cell))
+  inputs = List.filled_by(solution.sheet.cells.size, cell => table.inputs(cell))
   prove lists_needs(entries, inputs)
   steps = steps_for(inputs)
+  proof empty_solution_is_sound(entries, solution)
   for turn, step in steps {
-    invariant every other, each in steps {
-      (sheet.cells.get(each.cell) is some(some(_))) == (other < turn)
-    }
+    invariant solution.is_sound(entries), solution.sheet.cells.size == inputs.size
+    invariant has_steps(solution.sheet, steps, turn)
 
-    invariant is_right_so_far(entries, sheet, materials), copies_are_current(entries, sheet)
-    invariant cells.faults_have_origins(entries, sheet)
-    invariant every row, name in materials { name is none or sheet.has(row, :material) }
-
-    (row, column) = locate(step.cell)
-    spec spot = Spot { row, column }
-    spec before = Solution { sheet, materials }
-    prove cell_of(spot) == step.cell
-    proof circles_match(entries, inputs, spot)
-
-    // A slide's whole circle is solved at its first step.
-    if sheet.cells[step.cell] is not none { continue }
-    if table.circle_of(inputs, steps[step.from..step.to]) is some(circle) {
-      table.solve_circle(edit sheet, circle)
-      continue
-    }
-
-    id = CellId { surface: entries[row].id, column }
-    if step.is_circular {
-      sheet.fill(step.cell, :unresolved(Fault { cause: :circular, origin: id }))
-    } else {
-      prove has_inputs(entries, sheet, spot)
-      value = table.evaluate(sheet, row, column) catch fault { :unresolved(fault) }
-      sheet.fill(step.cell, value.blaming(id))
-      if column is :material { materials[row] = table.material_name(materials, row) }
-    }
-
-    proof filling_a_cell_is_right(entries, before, Solution { sheet, materials }, spot)
+    proof step_is_ready(entries, inputs, steps, solution.sheet, turn)
+    table.take_step(edit solution, step, steps)
   }
 
-  prove sheet.is_full()
-  prove every row in 0..entries.size {
-    materials[row] == cells.material_name(entries, materials, row)
-  } by {
-    spot = Spot { row, column: :material }
-    prove sheet.has(spot.row, spot.column)
+  prove solution.sheet.is_full()
+  proof full_solution_is_right(entries, solution)
+  proof solving_keeps_copies_current(entries, solution.sheet)
+  solution
+}
+
+fn Table.take_step(self, edit solution: Solution, step: Step, steps: [Step]) {
+  proved require step.cell < solution.sheet.cells.size, step.from <= step.to <= steps.size
+  proved require solution.is_sound(@entries),
+    may_take(@entries, solution.sheet, step, steps[step.from..step.to])
+
+  claim solution.is_sound(@entries), extends(solution.sheet, old solution.sheet)
+  claim solution.sheet.cells.get(step.cell) is some(some(_))
+
+  // A slide's whole circle is solved at its first step.
+  if solution.sheet.cells[step.cell] is not none { return }
+
+  group = steps[step.from..step.to]
+  if @circle_of(group) is some(circle) {
+    proof circle_is_ready(@entries, solution.sheet, group, circle, spot_of(step.cell))
+    @solve_circle(edit solution.sheet, circle)
+    proof filling_a_circle_is_right(@entries, circle, old solution, solution)
+  } else {
+    proof unsolved_group_is_not_moved(@entries, group, spot_of(step.cell))
+    @solve_cell(edit solution, step)
+  }
+}
+
+fn Table.solve_cell(self, edit solution: Solution, step: Step) {
+  spec spot = spot_of(step.cell)
+  proved require solution.is_sound(@entries), may_fill(@entries, solution.sheet, step)
+  proved require not is_moved(@entries, spot), solution.sheet.cells.get(step.cell) is some(none)
+
+  claim solution.is_sound(@entries), extends(solution.sheet, old solution.sheet)
+  claim solution.sheet.cells.get(step.cell) is some(some(_))
+
+  (row, column) = locate(step.cell)
+  prove spot == Spot { row, column }
+  id = CellId { surface: @entries[row].id, column }
+  if step.is_circular {
+    solution.sheet.fill(step.cell, :unresolved(Fault { cause: :circular, origin: id }))
+  } else {
+    proof if is_slide(@entries, spot) { lone_slide_is_moved(@entries, spot) }
+    value = @evaluate(solution.sheet, row, column) catch fault { :unresolved(fault) }
+    solution.sheet.fill(step.cell, value.blaming(id))
+    if column is :material {
+      solution.materials[row] = @material_name(solution.materials, row)
+    }
   }
 
-  Solution { sheet, materials }
+  proof filling_a_cell_is_right(@entries, old solution, solution, spot)
+  proof filling_a_cell_keeps_circles(@entries, old solution.sheet, solution.sheet, spot)
 }
 
 fn Table.new(entries: [Entry]) -> Table {
@@ -145,6 +167,7 @@ fn Table.inputs(self, cell: Size) -> Inputs {
 // Fails with the fault of an input that's unresolved.
 fn Table.evaluate(self, sheet: Sheet, row: Size, column: Column) -> Value {
   proved require row < @entries.size, has_inputs(@entries, sheet, Spot { row, column })
+  proved require not is_slide(@entries, Spot { row, column })
 
   spec expected = cells.by_rule(@entries, sheet, Spot { row, column })
   claim if succeeds { identical(result, expected) }

@@ -7,7 +7,7 @@
 
 import ./motion { LightPath, Sample }
 import ./polynomial { Degree, max_degree }
-import ./values { Fault }
+import ./values { Fault, unblamed_overflow }
 
 // Newton's method gets this many tries at a zero, before halving takes over.
 const newton_steps = 20
@@ -18,6 +18,15 @@ const halving_steps = 2100
 // The smallest position in `least..=most` that focuses, if any does. Fails if the rays overflow.
 pub fn first_focus(path: LightPath, least: F64, most: F64) -> F64? fails Fault {
   proved require least <= most
+
+  claim if succeeds and result is some(position) { least <= position <= most }
+  claim if fails fault { fault == unblamed_overflow }
+
+  // A near miss is never given. The ray meets the target within its noise, there or everywhere.
+  claim if succeeds and result is some(position) {
+    (path.sample(position) returns found and found.vanishes(0))
+      or (path.sample(0.0) returns flat and every term in 0..=max_degree { flat.vanishes(term) })
+  }
 
   // A term that's only rounding, as in parallel light, would give a false focus far away.
   origin = path.sample(0.0)
@@ -31,7 +40,12 @@ pub fn first_focus(path: LightPath, least: F64, most: F64) -> F64? fails Fault {
   var samples: List<Sample> = [path.sample(low)]
   if low < 0.0 < high { samples.push(origin) }
   samples.push(path.sample(high))
-  for derivative in reverse 0..degree { samples = with_zeros(path, samples, derivative) }
+  for derivative in reverse 0..degree {
+    invariant every sample in samples { path.gives(sample) and least <= sample.position <= most }
+
+    samples = with_zeros(path, samples, derivative)
+  }
+
   samples.first_where(sample => sample.vanishes(0))?.position
 }
 
@@ -59,10 +73,18 @@ fn reach_of_zeros(sample: Sample, degree: Degree) -> F64 {
 // Adds a sample at a derivative's zero, wherever it changes sign between two. A sample where it
 // vanishes stands for the zero beside it, so that rounding can't lose or split one.
 fn with_zeros(path: LightPath, samples: [Sample], derivative: Degree) -> List<Sample> {
-  proved require derivative < max_degree
+  proved require derivative < max_degree, every sample in samples { path.gives(sample) }
+
+  claim if succeeds {
+    every sample in result { path.gives(sample) and spans(samples, sample) }
+  }
+
+  claim if fails fault { fault == unblamed_overflow }
 
   var refined = List<Sample>()
   for sample in samples {
+    invariant every kept in refined { path.gives(kept) and spans(samples, kept) }
+
     if refined.last() is some(last)
         and not (last.vanishes(derivative) or sample.vanishes(derivative))
         and not have_same_sign(last, sample, derivative) {
@@ -80,10 +102,22 @@ fn have_same_sign(a: Sample, b: Sample, derivative: Degree) -> Bool {
 }
 
 fn zero_between(path: LightPath, first: Sample, last: Sample, derivative: Degree) -> Sample {
-  proved require derivative < max_degree
+  proved require derivative < max_degree, path.gives(first)
+
+  claim if succeeds { path.gives(result) }
+  claim if succeeds {
+    identical(result, first) or first.position < result.position < last.position
+  }
+
+  claim if fails fault { fault == unblamed_overflow }
 
   var low = first.position, high = last.position, latest = first
   for step in 0..newton_steps + halving_steps {
+    invariant path.gives(latest)
+    invariant identical(low, first.position) or first.position < low
+    invariant identical(high, last.position) or high < last.position
+    invariant identical(latest, first) or first.position < latest.position < last.position
+
     slope = F64(derivative + 1) * latest.miss.terms[derivative + 1]
     guess = latest.position - latest.miss.terms[derivative] / slope
     is_useful = step < newton_steps and low < guess < high
@@ -99,4 +133,9 @@ fn zero_between(path: LightPath, first: Sample, last: Sample, derivative: Degree
   }
 
   latest
+}
+
+spec fn spans(samples: [Sample], inner: Sample) -> Bool {
+  any sample in samples { sample.position <= inner.position }
+    and any sample in samples { inner.position <= sample.position }
 }

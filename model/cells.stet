@@ -5,6 +5,7 @@ import /core/order { Hops }
 import /core/rules { Column, Entry, Slide, place_in }
 import /core/values { CellId, Fault, Sheet, Value }
 import ./optics { checked, focusing_gap, has_fault, number_in }
+import ./slides { is_moved, is_settled, is_solved }
 
 pub spec data Spot { row: Int, column: Column }
 
@@ -42,11 +43,15 @@ pub spec fn needs_through(entries: [Entry], spot: Spot, source: Spot, count: Int
   }
 }
 
-pub spec fn is_circular(entries: [Entry], spot: Spot) -> Bool {
+pub spec fn depends(entries: [Entry], spot: Spot, source: Spot) -> Bool {
   opaque
 
-  any hops: Hops { needs_through(entries, spot, spot, hops.count) }
+  claim if result { 0 <= spot.row < entries.size }
+
+  any hops: Hops { needs_through(entries, spot, source, hops.count) }
 }
+
+pub spec fn is_circular(entries: [Entry], spot: Spot) -> Bool { depends(entries, spot, spot) }
 
 // What's left of a length once the gaps in `from..to` have been taken off, apart from one.
 pub spec fn remainder(sheet: Sheet, length: F64, from: Int, to: Int, skipped: Int) -> Value {
@@ -110,12 +115,16 @@ pub spec fn material_name(entries: [Entry], names: [Text?], row: Int) -> Text? {
 }
 
 // **No stale numbers.** Every cell has just the value that follows from the others as they are.
+// The cells of a circle that a slide solves are judged together.
 pub spec fn solves(entries: [Entry], sheet: Sheet) -> Bool {
   every spot: Spot {
-    if 0 <= spot.row < entries.size {
+    if 0 <= spot.row < entries.size and not is_moved(entries, spot) {
       identical(sheet.at(spot.row, spot.column), value_of(entries, sheet, spot))
     }
   }
+    and every row in 0..entries.size {
+      if is_solved(entries, row) { is_settled(entries, sheet, row) }
+    }
 }
 
 pub spec fn names_materials(entries: [Entry], names: [Text?]) -> Bool {

@@ -22,6 +22,8 @@ proof fn rule_is_shown(entries: [Entry], shown: Prescription, spot: Spot) {
     :gap(:length(_) | :focus(_) | :slide(_)) => true
   }
 
+  followers_depend_on_themselves(entries, spot)
+
   // A copy and its source are shown from the same sheet.
   if entries[spot.row].rule(spot.column) is :curvature(:pickup(pickup)) | :gap(:pickup(pickup)) {
     copied = Spot { ..spot, row: place_in(entries, pickup.source) }
@@ -201,6 +203,7 @@ proof fn rule_meets_every_fault(entries: [Entry], sheet: Sheet, spot: Spot, inpu
   require is_table(entries),
     needs(entries, spot, input),
     sheet.at(input.row, input.column) is :unresolved(_)
+  require not slides.is_slide(entries, spot)
 
   claim cells.by_rule(entries, sheet, spot) is :unresolved(_)
 
@@ -226,5 +229,80 @@ proof fn rule_meets_every_fault(entries: [Entry], sheet: Sheet, spot: Spot, inpu
         forward_meets_every_fault(ray, sheet, 1, spot.row, input)
       }
     }
+  }
+}
+
+proof fn fault_spreads_in_circle(
+  entries: [Entry],
+  sheet: Sheet,
+  row: Int,
+  spot: Spot,
+  input: Spot,
+) {
+  require is_solved(entries, row),
+    is_settled(entries, sheet, row),
+    go_together(entries, gap_at(row), spot)
+  require needs(entries, spot, input), sheet.at(input.row, input.column) is :unresolved(_)
+
+  claim sheet.at(spot.row, spot.column) is :unresolved(_)
+
+  prove spot == gap_at(spot.row)
+  prove slides.feeds(entries, row, input) or input == gap_at(input.row)
+  prove sheet.at(row, :gap) is :unresolved(_)
+}
+
+proof fn fault_spreads_in_sheet(entries: [Entry], sheet: Sheet, spot: Spot, input: Spot) {
+  require is_table(entries), cells.solves(entries, sheet)
+  require needs(entries, spot, input), sheet.at(input.row, input.column) is :unresolved(_)
+
+  claim sheet.at(spot.row, spot.column) is :unresolved(_)
+
+  if is_moved(entries, spot) {
+    prove every row in 0..entries.size {
+      if is_solved(entries, row) and go_together(entries, gap_at(row), spot) {
+        sheet.at(spot.row, spot.column) is :unresolved(_)
+      }
+    } by {
+      fault_spreads_in_circle(entries, sheet, row, spot, input)
+    }
+  } else if not is_circular(entries, spot) {
+    if slides.is_slide(entries, spot) { solver.lone_slide_is_moved(entries, spot) }
+    rule_meets_every_fault(entries, sheet, spot, input)
+  }
+}
+
+proof fn unsolved_slide_is_circular(entries: [Entry], row: Int) {
+  require slides.is_slide(entries, gap_at(row)), not is_solved(entries, row)
+
+  claim not is_moved(entries, gap_at(row)), is_circular(entries, gap_at(row))
+
+  prove every other in 0..entries.size {
+    not (is_solved(entries, other) and follows(entries, other, gap_at(row)))
+  }
+
+  if not is_circular(entries, gap_at(row)) { solver.lone_slide_is_moved(entries, gap_at(row)) }
+}
+
+proof fn slide_is_shown(
+  entries: [Entry],
+  shown: Prescription,
+  sheet: Sheet,
+  row: Int,
+  other: Spot,
+) {
+  require shown.surfaces.size == entries.size, slides.is_slide(entries, gap_at(row))
+  require shown.shows(sheet), cells.solves(entries, sheet)
+
+  claim is_shown_settled(entries, shown, row, other)
+
+  spot = gap_at(row)
+  prove identical(shown.surfaces[row].gap, sheet.at(spot.row, spot.column))
+  if is_solved(entries, row) {
+    prove is_settled(entries, sheet, row)
+    prove if follows(entries, row, other) {
+      other == gap_at(other.row) and identical(value_at(shown, other), sheet.at(other.row, :gap))
+    }
+  } else {
+    unsolved_slide_is_circular(entries, row)
   }
 }

@@ -7,6 +7,7 @@ spec fn Search.is_sound(self, inputs: [Inputs]) -> Bool {
     and @marks.size == inputs.size
     and @marks_match()
     and @steps_are_right(inputs)
+    and are_grouped(inputs, @steps)
     and @open_is_a_chain(inputs)
     and (if @path.size == 0 { @open.size == 0 } else { @path[0].start == 0 })
     and every depth, visit in @path { @visit_is_sound(inputs, visit, @end_of(depth)) }
@@ -35,8 +36,21 @@ spec fn Search.steps_are_right(self, inputs: [Inputs]) -> Bool {
   every turn, step in @steps {
     step.is_circular == depends_on(inputs, step.cell, step.cell) and every input, mark in @marks {
       if reads(inputs, step.cell, input) {
-        mark is :placed(other) and (step.is_circular or other < turn)
+        mark is :placed(other) and other < step.to and (step.is_circular or other < turn)
       }
+    }
+  }
+}
+
+// The steps are cut into runs, in each of which the cells all depend on each other.
+spec fn are_grouped(inputs: [Inputs], steps: [Step]) -> Bool {
+  opaque
+
+  every turn, step in steps {
+    step.from <= turn < step.to <= steps.size and every other in step.from..step.to {
+      steps[other].from == step.from
+        and steps[other].to == step.to
+        and share_a_group(inputs, step.cell, steps[other].cell)
     }
   }
 }
@@ -88,7 +102,10 @@ spec fn Search.has_placed(self, before: Search, end: Int) -> Bool {
       if turn < before.steps.size {
         step == before.steps[turn]
       } else {
-        step.cell == before.open[turn - shift] and step.is_circular == (visit.lowest == visit.start)
+        step.cell == before.open[turn - shift]
+          and step.is_circular == (visit.lowest == visit.start)
+          and step.from == before.steps.size
+          and step.to == before.open.size + shift
       }
     }
     and every cell, mark in @marks {
@@ -244,4 +261,89 @@ proof fn placing_a_group_is_sound(before: Search, after: Search, inputs: [Inputs
   } by {
     circle_is_found(before, inputs, at)
   }
+
+  shift = before.steps.size - visit.start
+  prove every a in before.steps.size..after.steps.size {
+    every b in before.steps.size..after.steps.size {
+      share_a_group(inputs, after.steps[a].cell, after.steps[b].cell)
+    }
+  } by {
+    group_is_connected(before, inputs, a - shift, b - shift)
+    group_is_connected(before, inputs, b - shift, a - shift)
+  }
+
+  adding_a_group(inputs, before.steps, after.steps)
+}
+
+proof fn group_is_connected(search: Search, inputs: [Inputs], a: Int, b: Int) {
+  require search.is_sound(inputs), search.path.size > 0
+  require search.latest().lowest >= search.latest().start
+  require search.latest().start <= a < search.open.size,
+    search.latest().start <= b < search.open.size
+
+  claim a == b or depends_on(inputs, search.open[a], search.open[b])
+
+  (first, last) = (search.open[search.latest().start], search.open[search.open.size - 1])
+  depending_is_transitive(inputs, search.open[a], last, first)
+  depending_is_transitive(inputs, search.open[a], first, search.open[b])
+}
+
+proof fn adding_a_group(inputs: [Inputs], before: [Step], after: [Step]) {
+  require are_grouped(inputs, before), before.size <= after.size
+  require every turn, step in before { after[turn] == step }
+  require every a in before.size..after.size {
+    after[a].from == before.size
+      and after[a].to == after.size
+      and every b in before.size..after.size { share_a_group(inputs, after[a].cell, after[b].cell) }
+  }
+
+  claim are_grouped(inputs, after)
+}
+
+proof fn no_later_group_is_reached(
+  search: Search,
+  inputs: [Inputs],
+  turn: Int,
+  later: Int,
+  hops: Int,
+) {
+  require search.marks.size == inputs.size, search.marks_match(), search.steps_are_right(inputs)
+  require are_grouped(inputs, search.steps)
+  require 0 <= turn < search.steps.size, search.steps[turn].to <= later < search.steps.size
+  decreases max(hops, 0)
+
+  spec cell = search.steps[turn].cell
+  spec source = search.steps[later].cell
+  claim not reaches(inputs, cell, source, hops)
+
+  if hops > 0 {
+    prove every next in 0..inputs.size {
+      if reads(inputs, cell, next) { not reaches(inputs, next, source, hops - 1) }
+    } by {
+      if search.marks[next] is :placed(other) {
+        prove other < search.steps[turn].to
+        prove search.steps[other].to <= search.steps[turn].to
+        no_later_group_is_reached(search, inputs, other, later, hops - 1)
+      }
+    }
+  }
+}
+
+proof fn group_is_whole(search: Search, inputs: [Inputs], turn: Int) {
+  require search.marks.size == inputs.size, search.marks_match(), search.steps_are_right(inputs)
+  require are_grouped(inputs, search.steps), 0 <= turn < search.steps.size
+
+  claim has_its_group(inputs, search.steps, turn)
+
+  steps = search.steps
+  prove every a, step in steps {
+    every b in step.to..steps.size { not depends_on(inputs, step.cell, steps[b].cell) }
+  } by {
+    prove every hops: Hops { not reaches(inputs, step.cell, steps[b].cell, hops.count) } by {
+      no_later_group_is_reached(search, inputs, a, b, hops.count)
+    }
+  }
+
+  prove steps[turn].from <= turn < steps[turn].to <= steps.size
+  prove every at in 0..steps[turn].from { steps[at].to <= turn }
 }

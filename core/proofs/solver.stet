@@ -3,6 +3,8 @@
 part of solver
 
 spec fn spot_of(cell: Int) -> Spot {
+  claim 3 * result.row + Int(result.column) == cell
+
   Spot { row: cell.floor_div(3), column: Column.all[cell.floor_mod(3)] }
 }
 
@@ -26,16 +28,46 @@ spec fn has_inputs(entries: [Entry], sheet: Sheet, spot: Spot) -> Bool {
   }
 }
 
-// The cells that have been filled in are right, and need none that haven't.
+// The cells that have been filled in are right, and need none that haven't. This leaves out those
+// that a slide moves.
 spec fn is_right_so_far(entries: [Entry], sheet: Sheet, names: [Text?]) -> Bool {
   sheet.cells.size == 3 * entries.size and names.size == entries.size and every spot: Spot {
-    if sheet.has(spot.row, spot.column) {
+    if sheet.has(spot.row, spot.column) and not is_moved(entries, spot) {
       (is_circular(entries, spot) or has_inputs(entries, sheet, spot))
         and identical(sheet.at(spot.row, spot.column), cells.value_of(entries, sheet, spot))
         and (spot.column is not :material
           or names[spot.row] == cells.material_name(entries, names, spot.row))
     }
   }
+}
+
+spec fn Solution.is_sound(self, entries: [Entry]) -> Bool {
+  opaque
+
+  is_right_so_far(entries, @sheet, @materials)
+    and circles_are_right(entries, @sheet)
+    and cells.faults_have_origins(entries, @sheet)
+    and every row, name in @materials { name is none or @sheet.has(row, :material) }
+}
+
+spec fn has_steps(sheet: Sheet, steps: [Step], count: Int) -> Bool {
+  every turn, step in steps { turn >= count or sheet.cells.get(step.cell) is some(some(_)) }
+}
+
+spec fn may_fill(entries: [Entry], sheet: Sheet, step: Step) -> Bool {
+  spot = spot_of(step.cell)
+  sheet.cells.size == 3 * entries.size
+    and step.is_circular == is_circular(entries, spot)
+    and (step.is_circular or has_inputs(entries, sheet, spot))
+}
+
+spec fn may_take(entries: [Entry], sheet: Sheet, step: Step, group: [Step]) -> Bool {
+  opaque
+
+  may_fill(entries, sheet, step)
+    and is_group(entries, group)
+    and is_in(group, spot_of(step.cell))
+    and has_outside_inputs(entries, sheet, group)
 }
 
 spec fn extends(after: Sheet, before: Sheet) -> Bool {
@@ -70,18 +102,114 @@ proof fn chains_match(entries: [Entry], inputs: [Inputs], spot: Spot, source: Sp
   }
 }
 
-proof fn circles_match(entries: [Entry], inputs: [Inputs], spot: Spot) {
+proof fn dependence_matches(entries: [Entry], inputs: [Inputs], spot: Spot, source: Spot) {
   require lists_needs(entries, inputs), order.are_cells(inputs)
 
-  spec cell = cell_of(spot)
-  claim order.depends_on(inputs, cell, cell) == is_circular(entries, spot)
+  claim order.depends_on(inputs, cell_of(spot), cell_of(source)) == depends(entries, spot, source)
 
   prove every hops: order.Hops {
-    order.reaches(inputs, cell, cell, hops.count)
-      == cells.needs_through(entries, spot, spot, hops.count)
+    order.reaches(inputs, cell_of(spot), cell_of(source), hops.count)
+      == cells.needs_through(entries, spot, source, hops.count)
   } by {
-    chains_match(entries, inputs, spot, spot, hops.count)
+    chains_match(entries, inputs, spot, source, hops.count)
   }
+}
+
+proof fn group_matches(entries: [Entry], inputs: [Inputs], steps: [Step], turn: Size, spot: Spot) {
+  require lists_needs(entries, inputs),
+    order.are_cells(inputs),
+    order.has_each_cell_once(inputs, steps)
+  require turn < steps.size, steps[turn].from <= turn < steps[turn].to <= steps.size
+  require order.has_its_group(inputs, steps, turn)
+
+  spec step = steps[turn]
+  claim is_in(steps[step.from..step.to], spot) == go_together(entries, spot_of(step.cell), spot)
+
+  dependence_matches(entries, inputs, spot_of(step.cell), spot)
+  dependence_matches(entries, inputs, spot, spot_of(step.cell))
+  prove go_together(entries, spot_of(step.cell), spot)
+    == order.share_a_group(inputs, step.cell, cell_of(spot))
+  if go_together(entries, spot_of(step.cell), spot) {
+    prove 0 <= cell_of(spot) < inputs.size
+    if steps.find_where(other => other.cell == cell_of(spot)) is some(at) {
+      prove step.from <= at < step.to
+      prove steps[step.from..step.to][at - step.from].cell == cell_of(spot)
+    }
+  }
+}
+
+proof fn going_together_is_transitive(entries: [Entry], a: Spot, b: Spot, c: Spot) {
+  claim if go_together(entries, a, b) { go_together(entries, a, c) == go_together(entries, b, c) }
+
+  dependence_is_transitive(entries, a, b, c)
+  dependence_is_transitive(entries, c, b, a)
+  dependence_is_transitive(entries, b, a, c)
+  dependence_is_transitive(entries, c, a, b)
+}
+
+proof fn outside_inputs_are_filled(
+  entries: [Entry],
+  inputs: [Inputs],
+  steps: [Step],
+  sheet: Sheet,
+  turn: Size,
+) {
+  require lists_needs(entries, inputs),
+    order.are_cells(inputs),
+    order.has_each_cell_once(inputs, steps)
+  require turn < steps.size, steps[turn].from <= turn < steps[turn].to <= steps.size
+  require order.has_its_group(inputs, steps, turn), has_steps(sheet, steps, turn)
+
+  spec group = steps[steps[turn].from..steps[turn].to]
+  claim has_outside_inputs(entries, sheet, group)
+
+  prove every spot: Spot {
+    every input: Spot {
+      if is_in(group, spot) and needs(entries, spot, input) {
+        is_in(group, input) or sheet.has(input.row, input.column)
+      }
+    }
+  } by {
+    prove order.reads(inputs, cell_of(spot), cell_of(input))
+    prove any at in 0..steps[turn].to { steps[at].cell == cell_of(input) }
+  }
+}
+
+proof fn step_is_ready(
+  entries: [Entry],
+  inputs: [Inputs],
+  steps: [Step],
+  sheet: Sheet,
+  turn: Size,
+) {
+  require lists_needs(entries, inputs),
+    order.are_cells(inputs),
+    order.has_each_cell_once(inputs, steps)
+  require order.has_inputs_first(inputs, steps), order.has_its_group(inputs, steps, turn)
+  require turn < steps.size, sheet.cells.size == inputs.size, has_steps(sheet, steps, turn)
+  require steps[turn].is_circular == order.depends_on(inputs, steps[turn].cell, steps[turn].cell)
+
+  spec step = steps[turn]
+  claim step.from <= step.to <= steps.size
+    and may_take(entries, sheet, step, steps[step.from..step.to])
+
+  prove step.from <= turn < step.to <= steps.size
+  (own, group) = (spot_of(step.cell), steps[step.from..step.to])
+  dependence_matches(entries, inputs, own, own)
+  prove may_fill(entries, sheet, step)
+  outside_inputs_are_filled(entries, inputs, steps, sheet, turn)
+  group_matches(entries, inputs, steps, turn, own)
+  prove every spot: Spot {
+    every other: Spot {
+      if is_in(group, spot) { is_in(group, other) == go_together(entries, spot, other) }
+    }
+  } by {
+    group_matches(entries, inputs, steps, turn, spot)
+    group_matches(entries, inputs, steps, turn, other)
+    going_together_is_transitive(entries, own, spot, other)
+  }
+
+  prove is_group(entries, group)
 }
 
 proof fn forward_is_kept(before: Sheet, after: Sheet, ray: Ray, row: Int, last: Int) {
@@ -117,7 +245,7 @@ proof fn remainder_is_kept(
 // A rule reads only the cells that it needs.
 proof fn value_is_kept(entries: [Entry], before: Sheet, after: Sheet, spot: Spot) {
   require is_table(entries), extends(after, before), 0 <= spot.row < entries.size
-  require has_inputs(entries, before, spot)
+  require has_inputs(entries, before, spot), not is_slide(entries, spot)
 
   claim identical(cells.by_rule(entries, after, spot), cells.by_rule(entries, before, spot))
 
@@ -189,7 +317,9 @@ proof fn filling_a_cell_is_right(entries: [Entry], before: Solution, after: Solu
   }
 
   prove every other: Spot {
-    if after.sheet.has(other.row, other.column) and not is_circular(entries, other) {
+    if after.sheet.has(other.row, other.column)
+        and not is_moved(entries, other)
+        and not is_circular(entries, other) {
       identical(
         cells.by_rule(entries, after.sheet, other),
         cells.by_rule(entries, before.sheet, other),
@@ -199,7 +329,52 @@ proof fn filling_a_cell_is_right(entries: [Entry], before: Solution, after: Solu
             == cells.material_name(entries, before.materials, other.row))
     }
   } by {
+    if is_slide(entries, other) { lone_slide_is_moved(entries, other) }
     inputs_are_filled(entries, before.sheet, other)
     value_is_kept(entries, before.sheet, after.sheet, other)
+  }
+}
+
+proof fn empty_solution_is_sound(entries: [Entry], empty: Solution) {
+  require empty.sheet.cells.size == 3 * entries.size,
+    every cell in empty.sheet.cells { cell is none }
+  require empty.materials.size == entries.size, every name in empty.materials { name is none }
+
+  claim empty.is_sound(entries)
+}
+
+proof fn full_solution_is_right(entries: [Entry], full: Solution) {
+  require full.is_sound(entries), full.sheet.is_full()
+
+  claim cells.solves(entries, full.sheet), cells.names_materials(entries, full.materials)
+  claim cells.faults_have_origins(entries, full.sheet)
+
+  prove every row in 0..entries.size {
+    full.materials[row] == cells.material_name(entries, full.materials, row)
+  } by {
+    spot = Spot { row, column: :material }
+    prove full.sheet.has(spot.row, spot.column), not is_moved(entries, spot)
+  }
+}
+
+// A follower's number is by its rule too.
+pub proof fn number_is_by_rule(entries: [Entry], sheet: Sheet, spot: Spot) {
+  require cells.solves(entries, sheet), 0 <= spot.row < entries.size
+
+  claim if sheet.at(spot.row, spot.column) is :known(_) {
+    identical(sheet.at(spot.row, spot.column), cells.by_rule(entries, sheet, spot))
+  }
+}
+
+proof fn solving_keeps_copies_current(entries: [Entry], sheet: Sheet) {
+  require is_table(entries), sheet.cells.size == 3 * entries.size, cells.solves(entries, sheet)
+
+  claim copies_are_current(entries, sheet)
+
+  prove every row in 0..entries.size {
+    every column: Column { copy_is_current(entries, sheet, row, column) }
+  } by {
+    number_is_by_rule(entries, sheet, Spot { row, column })
+    prove links_are_placed(entries, row, entries[row].rule(column))
   }
 }
