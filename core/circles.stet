@@ -50,9 +50,7 @@ fn Table.ordered(self, row: Size, slide: Slide, followers: [Size]) -> Circle? {
       return none
     }
 
-    spec (before, was_waiting) = (circle, waiting)
     circle.rows.push(locate(waiting.remove(next)).0)
-    proof follower_is_added(@entries, before, was_waiting, next, circle, waiting)
   }
 
   circle
@@ -69,8 +67,6 @@ fn Table.next_follower(self, waiting: [Size]) -> Size? {
   }
 
   for at, cell in waiting {
-    invariant every earlier in 0..at { not may_go_next(@entries, waiting, waiting[earlier]) }
-
     (row, column) = locate(cell)
     if column is not :gap or @entries[row].gap is not :pickup(_) | :length(_) { continue }
 
@@ -120,15 +116,12 @@ fn Table.move_circle(self, edit sheet: Sheet, circle: Circle) {
 
   claim if fails fault { circle.explains(@entries, old sheet, fault) }
 
-  for at, row in circle.rows {
-    invariant every done in 0..at { meets_no_fault(@entries, sheet, circle.rows[done]) }
-
-    @check_inputs(sheet, row)
-  }
+  for row in circle.rows { @check_inputs(sheet, row) }
 
   position = @focusing_position(sheet, circle)
   sheet.fill(cell_at(circle.rows[0], :gap), Value.of(position))
   for at in 1..circle.rows.size {
+    // Just the slide and the followers so far have been filled in.
     invariant circle.keeps_the_rest(old sheet, sheet), circle.is_placed(@entries, sheet, at)
     invariant extends(sheet, old sheet)
     invariant every index, each in circle.rows { sheet.has(each, :gap) == (index < at) }
@@ -157,12 +150,7 @@ fn Table.check_inputs(self, sheet: Sheet, row: Size) {
   claim if fails fault { meets_fault(@entries, sheet, row, fault) }
 
   inputs = @inputs(cell_at(row, :gap))
-  prove spot_of(cell_at(row, :gap)) == gap_at(row)
   for cell in inputs.from..inputs.to {
-    invariant every done in inputs.from..cell {
-      not inputs.has(done) or sheet.cells[done] is not some(:unresolved(_))
-    }
-
     prove inputs.has(cell) == needs(@entries, gap_at(row), spot_of(cell))
     if inputs.has(cell) and sheet.cells[cell] is some(:unresolved(fault)) { fail fault }
   }
@@ -186,7 +174,6 @@ fn Table.focusing_position(self, sheet: Sheet, circle: Circle) -> F64 {
     invariant circle.slide.least <= least, most <= circle.slide.most
 
     row = circle.rows[at]
-    proof motions_are_known(@entries, sheet, circle, motions, at)
 
     // The slide can only go where each follower has a number.
     moved = @follower_motion(sheet, motions, row)
@@ -208,7 +195,6 @@ fn Table.follower_motion(self, sheet: Sheet, motions: Map<Size, Motion>, row: Si
 
   claim succeeds
 
-  prove links_are_placed(@entries, row, @entries[row].rule(:gap))
   match @entries[row].gap {
     :pickup(pickup) => {
       source = motion_of(sheet, motions, @place(pickup.source))

@@ -49,10 +49,9 @@ pub fn solve(entries: [Entry]) -> Solution {
   }
 
   inputs = List.filled_by(solution.sheet.cells.size, cell => table.inputs(cell))
-  prove lists_needs(entries, inputs)
   steps = steps_for(inputs)
-  proof empty_solution_is_sound(entries, solution)
   for turn, step in steps {
+    // The steps so far are filled in, and all that's filled in is right.
     invariant solution.is_sound(entries), solution.sheet.cells.size == inputs.size
     invariant has_steps(solution.sheet, steps, turn)
 
@@ -60,7 +59,6 @@ pub fn solve(entries: [Entry]) -> Solution {
     table.take_step(edit solution, step, steps)
   }
 
-  prove solution.sheet.is_full()
   proof full_solution_is_right(entries, solution)
   proof solving_keeps_copies_current(entries, solution.sheet)
   solution
@@ -83,7 +81,6 @@ fn Table.take_step(self, edit solution: Solution, step: Step, steps: [Step]) {
     @solve_circle(edit solution.sheet, circle)
     proof filling_a_circle_is_right(@entries, circle, old solution, solution)
   } else {
-    proof unsolved_group_is_not_moved(@entries, group, spot_of(step.cell))
     @solve_cell(edit solution, step)
   }
 }
@@ -97,7 +94,6 @@ fn Table.solve_cell(self, edit solution: Solution, step: Step) {
   claim solution.sheet.cells.get(step.cell) is some(some(_))
 
   (row, column) = locate(step.cell)
-  prove spot == Spot { row, column }
   id = CellId { surface: @entries[row].id, column }
   if step.is_circular {
     solution.sheet.fill(step.cell, :unresolved(Fault { cause: :circular, origin: id }))
@@ -133,8 +129,8 @@ fn Table.place(self, id: SurfaceId) -> Size {
   @places.get(id) else panic("a rule only names surfaces that are in the table")
 }
 
-// The cells that `evaluate` reads for this one.
-fn Table.inputs(self, cell: Size) -> Inputs {
+// The cells that `evaluate` reads for this one. Both are inline, since they run for every cell.
+inline fn Table.inputs(self, cell: Size) -> Inputs {
   proved require cell < 3 * @entries.size
 
   claim result.to <= 3 * @entries.size
@@ -165,7 +161,7 @@ fn Table.inputs(self, cell: Size) -> Inputs {
 }
 
 // Fails with the fault of an input that's unresolved.
-fn Table.evaluate(self, sheet: Sheet, row: Size, column: Column) -> Value {
+inline fn Table.evaluate(self, sheet: Sheet, row: Size, column: Column) -> Value {
   proved require row < @entries.size, has_inputs(@entries, sheet, Spot { row, column })
   proved require not is_slide(@entries, Spot { row, column })
 

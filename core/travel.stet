@@ -83,8 +83,6 @@ fn with_zeros(path: LightPath, samples: [Sample], derivative: Degree) -> List<Sa
 
   var refined = List<Sample>()
   for sample in samples {
-    invariant every kept in refined { path.gives(kept) and spans(samples, kept) }
-
     if refined.last() is some(last)
         and not (last.vanishes(derivative) or sample.vanishes(derivative))
         and not have_same_sign(last, sample, derivative) {
@@ -113,10 +111,8 @@ fn zero_between(path: LightPath, first: Sample, last: Sample, derivative: Degree
 
   var low = first.position, high = last.position, latest = first
   for step in 0..newton_steps + halving_steps {
-    invariant path.gives(latest)
     invariant identical(low, first.position) or first.position < low
     invariant identical(high, last.position) or high < last.position
-    invariant identical(latest, first) or first.position < latest.position < last.position
 
     slope = F64(derivative + 1) * latest.miss.terms[derivative + 1]
     guess = latest.position - latest.miss.terms[derivative] / slope

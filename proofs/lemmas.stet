@@ -245,10 +245,6 @@ proof fn fault_spreads_in_circle(
   require needs(entries, spot, input), sheet.at(input.row, input.column) is :unresolved(_)
 
   claim sheet.at(spot.row, spot.column) is :unresolved(_)
-
-  prove spot == gap_at(spot.row)
-  prove slides.feeds(entries, row, input) or input == gap_at(input.row)
-  prove sheet.at(row, :gap) is :unresolved(_)
 }
 
 proof fn fault_spreads_in_sheet(entries: [Entry], sheet: Sheet, spot: Spot, input: Spot) {
@@ -276,10 +272,6 @@ proof fn unsolved_slide_is_circular(entries: [Entry], row: Int) {
 
   claim not is_moved(entries, gap_at(row)), is_circular(entries, gap_at(row))
 
-  prove every other in 0..entries.size {
-    not (is_solved(entries, other) and follows(entries, other, gap_at(row)))
-  }
-
   if not is_circular(entries, gap_at(row)) { solver.lone_slide_is_moved(entries, gap_at(row)) }
 }
 
@@ -295,14 +287,5 @@ proof fn slide_is_shown(
 
   claim is_shown_settled(entries, shown, row, other)
 
-  spot = gap_at(row)
-  prove identical(shown.surfaces[row].gap, sheet.at(spot.row, spot.column))
-  if is_solved(entries, row) {
-    prove is_settled(entries, sheet, row)
-    prove if follows(entries, row, other) {
-      other == gap_at(other.row) and identical(value_at(shown, other), sheet.at(other.row, :gap))
-    }
-  } else {
-    unsolved_slide_is_circular(entries, row)
-  }
+  if is_solved(entries, row) {} else { unsolved_slide_is_circular(entries, row) }
 }

@@ -45,14 +45,8 @@ spec fn Circle.is_whole(self, entries: [Entry]) -> Bool {
     and every spot: Spot { @has(spot) == go_together(entries, gap_at(@rows[0]), spot) }
 }
 
-proof fn chain_is_dependence(entries: [Entry], spot: Spot, source: Spot, hops: order.Hops) {
-  claim if cells.needs_through(entries, spot, source, hops.count) { depends(entries, spot, source) }
-}
-
 proof fn need_is_dependence(entries: [Entry], spot: Spot, source: Spot) {
   claim if needs(entries, spot, source) { depends(entries, spot, source) }
-
-  chain_is_dependence(entries, spot, source, order.Hops { count: 0 })
 }
 
 proof fn chains_join(entries: [Entry], a: Spot, b: Spot, c: Spot, first: Int, second: Int) {
@@ -61,8 +55,6 @@ proof fn chains_join(entries: [Entry], a: Spot, b: Spot, c: Spot, first: Int, se
   decreases first
 
   claim cells.needs_through(entries, a, c, first + second + 1)
-
-  prove 0 <= b.row < entries.size
 
   if first > 0 {
     prove every next: Spot {
@@ -88,7 +80,6 @@ proof fn dependence_is_transitive(entries: [Entry], a: Spot, b: Spot, c: Spot) {
   } by {
     (first, second) = (max(to_b.count, 0), max(to_c.count, 0))
     chains_join(entries, a, b, c, first, second)
-    chain_is_dependence(entries, a, c, order.Hops { count: first + second + 1 })
   }
 }
 
@@ -118,9 +109,6 @@ pub proof fn lone_slide_is_moved(entries: [Entry], spot: Spot) {
   prove every other: Spot { not follows(entries, spot.row, other) } by {
     dependence_is_transitive(entries, spot, other, spot)
   }
-
-  three_are_few(entries, spot.row, spot, spot, spot)
-  prove is_solved(entries, spot.row)
 }
 
 proof fn large_group_is_not_solved(entries: [Entry], group: [Step]) {
@@ -181,16 +169,11 @@ proof fn followers_make_no_long_chain(
   fixed = typed(entries, row)
   typing_keeps_other_needs(entries, row, a, b)
   typing_keeps_other_needs(entries, row, b, c)
-  typing_keeps_other_needs(entries, row, c, d)
   need_is_dependence(fixed, a, b)
   need_is_dependence(fixed, b, c)
   need_is_dependence(fixed, c, d)
   dependence_is_transitive(fixed, a, b, c)
-  dependence_is_transitive(fixed, b, c, d)
   dependence_is_transitive(fixed, a, c, d)
-  prove if slides.has_few_followers(entries, row) {
-    a == b or a == c or a == d or b == c or b == d or c == d
-  }
 }
 
 spec fn may_go_next(entries: [Entry], waiting: [Size], cell: Int) -> Bool {
@@ -205,7 +188,6 @@ proof fn stuck_followers_are_not_solved(entries: [Entry], row: Int, waiting: [Si
   claim not is_solved(entries, row)
 
   if is_solved(entries, row) {
-    prove every cell in waiting { may_follow(entries, spot_of(cell)) }
     a = waiting[0]
     if waiting.first_where(next => needs(entries, spot_of(a), spot_of(next))) is some(b)
         and waiting.first_where(next => needs(entries, spot_of(b), spot_of(next))) is some(c)
@@ -236,30 +218,6 @@ spec fn lists_the_rest(entries: [Entry], circle: Circle, waiting: [Size]) -> Boo
     }
 }
 
-proof fn follower_is_added(
-  entries: [Entry],
-  before: Circle,
-  waiting: [Size],
-  next: Size,
-  after: Circle,
-  rest: [Size],
-) {
-  require lists_the_rest(entries, before, waiting),
-    next < waiting.size,
-    may_go_next(entries, waiting, waiting[next])
-  require identical(after.slide, before.slide),
-    after.rows == before.rows + [locate(waiting[next]).0]
-  require rest == waiting.without(next)
-
-  claim lists_the_rest(entries, after, rest)
-
-  prove gap_at(after.rows[before.rows.size]) == spot_of(waiting[next])
-  prove every at, row in before.rows { after.rows[at] == row }
-  prove every at, cell in waiting {
-    at == next or rest[if at < next { at } else { at - 1 }] == cell
-  }
-}
-
 proof fn group_has_followers(entries: [Entry], group: [Step], first: Size, followers: [Size]) {
   require is_group(entries, group),
     first < group.size <= 4,
@@ -274,16 +232,6 @@ proof fn group_has_followers(entries: [Entry], group: [Step], first: Size, follo
   }
 
   claim is_solved(entries, row) or has_no_solved_slide(entries, group)
-
-  prove gap_at(row) == spot_of(group[first].cell), is_in(group, gap_at(row))
-  prove every at, step in group {
-    at == first or followers[if at < first { at } else { at - 1 }] == step.cell
-  }
-
-  prove every cell in followers { is_in(group, spot_of(cell)) and cell != group[first].cell }
-  prove every other in 0..entries.size {
-    if is_in(group, gap_at(other)) and other != row { follows(entries, other, gap_at(row)) }
-  }
 }
 
 // With the slide typed, only a later follower leads to a follower.
@@ -305,7 +253,6 @@ proof fn chains_lead_back(entries: [Entry], circle: Circle, spot: Spot, at: Int,
         any later in at + 1..circle.rows.size { spot == gap_at(circle.rows[later]) }
       }
     } by {
-      typing_keeps_other_needs(entries, leader.row, spot, next)
       need_is_dependence(entries, spot, next)
       dependence_is_transitive(entries, leader, spot, next)
       chains_lead_back(entries, circle, next, at, count - 1)
@@ -335,11 +282,8 @@ proof fn needs_lead_back(entries: [Entry], circle: Circle, spot: Spot, at: Int) 
   claim any later in at + 1..circle.rows.size { spot == gap_at(circle.rows[later]) }
 
   (leader, follower) = (gap_at(circle.rows[0]), gap_at(circle.rows[at]))
-  typing_keeps_other_needs(entries, leader.row, spot, follower)
   need_is_dependence(entries, spot, follower)
-  prove circle.has(follower), follower != leader
   dependence_is_transitive(entries, spot, follower, leader)
-  prove circle.has(spot)
 }
 
 proof fn whole_circle_is_solved(entries: [Entry], circle: Circle) {
@@ -357,17 +301,10 @@ proof fn whole_circle_is_solved(entries: [Entry], circle: Circle) {
   )
   prove every at in 1..rows.size { not is_circular(typed(entries, rows[0]), gap_at(rows[at])) } by {
     follower = gap_at(rows[at])
-    prove circle.has(follower)
     prove every hops: order.Hops {
       if cells.needs_through(typed(entries, rows[0]), follower, follower, hops.count) { false }
     } by {
       chains_lead_back(entries, circle, follower, at, hops.count)
     }
   }
-}
-
-proof fn unsolved_group_is_not_moved(entries: [Entry], group: [Step], spot: Spot) {
-  require is_group(entries, group), has_no_solved_slide(entries, group), is_in(group, spot)
-
-  claim not is_moved(entries, spot)
 }

@@ -271,8 +271,6 @@ proof fn placing_a_group_is_sound(before: Search, after: Search, inputs: [Inputs
     group_is_connected(before, inputs, a - shift, b - shift)
     group_is_connected(before, inputs, b - shift, a - shift)
   }
-
-  adding_a_group(inputs, before.steps, after.steps)
 }
 
 proof fn group_is_connected(search: Search, inputs: [Inputs], a: Int, b: Int) {
@@ -285,19 +283,6 @@ proof fn group_is_connected(search: Search, inputs: [Inputs], a: Int, b: Int) {
 
   (first, last) = (search.open[search.latest().start], search.open[search.open.size - 1])
   depending_is_transitive(inputs, search.open[a], last, first)
-  depending_is_transitive(inputs, search.open[a], first, search.open[b])
-}
-
-proof fn adding_a_group(inputs: [Inputs], before: [Step], after: [Step]) {
-  require are_grouped(inputs, before), before.size <= after.size
-  require every turn, step in before { after[turn] == step }
-  require every a in before.size..after.size {
-    after[a].from == before.size
-      and after[a].to == after.size
-      and every b in before.size..after.size { share_a_group(inputs, after[a].cell, after[b].cell) }
-  }
-
-  claim are_grouped(inputs, after)
 }
 
 proof fn no_later_group_is_reached(
@@ -321,8 +306,6 @@ proof fn no_later_group_is_reached(
       if reads(inputs, cell, next) { not reaches(inputs, next, source, hops - 1) }
     } by {
       if search.marks[next] is :placed(other) {
-        prove other < search.steps[turn].to
-        prove search.steps[other].to <= search.steps[turn].to
         no_later_group_is_reached(search, inputs, other, later, hops - 1)
       }
     }
@@ -343,7 +326,4 @@ proof fn group_is_whole(search: Search, inputs: [Inputs], turn: Int) {
       no_later_group_is_reached(search, inputs, a, b, hops.count)
     }
   }
-
-  prove steps[turn].from <= turn < steps[turn].to <= steps.size
-  prove every at in 0..steps[turn].from { steps[at].to <= turn }
 }

@@ -167,9 +167,6 @@ proof fn settled_circle_is_kept(entries: [Entry], before: Sheet, after: Sheet, r
     }
   }
 
-  prove identical(after.at(row, :gap), before.at(row, :gap))
-  prove slides.has_sound_inputs(entries, after, row)
-    == slides.has_sound_inputs(entries, before, row)
   prove every other in 0..entries.size {
     if follows(entries, row, gap_at(other)) {
       identical(after.at(other, :gap), before.at(other, :gap))
@@ -196,8 +193,6 @@ proof fn circle_is_kept(entries: [Entry], before: Sheet, after: Sheet, row: Int)
 
   claim circle_is_right(entries, after, row)
 
-  prove after.has(gap_at(row).row, gap_at(row).column) == before.has(row, :gap)
-
   if before.has(row, :gap) { settled_circle_is_kept(entries, before, after, row) }
 }
 
@@ -212,8 +207,6 @@ proof fn filled_circle_extends(entries: [Entry], circle: Circle, before: Sheet, 
   claim every spot: Spot {
     circle.has(spot) or identical(after.at(spot.row, spot.column), before.at(spot.row, spot.column))
   }
-
-  prove every row in circle.rows { after.has(row, :gap) }
 }
 
 proof fn filled_circle_is_settled(entries: [Entry], circle: Circle, before: Sheet, after: Sheet) {
@@ -225,15 +218,8 @@ proof fn filled_circle_is_settled(entries: [Entry], circle: Circle, before: Shee
 
   row = circle.rows[0]
   filled_circle_extends(entries, circle, before, after)
-  prove if circle.is_clear(entries, before) { slides.has_sound_inputs(entries, after, row) }
-  prove every other in 0..entries.size {
-    if follows(entries, row, gap_at(other)) {
-      any at in 1..circle.rows.size { circle.rows[at] == other }
-    }
-  }
 
   if after.at(row, :gap) is :unresolved(fault) {
-    prove every member in circle.rows { circle.has(gap_at(member)) }
     prove every member in circle.rows { go_together(entries, gap_at(row), gap_at(member)) }
     prove slides.may_have_fault(entries, after, row, fault)
   }
@@ -244,11 +230,6 @@ proof fn filled_circle_has_origins(entries: [Entry], circle: Circle, before: She
   require cells.faults_have_origins(entries, before)
 
   claim cells.faults_have_origins(entries, after)
-
-  filled_circle_extends(entries, circle, before, after)
-  prove every fault: Fault {
-    if cells.is_at_origin(entries, before, fault) { cells.is_at_origin(entries, after, fault) }
-  }
 
   prove every row in circle.rows {
     if after.at(row, :gap) is :unresolved(fault) { cells.is_at_origin(entries, after, fault) }
@@ -263,8 +244,6 @@ proof fn solved_circles_are_apart(entries: [Entry], a: Int, b: Int, spot: Spot) 
   }
 
   dependence_is_transitive(entries, gap_at(a), spot, gap_at(b))
-  dependence_is_transitive(entries, gap_at(b), spot, gap_at(a))
-  prove not follows(entries, a, gap_at(b))
 }
 
 proof fn filling_a_circle_is_right(
@@ -286,10 +265,8 @@ proof fn filling_a_circle_is_right(
   filled_circle_extends(entries, circle, before.sheet, after.sheet)
   filled_circle_is_settled(entries, circle, before.sheet, after.sheet)
   filled_circle_has_origins(entries, circle, before.sheet, after.sheet)
-  prove circle_is_right(entries, after.sheet, circle.rows[0])
   filling_keeps_other_circles(entries, before.sheet, after.sheet, circle.rows[0])
   prove every spot: Spot { not circle.has(spot) or is_moved(entries, spot) }
-  moving_keeps_other_cells(entries, before.sheet, after.sheet, before.materials)
 }
 
 proof fn filling_keeps_other_circles(entries: [Entry], before: Sheet, after: Sheet, filled: Int) {
@@ -315,26 +292,6 @@ proof fn filling_keeps_other_circles(entries: [Entry], before: Sheet, after: She
   }
 }
 
-proof fn moving_keeps_other_cells(entries: [Entry], before: Sheet, after: Sheet, names: [Text?]) {
-  require is_table(entries), extends(after, before), is_right_so_far(entries, before, names)
-  require every spot: Spot {
-    is_moved(entries, spot) or after.has(spot.row, spot.column) == before.has(spot.row, spot.column)
-  }
-
-  claim is_right_so_far(entries, after, names)
-
-  prove every spot: Spot {
-    if before.has(spot.row, spot.column)
-        and not is_moved(entries, spot)
-        and not is_circular(entries, spot) {
-      identical(cells.by_rule(entries, after, spot), cells.by_rule(entries, before, spot))
-    }
-  } by {
-    if is_slide(entries, spot) { lone_slide_is_moved(entries, spot) }
-    value_is_kept(entries, before, after, spot)
-  }
-}
-
 proof fn filling_a_cell_keeps_circles(entries: [Entry], before: Sheet, after: Sheet, filled: Spot) {
   require is_table(entries), extends(after, before), circles_are_right(entries, before)
   require not is_moved(entries, filled),
@@ -347,7 +304,6 @@ proof fn filling_a_cell_keeps_circles(entries: [Entry], before: Sheet, after: Sh
   prove every row in 0..entries.size {
     if is_solved(entries, row) { circle_is_right(entries, after, row) }
   } by {
-    prove not go_together(entries, gap_at(row), filled)
     circle_is_kept(entries, before, after, row)
   }
 }
@@ -379,12 +335,6 @@ proof fn circle_is_ready(
   claim circle.is_ready(entries, sheet)
 
   whole_circle_is_solved(entries, circle)
-  prove circle.has(empty), circle_is_right(entries, sheet, circle.rows[0])
-  prove not sheet.has(circle.rows[0], :gap)
-  prove every row in circle.rows { circle.has(gap_at(row)) }
-  prove every row in circle.rows {
-    is_in(group, gap_at(row)) and go_together(entries, gap_at(circle.rows[0]), gap_at(row))
-  }
 }
 
 // The slide may need any follower's motion, but a follower only needs those before it.

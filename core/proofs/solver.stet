@@ -142,9 +142,6 @@ proof fn going_together_is_transitive(entries: [Entry], a: Spot, b: Spot, c: Spo
   claim if go_together(entries, a, b) { go_together(entries, a, c) == go_together(entries, b, c) }
 
   dependence_is_transitive(entries, a, b, c)
-  dependence_is_transitive(entries, c, b, a)
-  dependence_is_transitive(entries, b, a, c)
-  dependence_is_transitive(entries, c, a, b)
 }
 
 proof fn outside_inputs_are_filled(
@@ -170,7 +167,6 @@ proof fn outside_inputs_are_filled(
       }
     }
   } by {
-    prove order.reads(inputs, cell_of(spot), cell_of(input))
     prove any at in 0..steps[turn].to { steps[at].cell == cell_of(input) }
   }
 }
@@ -193,23 +189,17 @@ proof fn step_is_ready(
   claim step.from <= step.to <= steps.size
     and may_take(entries, sheet, step, steps[step.from..step.to])
 
-  prove step.from <= turn < step.to <= steps.size
   (own, group) = (spot_of(step.cell), steps[step.from..step.to])
   dependence_matches(entries, inputs, own, own)
-  prove may_fill(entries, sheet, step)
   outside_inputs_are_filled(entries, inputs, steps, sheet, turn)
-  group_matches(entries, inputs, steps, turn, own)
   prove every spot: Spot {
     every other: Spot {
       if is_in(group, spot) { is_in(group, other) == go_together(entries, spot, other) }
     }
   } by {
     group_matches(entries, inputs, steps, turn, spot)
-    group_matches(entries, inputs, steps, turn, other)
     going_together_is_transitive(entries, own, spot, other)
   }
-
-  prove is_group(entries, group)
 }
 
 proof fn forward_is_kept(before: Sheet, after: Sheet, ray: Ray, row: Int, last: Int) {
@@ -330,17 +320,8 @@ proof fn filling_a_cell_is_right(entries: [Entry], before: Solution, after: Solu
     }
   } by {
     if is_slide(entries, other) { lone_slide_is_moved(entries, other) }
-    inputs_are_filled(entries, before.sheet, other)
     value_is_kept(entries, before.sheet, after.sheet, other)
   }
-}
-
-proof fn empty_solution_is_sound(entries: [Entry], empty: Solution) {
-  require empty.sheet.cells.size == 3 * entries.size,
-    every cell in empty.sheet.cells { cell is none }
-  require empty.materials.size == entries.size, every name in empty.materials { name is none }
-
-  claim empty.is_sound(entries)
 }
 
 proof fn full_solution_is_right(entries: [Entry], full: Solution) {
@@ -348,13 +329,6 @@ proof fn full_solution_is_right(entries: [Entry], full: Solution) {
 
   claim cells.solves(entries, full.sheet), cells.names_materials(entries, full.materials)
   claim cells.faults_have_origins(entries, full.sheet)
-
-  prove every row in 0..entries.size {
-    full.materials[row] == cells.material_name(entries, full.materials, row)
-  } by {
-    spot = Spot { row, column: :material }
-    prove full.sheet.has(spot.row, spot.column), not is_moved(entries, spot)
-  }
 }
 
 // A follower's number is by its rule too.
