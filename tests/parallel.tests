@@ -74,8 +74,33 @@ test "light stays parallel through any row of telescopes, in both directions" (s
 }
 
 test "a row of telescopes has an image once its last element is moved" (seed: u64) {
-  var rng = random.new(seed), design = Lens.new()
-  telescopes = random_telescopes(edit rng)
+  var rng = random.new(seed)
+  expect_image_once_moved(random_telescopes(edit rng))
+}
+
+test "a row of telescopes has an image even if its curvatures' last digits move it" {
+  expect_image_once_moved([
+    (1.6029087050283521, -1.113220858287151),
+    (8122.063088875897, -99.0630377259327),
+    (18152.737674204767, 90.56420629635784),
+    (331.3237176152275, -86.06027264504372),
+  ])
+}
+
+// How far the rounding of the telescopes' own curvatures and gaps may move the last inner focus.
+fn defocus_from_rounding(telescopes: [(F64, F64)]) -> F64 {
+  var defocus = 0.0, previous = 1.0
+  for (objective, eyepiece) in telescopes {
+    defocus *= (objective / previous).powi(2)
+    defocus += F64.epsilon() * (objective.abs() + eyepiece.abs() + 4.0)
+    previous = eyepiece
+  }
+
+  defocus
+}
+
+fn expect_image_once_moved(telescopes: [(F64, F64)]) {
+  var design = Lens.new()
   for (objective, eyepiece) in telescopes[..telescopes.size - 1] {
     _ = add_telescope(edit design, objective, eyepiece)
   }
@@ -85,5 +110,6 @@ test "a row of telescopes has an image once its last element is moved" (seed: u6
   _ = add_telescope(edit design, objective, eyepiece, defocus: eyepiece / 100.0)
   solved = design.resolve(wide)
   focal_point = solved.surfaces[solved.surfaces.size - 1].position.number() + eyepiece - 4.0
-  expect is_near(solved.image_position, focal_point + 100.0 * eyepiece, eyepiece.abs())
+  tolerance = max(eyepiece.abs(), 100.0 * 100.0 * defocus_from_rounding(telescopes))
+  expect is_near(solved.image_position, focal_point + 100.0 * eyepiece, tolerance)
 }
