@@ -1,7 +1,9 @@
 # Notes
 
 ## Open questions
-None.
+- How much may a freeze shift a slide "apart from rounding"? The ticket gives no figure, so the last
+  rule below chooses 1e-9. In nearly parallel light, rounding alone can shift a slide by more than
+  that, and the freeze is then refused.
 
 ## Rules that must always hold
 1. **Links stay put.** My links point at the same surfaces, whatever I insert.
@@ -21,6 +23,9 @@ None.
    focus only when none does.
 10. **A slide has no memory.** Its answer follows from that zoom setting's rules as they are now, and
     never from an earlier answer or another setting.
+11. **A freeze moves nothing.** In every zoom setting, the frozen value is exactly what it was, and
+    every other value is the same apart from rounding.
+12. **A frozen value stands alone.** It relies on no surface, and no other cell's rule changes.
 
 ## Other rules
 - All lengths are in one unit of the caller's choice. A curvature is positive if its center lies
@@ -63,3 +68,10 @@ None.
 - After a flip a held length covers the same gaps, unless it leads from an inner surface of the
   flipped run to one outside, when it keeps its two surfaces. A flip is refused, with names, if a
   solved gap would end up outside its length or behind its focus target.
+- A freeze is refused if, in any zoom setting, the cell has no number, or a slide would go elsewhere
+  or lose its focus. The refusal gives the first such setting, and a missing number comes before a
+  move. Faults in other cells don't stand in the way, and stay as they are.
+- To a freeze, 0 and -0 are the same value.
+- After a freeze, a slide's shift counts as rounding if it's at most 1e-9 of its own gap or of the
+  lens's size, and no value gains or loses its number. The lens's size is its longest finite gap or
+  its tightest radius, whichever is less.
