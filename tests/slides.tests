@@ -2,58 +2,13 @@ import math
 import random
 import /core/prescription { Prescription }
 import /core/refusal { Refusal }
-import /core/rules {
-  Length, Material, Pickup, Rule, Slide, Surface, SurfaceId, air, image_plane, object,
-}
+import /core/rules { Rule, Slide, Surface, air, image_plane, object }
 import /core/values { Fault }
 import /lens { Lens }
 import ./oracle { expect_resolved }
-import ./samples { add_singlet, fault_at, glass, is_near, surface, wide }
-
-fn slides(least: F64, most: F64, target: SurfaceId = image_plane) -> Rule {
-  :gap(:slide(Slide { target, least, most }))
-}
-
-fn holds(total: F64, from: SurfaceId, to: SurfaceId = image_plane) -> Rule {
-  :gap(:length(Length { from, to, total }))
-}
-
-fn copies(source: SurfaceId, scale: F64 = 1.0, offset: F64 = 0.0) -> Rule {
-  :gap(:pickup(Pickup { source, scale, offset }))
-}
-
-fn id_of(design: Lens, name: Str) -> SurfaceId {
-  design.entries(:shared).first_where(entry => entry.name == name)?.id else panic("no such name")
-}
-
-// Three groups, of which the last slides in front of a sensor that stays put.
-fn zoom_lens() -> Lens {
-  var design = Lens.new()
-  crown = Material { name: "crown", index: 1.5168 }
-  for added in [
-    surface("A", 0.016, 5.0, crown),
-    surface("B", 0.0, 10.0),
-    surface("C", -0.02, 2.0, Material { name: "flint", index: 1.62 }),
-    surface("D", 0.02),
-    surface("E", 0.012, 5.0, crown),
-    surface("F", -0.04),
-  ] {
-    _ = design.insert(image_plane, added)
-  }
-
-  design.set(id_of(design, "D"), slides(0.0, 70.0))
-  design.set(id_of(design, "F"), holds(135.0, id_of(design, "A")))
-  design
-}
-
-// A thin lens of focal length 100, which slides between the object and the image plane.
-fn relay(total: F64 = 450.0) -> Lens {
-  var design = Lens.new()
-  _ = design.insert(image_plane, surface("P", 0.01, 0.0, glass))
-  q = design.insert(image_plane, surface("Q", -0.01))
-  design.set(object, slides(0.0, 450.0))
-  design.set(q, holds(total, object))
-  design
+import ./samples {
+  add_singlet, copies, fault_at, glass, holds, id_of, is_near, relay, slides, surface, wide,
+  zoom_lens,
 }
 
 // The table has just this fault, and just these gaps show it.
