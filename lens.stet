@@ -5,6 +5,7 @@ must not panic
 must terminate
 
 import ./core/flip { flipped, may_flip, turn_of }
+import ./core/freeze { frozen }
 import ./core/prescription { Prescription }
 import ./core/refusal { Refusal }
 import ./core/rows {
@@ -250,6 +251,12 @@ export fn Lens.clear_own(edit self, surface: SurfaceId, column: Column, zoom: Zo
   at = row_of(@rows, surface)
   @rows[at].clear_own(column, zoom)
   proof reused_rules_stay_sound(old @rows, @rows, :shared)
+}
+
+// Fixes a cell at what it now shows, in every zoom setting.
+export fn Lens.freeze(edit self, surface: SurfaceId, column: Column) fails Refusal {
+  at = row_of(@rows, surface)
+  @rows = frozen(@rows, @zooms, at, column)
 }
 
 // Adds a zoom setting that starts with the same rules as another.

@@ -1,4 +1,5 @@
 import ./rules { SurfaceId }
+import ./values { Cause }
 import ./zooms { ZoomId }
 
 // Why a call was refused. The lens is then as it was before the call.
@@ -24,6 +25,8 @@ pub type Refusal =
   | out_of_ids
   // The least of a slide's travel exceeds the most.
   | backward_travel
+  // The cell that was to be frozen has a fault in this zoom setting.
+  | no_number(ZoomId, Cause)
 
 pub Refusal is Shown {
   fn text(self) -> Text { @message() }
@@ -45,5 +48,7 @@ export fn Refusal.message(self) -> Text {
     :breaks_solves(names) => "the flip would break the solves of: {names.join(", ")}"
     :out_of_ids => "the lens has no ids left"
     :backward_travel => "the least of a slide's travel exceeds the most"
+    :no_number(zoom, cause) =>
+      "there's no number to freeze in the zoom setting with id {zoom.number}: {cause.message()}"
   }
 }

@@ -68,6 +68,11 @@ pub spec fn Rule.column(self) -> Column {
   }
 }
 
+// Whether a rule is a value in itself, and not a copy or a solve.
+pub fn Rule.is_fixed(self) -> Bool {
+  self is :curvature(:fixed(_)) | :gap(:fixed(_) | :infinite) | :material(:fixed(_))
+}
+
 pub fn Entry.rule(self, column: Column) -> Rule {
   match column {
     :curvature => :curvature(@curvature)
@@ -76,7 +81,7 @@ pub fn Entry.rule(self, column: Column) -> Rule {
   }
 }
 
-pub spec fn Entry.has_own(self, column: Column) -> Bool {
+pub fn Entry.has_own(self, column: Column) -> Bool {
   match column {
     :curvature => @has_own_curvature
     :gap => @has_own_gap

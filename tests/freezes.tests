@@ -1,0 +1,207 @@
+import /core/rules { Column, Entry, Material, Pickup, Rule, air, image_plane, object }
+import /core/values { Cause }
+import /core/zooms { Scope, ZoomId }
+import /lens { Lens }
+import ./samples { add_singlet, copies, holds, id_of, is_near, slides, surface, wide, zoom_lens }
+
+const second = ZoomId { number: 1 }
+const bk7 = Material { name: "N-BK7", index: 1.5168 }
+const f2 = Material { name: "F2", index: 1.62 }
+
+// The examples' numbers are rounded to four places.
+const last_place = 5e-5
+
+// Its back copies its front and keeps focus. The second setting has a near object.
+fn singlet() -> Lens {
+  var design = Lens.new()
+  a = design.insert(image_plane, surface("A", 0.01, 5.0, bk7))
+  b = design.insert(image_plane, surface("B"))
+  design.set(b, :curvature(:pickup(Pickup { source: a, scale: -1.0 })))
+  design.set(b, :gap(:focus(image_plane)))
+  _ = design.add_zoom(wide)
+  design.set(object, :gap(:fixed(500.0)), :zoom(second))
+  design
+}
+
+fn two_zooms() -> Lens {
+  var design = zoom_lens()
+  _ = design.add_zoom(wide)
+  design.set(id_of(design, "B"), :gap(:fixed(30.0)), :zoom(second))
+  design
+}
+
+// A surface's shared rules, and then each zoom setting's.
+fn read_back(design: Lens, name: Str) -> List<Entry> {
+  scopes = [Scope.shared] + design.zoom_ids().map(zoom => Scope.zoom(zoom))
+  scopes.flat_map(scope => design.entries(scope).filter(entry => entry.name == name))
+}
+
+// `own` has each zoom setting's own gap, if it has one.
+fn expect_fixed_gap(design: Lens, name: Str, shared: F64, own: [F64?]) {
+  entries = read_back(design, name)
+  expect entries[1..].map(entry => entry.has_own_gap) == own.map(gap => gap is not none)
+  for at, expected in [shared] + own.map(gap => gap else shared) {
+    expect entries[at].gap is :fixed(gap) and gap.is_near(expected, last_place)
+  }
+}
+
+fn expect_shown_gap(design: Lens, name: Str, gaps: [F64]) {
+  for at, zoom in design.zoom_ids() {
+    rows = design.resolve(zoom).surfaces
+    expect rows.any(row => row.name == name and is_near(row.gap, gaps[at], last_place))
+  }
+}
+
+test "a frozen copy no longer follows its source" {
+  var design = singlet()
+  design.freeze(id_of(design, "B"), :curvature)
+  for entry in read_back(design, "B") {
+    expect entry.curvature == :fixed(-0.01) and not entry.has_own_curvature
+  }
+
+  design.set(id_of(design, "A"), :curvature(:fixed(0.02)))
+  expect design.resolve(each(wide, second)).surfaces[2].curvature == :known(-0.01)
+  expect_shown_gap(design, "B", [63.0176, 72.7827])
+}
+
+test "a frozen focus gives its own value to just the settings that differ" {
+  var design = singlet()
+  _ = design.add_zoom(wide)
+  design.freeze(id_of(design, "B"), :gap)
+  expect_fixed_gap(design, "B", 95.918, [none, 119.4824, none])
+
+  design.set(id_of(design, "A"), :curvature(:fixed(0.02)))
+  expect_shown_gap(design, "B", [95.918, 119.4824, 95.918])
+  solved = design.resolve(wide)
+  expect is_near(solved.image_position, 52.5362, last_place)
+  expect is_near(solved.image_plane_position, 100.918, last_place) and solved.faults.is_empty()
+}
+
+test "the shared value comes from the first setting that uses it" {
+  var design = singlet()
+  b = id_of(design, "B")
+  design.set(b, holds(100.0, id_of(design, "A")), :zoom(wide))
+  design.freeze(b, :gap)
+  expect_fixed_gap(design, "B", 119.4824, [95.0, none])
+
+  design.clear_own(b, :gap, wide)
+  expect_shown_gap(design, "B", [119.4824, 119.4824])
+}
+
+test "an unused shared rule stays if it's fixed, and otherwise takes the first setting's value" {
+  var design = singlet()
+  b = id_of(design, "B")
+  (rule, shared) = each((Rule.gap(:fixed(7.0)), 7.0), (copies(b), 95.918))
+  design.set(b, rule)
+  for zoom in [wide, second] { design.set(b, :gap(:focus(image_plane)), :zoom(zoom)) }
+  design.freeze(b, :gap)
+  expect_fixed_gap(design, "B", shared, [95.918, 119.4824])
+}
+
+test "a frozen material lets its source be deleted" {
+  var design = singlet()
+  (a, b) = (id_of(design, "A"), id_of(design, "B"))
+  c = design.insert(image_plane, surface("C", 0.0, 3.0))
+  _ = design.insert(image_plane, surface("D", 0.0, 2.0))
+  design.set(c, :material(:pickup(a)))
+  design.set(a, :material(:fixed(f2)), :zoom(second))
+  expect design.remove(a, b) fails :in_use(["C"])
+
+  design.freeze(c, :material)
+  design.remove(a, b)
+  expect read_back(design, "C").map(entry => entry.material)
+    == [:fixed(bk7), :fixed(bk7), :fixed(f2)]
+}
+
+test "a material's name or its last digit is enough for a setting to get its own" {
+  var design = singlet()
+  (a, b) = (id_of(design, "A"), id_of(design, "B"))
+  other =
+    each(Material { ..bk7, name: "S-BSL7" }, Material { ..bk7, index: bk7.index + F64.epsilon() })
+  design.set(a, :material(:fixed(other)), :zoom(second))
+  design.set(b, :material(:pickup(a)))
+  design.freeze(b, :material)
+  expect read_back(design, "B").map(entry => entry.material)
+    == [:fixed(bk7), :fixed(bk7), :fixed(other)]
+}
+
+test "a gap differs by however little, but not by the sign of a zero" {
+  var design = singlet()
+  (a, b) = (id_of(design, "A"), id_of(design, "B"))
+  (gap, differs) = each((5e-324, true), (-0.0, false))
+  design.set(a, :gap(:fixed(0.0)))
+  design.set(a, :gap(:fixed(gap)), :zoom(second))
+  design.set(b, copies(a, offset: -0.0))
+  design.freeze(b, :gap)
+  entry = design.entries(:zoom(second))[2]
+  expect entry.gap == :fixed(gap) and entry.has_own_gap == differs
+}
+
+test "an object that's focused at infinity stays there" {
+  var design = Lens.new()
+  (_, back) = add_singlet(edit design, "A")
+  _ = design.add_zoom(wide)
+  (far, near) = each((wide, second), (second, wide))
+  design.set(back, :gap(:fixed(96.0)), :zoom(far))
+  design.set(back, :gap(:fixed(146.0)), :zoom(near))
+  design.set(object, :gap(:focus(image_plane)))
+  design.freeze(object, :gap)
+  expect design.entries(:zoom(far))[0].gap == :infinite
+  expect design.entries(:zoom(near))[0].gap is :fixed(gap) and gap.is_near(300.0, last_place)
+  expect read_back(design, "object").map(entry => entry.has_own_gap) == [false, false, true]
+}
+
+test "a frozen slide stays as its follower moves" {
+  var design = two_zooms()
+  design.freeze(id_of(design, "D"), :gap)
+  expect_fixed_gap(design, "D", 59.9524, [none, 37.3626])
+
+  design.set(id_of(design, "F"), holds(140.0, id_of(design, "A")))
+  expect_shown_gap(design, "D", [59.9524, 37.3626])
+  expect_shown_gap(design, "F", [58.0476, 60.6374])
+  expect is_near(design.resolve(each(wide, second)).image_position, 135.0)
+}
+
+test "a slide still slides once its follower is frozen" {
+  var design = two_zooms()
+  design.freeze(id_of(design, "F"), :gap)
+  expect_fixed_gap(design, "F", 53.0476, [none, 55.6374])
+  expect read_back(design, "D").all(entry => entry.rule(:gap) == slides(0.0, 70.0))
+  expect_shown_gap(design, "D", [59.9524, 37.3626])
+
+  design.set(object, :gap(:fixed(1000.0)), :zoom(second))
+  expect_shown_gap(design, "D", [59.9524, 46.2664])
+}
+
+test "freezing a fixed cell changes nothing, even in a table with faults" {
+  var design = singlet()
+  b = id_of(design, "B")
+  if each(false, true) { design.set(b, copies(b)) }
+  before = copy design
+  design.freeze(each(id_of(design, "A"), object), :gap)
+  name = each("object", "A", "B")
+  expect read_back(design, name) == read_back(before, name)
+}
+
+test "the image plane and a deleted surface can't be frozen" {
+  var design = singlet()
+  gone = design.insert(image_plane, surface("C"))
+  design.remove(gone, gone)
+  expect design.freeze(image_plane, :curvature) fails :end_of_table
+  expect design.freeze(gone, :gap) fails :unknown_surface(id) and id == gone
+}
+
+test "a cell with no number in one setting is frozen in none" {
+  var design = singlet()
+  (a, b) = (id_of(design, "A"), id_of(design, "B"))
+  (changed, rule, cause) = each(
+    (b, copies(b), Cause.circular),
+    (a, copies(a), Cause.circular),
+    (b, slides(0.0, 1.0), Cause.no_focus),
+    (b, copies(a, 1e308), Cause.out_of_range),
+  )
+  design.set(changed, rule, :zoom(second))
+  before = read_back(design, "B")
+  expect design.freeze(b, :gap) fails refusal and refusal == :no_number(second, cause)
+  expect read_back(design, "B") == before
+}
