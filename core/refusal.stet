@@ -27,6 +27,8 @@ pub type Refusal =
   | backward_travel
   // The cell that was to be frozen has a fault in this zoom setting.
   | no_number(ZoomId, Cause)
+  // A slide wouldn't stay where it is in this zoom setting, if its follower were frozen.
+  | moves_slide(ZoomId)
 
 pub Refusal is Shown {
   fn text(self) -> Text { @message() }
@@ -50,5 +52,7 @@ export fn Refusal.message(self) -> Text {
     :backward_travel => "the least of a slide's travel exceeds the most"
     :no_number(zoom, cause) =>
       "there's no number to freeze in the zoom setting with id {zoom.number}: {cause.message()}"
+    :moves_slide(zoom) =>
+      "the freeze would move a slide, or lose its focus, in the zoom setting with id {zoom.number}"
   }
 }

@@ -1,8 +1,10 @@
-import /core/rules { Column, Entry, Material, Pickup, Rule, air, image_plane, object }
+import /core/rules { Column, Entry, Material, Pickup, Rule, image_plane, object }
 import /core/values { Cause }
 import /core/zooms { Scope, ZoomId }
 import /lens { Lens }
-import ./samples { add_singlet, copies, holds, id_of, is_near, slides, surface, wide, zoom_lens }
+import ./samples {
+  add_singlet, copies, holds, id_of, is_near, relay, slides, surface, wide, zoom_lens,
+}
 
 const second = ZoomId { number: 1 }
 const bk7 = Material { name: "N-BK7", index: 1.5168 }
@@ -204,4 +206,105 @@ test "a cell with no number in one setting is frozen in none" {
   before = read_back(design, "B")
   expect design.freeze(b, :gap) fails refusal and refusal == :no_number(second, cause)
   expect read_back(design, "B") == before
+}
+
+fn expect_would_move(design: Lens, name: Str, zoom: ZoomId) {
+  var trial = copy design
+  expect trial.freeze(id_of(design, name), :gap) fails refusal and refusal == :moves_slide(zoom)
+  expect read_back(trial, name) == read_back(design, name)
+}
+
+// A thin lens of focal length 100, whose object slides by x. Q's gap is 450 - x, and R's, which is
+// x - 300, ends at the image plane. That focuses at 300, and also at 150 if R's gap stays 0.
+fn two_follower_relay(unit: F64) -> Lens {
+  var design = relay()
+  (q, r) = (id_of(design, "Q"), design.insert(image_plane, surface("R")))
+  design.set(id_of(design, "P"), :curvature(:fixed(0.01 / unit)))
+  design.set(q, :curvature(:fixed(-0.01 / unit)))
+  design.set(q, copies(object, -1.0, 450.0 * unit))
+  design.set(r, copies(object, 1.0, -300.0 * unit))
+  design
+}
+
+test "a follower isn't frozen if its slide would find a smaller position, in any unit" {
+  unit = each(1.0, 1e-12, 1e12)
+  var design = two_follower_relay(unit)
+  _ = design.add_zoom(wide)
+  design.set(object, slides(200.0 * unit, 450.0 * unit))
+  design.set(object, slides(0.0, each(450.0 * unit, F64.max_value())), :zoom(second))
+  expect_would_move(design, "R", second)
+
+  design.clear_own(object, :gap, second)
+  design.freeze(id_of(design, "R"), :gap)
+  expect is_near(design.resolve(second).surfaces[0].gap, 300.0 * unit, 1e-9 * unit)
+}
+
+test "a small jump is a move, however long another gap is" {
+  var design = two_follower_relay(1.0)
+  target = design.insert(image_plane, surface("T", 0.0, each(0.0, 1e15)))
+
+  // With R's gap frozen, the object would focus at 199.999 too.
+  position = 200.001
+  design.set(object, slides(0.0, 450.0, target))
+  design.set(id_of(design, "Q"), copies(object, -1.0, position * position / (position - 100.0)))
+  design.set(id_of(design, "R"), copies(object, 1.0, -position))
+  expect_shown_gap(design, "object", [position])
+  expect_would_move(design, "R", wide)
+}
+
+// The light is parallel between its two singlets, where a slide is 42 by way of its follower.
+fn collimator() -> Lens {
+  var design = Lens.new()
+  (front, back) = add_singlet(edit design, "A")
+  (_, last) = add_singlet(edit design, "B")
+  design.set(object, :gap(:fixed(100.0)))
+  design.set(back, slides(0.0, 70.0))
+  design.set(last, holds(150.0, front))
+  design
+}
+
+test "a slide in parallel light needs its follower, unless it's at the least of its travel" {
+  var design = collimator()
+  back = id_of(design, "A back")
+  design.set(back, slides(each(0.0, 41.999999), 70.0))
+  expect_shown_gap(design, "A back", [42.0])
+  expect_would_move(design, "B back", wide)
+
+  design.set(back, slides(42.0, 70.0))
+  design.freeze(id_of(design, "B back"), :gap)
+  expect_shown_gap(design, "A back", [42.0])
+}
+
+test "a follower isn't frozen if its slide would lose its focus" {
+  var design = relay()
+
+  // The held length has two huge gaps, whose rounding hides that the travel ends just short.
+  _ = design.insert(image_plane, surface("R", 0.0, 1e9))
+  _ = design.insert(image_plane, surface("S", 0.0, -1e9))
+  design.set(object, slides(0.0, 149.999999, id_of(design, "R")))
+  expect_shown_gap(design, "object", [150.0])
+  expect_would_move(design, "Q", wide)
+}
+
+test "a follower is frozen with its slide at an end of the travel, or where two positions merge" {
+  (total, least, most, position) = each(
+    (450.0, 200.0, 300.0, 300.0),
+    (450.0, 150.0, 150.0, 150.0),
+    (400.0, 0.0, 450.0, 200.0),
+    (400.0 - 2e-11, 0.0, 450.0, 200.0),
+  )
+  var design = relay(total)
+  design.set(object, slides(least, most))
+  design.freeze(id_of(design, "Q"), :gap)
+  expect is_near(design.resolve(wide).surfaces[0].gap, position)
+}
+
+test "rounding isn't a move for a slide that's at or near 0" {
+  var design = zoom_lens()
+  position = each(0.0, 1e-11, 1e-9, 1e-7)
+  spacer = design.resolve(wide).surfaces[4].gap.number() - position
+  _ = design.insert(id_of(design, "E"), surface("S", 0.0, spacer))
+  design.set(id_of(design, "D"), slides(-1.0, 1.0))
+  design.freeze(id_of(design, "F"), :gap)
+  expect is_near(design.resolve(wide).surfaces[4].gap, position, 1e-10)
 }
