@@ -1,5 +1,7 @@
 // Lenses and helpers that the tests share.
 
+import math
+import random { Rng }
 import /core/rules {
   Column, Length, Material, Pickup, Rule, Slide, Surface, SurfaceId, air, image_plane, object,
 }
@@ -83,4 +85,32 @@ pub fn relay(total: F64 = 450.0) -> Lens {
   design.set(object, slides(0.0, 450.0))
   design.set(q, holds(total, object))
   design
+}
+
+// Adds a random lens that's in focus, with up to three gaps that follow another. Returns that gap's
+// row and then theirs, and its number.
+pub fn add_linked_lens(edit design: Lens, edit rng: Rng) -> (List<Int>, F64) {
+  design.set(object, :gap(:fixed(300.0 * rng.float())))
+  for row in 0..4 + rng.below(5) {
+    material = if row % 2 == 0 { glass } else { air }
+    added = surface("{row}", 0.2 * rng.float() - 0.1, 80.0 * rng.float(), material)
+    _ = design.insert(image_plane, added)
+  }
+
+  // The lens is focused first, and then linked so that its gaps are one of the slide's positions.
+  ids = design.entries(:shared).map(entry => entry.id)
+  design.set(ids[ids.size - 1], :gap(:focus(image_plane)))
+  gaps = design.resolve(wide).surfaces.map(row => row.gap.number())
+  design.set(ids[ids.size - 1], :gap(:fixed(gaps[ids.size - 1])))
+
+  var rows = List.filled_by(ids.size, row => row)
+  rng.shuffle(edit rows)
+  followers = rng.below(4)
+  for at in 1..=followers {
+    (row, source, scale) = (rows[at], rows[rng.below(at)], 4.0 * rng.float() - 2.0)
+    design.set(ids[row], copies(ids[source], scale, gaps[row] - scale * gaps[source]))
+    if at == followers and rng.below(2) == 0 { design.set(ids[row], holds(math.sum(gaps), object)) }
+  }
+
+  (copy rows[..=followers], gaps[rows[0]])
 }

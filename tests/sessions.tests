@@ -1,6 +1,7 @@
 // Makes long runs of random edits, and checks the rules in NOTES.md after each one.
 
 import random { Rng }
+import /core/prescription { Prescription }
 import /core/refusal { Refusal }
 import /core/rules {
   Column, Entry, GapRule, Length, Material, Pickup, Rule, Slide, Surface, SurfaceId, air,
@@ -10,7 +11,7 @@ import /core/values { Value }
 import /core/zooms { Scope, ZoomId }
 import /lens { Lens }
 import ./oracle { all_inputs, expect_resolved }
-import ./samples { add_singlet, glass, is_near, names, surface }
+import ./samples { add_linked_lens, add_singlet, glass, is_near, names, slides, surface, wide }
 
 // These go with the sample singlet, so that light is often exactly parallel.
 const gaps = [0.0, 3.0, 6.0, 41.0, 96.0, 100.0, 196.0, -7.0]
@@ -208,6 +209,95 @@ fn try_clear_own(edit design: Lens, at: Int, column: Column, zoom: ZoomId) {
   expect all_rules(design) == expected
 }
 
+fn try_freeze(edit design: Lens, at: Int, column: Column) {
+  (id, before) = (ids_in(design)[at], copy design)
+  expected = typed_back_in(design, at, column)
+  is_valid =
+    expected is some(typed) and design.zoom_ids().all(zoom => slides_stay(before, typed, zoom))
+  attempt(edit design, is_valid, (edit trial) => trial.freeze(id, column))
+  if not is_valid { return }
+
+  expect expected.map(typed => all_rules(typed)) == all_rules(design)
+  expect all_rules(design).all(rows => links_of(rows[at].rule(column)).is_empty())
+  for zoom in design.zoom_ids() {
+    (was, now) = (before.resolve(zoom), design.resolve(zoom))
+    expect shown_rule(now, at, column) == shown_rule(was, at, column)
+
+    // There's not even rounding, unless the cell followed a slide.
+    entries = before.entries(:zoom(zoom))
+    if entries[at].gap is :slide(_) or not all_inputs(entries, (at, column)).has((at, column)) {
+      expect now == was
+    }
+
+    new_values = all_values(now)
+    for index, value in all_values(was) {
+      if value is :known(number) {
+        expect is_near(new_values[index], number, 1e-6 * (1.0 + number.abs()))
+      } else {
+        expect new_values[index] == value
+      }
+    }
+  }
+}
+
+// Freezes a cell by hand, as a designer would, if it has a value in every zoom setting.
+fn typed_back_in(design: Lens, at: Int, column: Column) -> Lens? {
+  var readings = List<(ZoomId, Rule, Bool)>()
+  for zoom in design.zoom_ids() {
+    rule = try shown_rule(design.resolve(zoom), at, column)
+    readings.push((zoom, rule, design.entries(:zoom(zoom))[at].has_own(column)))
+  }
+
+  entry = design.entries(:shared)[at]
+  var typed = copy design, shared = entry.rule(column)
+  if not links_of(shared).is_empty() {
+    shared = (readings.filter(((_, _, is_own)) => not is_own) + readings)[0].1
+  }
+
+  typed.set(entry.id, shared)
+  for (zoom, rule, is_own) in readings {
+    if is_own or rule != shared { typed.set(entry.id, rule, :zoom(zoom)) }
+  }
+
+  typed
+}
+
+fn shown_rule(solved: Prescription, at: Int, column: Column) -> Rule? {
+  row = try solved.surfaces.get(at)
+  match (column, row.curvature, row.gap, row.index) {
+    (:curvature, :known(number), _, _) => :curvature(:fixed(number))
+    (:gap, _, :known(number), _) => :gap(:fixed(number))
+    (:gap, _, :infinite, _) => :gap(:infinite)
+    (:material, _, _, :known(index)) =>
+      :material(:fixed(Material { name: try row.material, index }))
+    else => none
+  }
+}
+
+fn all_values(solved: Prescription) -> List<Value> {
+  solved.surfaces.flat_map(row => [row.curvature, row.gap, row.index, row.position])
+    + [solved.focal_length, solved.image_position, solved.image_plane_position]
+}
+
+// Whether each slide that had a number still has it, to within what NOTES.md counts as rounding.
+fn slides_stay(before: Lens, after: Lens, zoom: ZoomId) -> Bool {
+  (old_rows, new_rows) = (before.resolve(zoom).surfaces, after.resolve(zoom).surfaces)
+  var longest = 0.0, tightest = F64.infinity()
+  for row in old_rows {
+    if row.gap is :known(gap) { longest = max(longest, gap.abs()) }
+    if row.curvature is :known(curvature) { tightest = min(tightest, 1.0 / curvature.abs()) }
+  }
+
+  for at, entry in before.entries(:zoom(zoom)) {
+    if entry.gap is :slide(_) and old_rows[at].gap is :known(gap) {
+      rounding = 1e-9 * max(gap.abs(), min(longest, tightest))
+      if not is_near(new_rows[at].gap, gap, rounding) { return false }
+    }
+  }
+
+  true
+}
+
 fn with_rule(row: Entry, rule: Rule, is_own: Bool) -> Entry {
   match rule {
     :curvature(curvature) => Entry { ..row, curvature, has_own_curvature: is_own }
@@ -225,7 +315,7 @@ fn edit_at_random(edit design: Lens, edit rng: Rng, unused_name: Str) {
   linked = random_surface(edit rng, ids, name)
   column = pick(edit rng, [Column.curvature, :gap, :gap, :gap, :material])
   rule = rules_of(linked)[Int(column)]
-  match rng.below(19) {
+  match rng.below(20) {
     0..=1 => {
       (curvature, gap) = (pick(edit rng, curvatures), pick(edit rng, gaps))
       try_insert(edit design, low, surface(name, curvature, gap, pick(edit rng, [air, glass])))
@@ -255,6 +345,7 @@ fn edit_at_random(edit design: Lens, edit rng: Rng, unused_name: Str) {
       try_set(edit design, low, column, rule, :zoom(zoom))
       expect_others_unchanged(before, design, zoom)
     }
+    15 => try_freeze(edit design, low, column)
     else => try_set(edit design, low, column, rule, :shared)
   }
 }
@@ -329,4 +420,15 @@ test "every rule holds through a session of random edits" (seed: u64) {
       expect_resolved(design.entries(:zoom(zoom)), design.resolve(zoom))
     }
   }
+}
+
+// A session seldom makes a slide that has followers and a focus.
+test "a random slide's circle is frozen a gap at a time, wherever that moves nothing" (seed: u64) {
+  var rng = random.new(seed), design = Lens.new()
+  (rows, position) = add_linked_lens(edit design, edit rng)
+  slider = ids_in(design)[rows[0]]
+  other = design.add_zoom(wide)
+  design.set(slider, slides(position, position + each(0.0, 500.0)))
+  design.set(slider, slides(position - 500.0, position + 500.0), :zoom(other))
+  for _ in 0..6 { try_freeze(edit design, pick(edit rng, rows), :gap) }
 }

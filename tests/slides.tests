@@ -1,4 +1,3 @@
-import math
 import random
 import /core/prescription { Prescription }
 import /core/refusal { Refusal }
@@ -7,8 +6,8 @@ import /core/values { Fault }
 import /lens { Lens }
 import ./oracle { expect_resolved }
 import ./samples {
-  add_singlet, copies, fault_at, glass, holds, id_of, is_near, relay, slides, surface, wide,
-  zoom_lens,
+  add_linked_lens, add_singlet, copies, fault_at, glass, holds, id_of, is_near, relay, slides,
+  surface, wide, zoom_lens,
 }
 
 // The table has just this fault, and just these gaps show it.
@@ -248,29 +247,9 @@ test "a follower that's out of range at some positions rules out just those" {
 
 test "narrowing the travel goes through each focus of a random lens in turn" (seed: u64) {
   var rng = random.new(seed), design = Lens.new()
-  design.set(object, :gap(:fixed(300.0 * rng.float())))
-  for row in 0..4 + rng.below(5) {
-    material = if row % 2 == 0 { glass } else { air }
-    added = surface("{row}", 0.2 * rng.float() - 0.1, 80.0 * rng.float(), material)
-    _ = design.insert(image_plane, added)
-  }
-
-  // The lens is focused first, and then linked so that its gaps are one of the slide's positions.
-  ids = design.entries(:shared).map(entry => entry.id)
-  design.set(ids[ids.size - 1], :gap(:focus(image_plane)))
-  gaps = design.resolve(wide).surfaces.map(row => row.gap.number())
-  design.set(ids[ids.size - 1], :gap(:fixed(gaps[ids.size - 1])))
-
-  var rows = List.filled_by(ids.size, row => row)
-  rng.shuffle(edit rows)
-  followers = rng.below(4)
-  for at in 1..=followers {
-    (row, source, scale) = (rows[at], rows[rng.below(at)], 4.0 * rng.float() - 2.0)
-    design.set(ids[row], copies(ids[source], scale, gaps[row] - scale * gaps[source]))
-    if at == followers and rng.below(2) == 0 { design.set(ids[row], holds(math.sum(gaps), object)) }
-  }
-
-  (slider, planted) = (rows[0], gaps[rows[0]])
+  (rows, planted) = add_linked_lens(edit design, edit rng)
+  (ids, slider, followers) =
+    (design.entries(:shared).map(entry => entry.id), rows[0], rows.size - 1)
   most = planted + each(0.0, 500.0)
   var least = planted - each(0.0, 500.0), found = List<F64>()
   while least <= most {
