@@ -73,6 +73,23 @@ int main() {
     std::printf("\nDeleting the front element:\n  %s\n", refused.what());
   }
 
+  // With the back focus frozen, an error in a curvature shows as an image that's off its plane.
+  Lens built = design;
+  built.freeze(rear, Column::gap);
+  built.set_curvature(front, 0.0161);
+  std::puts("\nWith the back focus frozen, and the front curvature off by 0.0001:");
+  int number = 0;
+  for (ZoomId zoom : built.zooms()) {
+    auto solved = built.resolve(zoom);
+    std::printf("  zoom %d: image plane %s, image position %s\n", ++number,
+                text(solved.image_plane_position).c_str(), text(solved.image_position).c_str());
+  }
+
   design.set_gap(front_back, Pickup{variator_back}, tele);
   print_zooms("With two gaps that depend on each other in zoom 3:", design);
+  try {
+    design.freeze(front_back, Column::gap);
+  } catch (const Refused &refused) {
+    std::printf("\nFreezing one of those gaps:\n  %s\n", refused.what());
+  }
 }

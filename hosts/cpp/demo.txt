@@ -47,7 +47,15 @@ Zoom 1, with a stop inserted and the rear element flipped:
 Deleting the front element:
   can't delete what these surfaces rely on: variator 2, rear 2
 
+With the back focus frozen, and the front curvature off by 0.0001:
+  zoom 1: image plane 127.986, image position 127.927
+  zoom 2: image plane 130.458, image position 130.3
+  zoom 3: image plane 129.066, image position 128.654
+
 With two gaps that depend on each other in zoom 3:
   zoom 1: focal length 33.9197, image position 127.986
   zoom 2: focal length 55.0793, image position 130.458
   zoom 3: focal length circular, image position circular
+
+Freezing one of those gaps:
+  there's no number to freeze in the zoom setting with id 2: circular

@@ -68,6 +68,11 @@ static void run_slides(int stages, bool slides_each_stage, int repeats) {
   std::printf("%5d rows, %4d slides: %.1f us to edit and resolve\n", 3 * stages,
               slides_each_stage ? stages : 1, spent.count() / repeats);
 
+  start = std::chrono::steady_clock::now();
+  design.freeze(back, Column::gap);
+  spent = std::chrono::steady_clock::now() - start;
+  std::printf("%24s %.1f us to freeze a follower\n", "", spent.count());
+
   design.set_gap(back, Length{from, stop, 401.9999});
   if (design.resolve(design.zooms()[0]).faults.size() != 1) {
     throw std::logic_error("a near miss was taken for a focus");
@@ -92,6 +97,25 @@ static void run_chain(int rows) {
   }
 }
 
+// Each zoom setting has another object distance, so all but the first get their own frozen focus.
+static void run_zooms(int settings) {
+  Lens design;
+  design.insert(image_plane, {"front", 0.02, 6.0, Material{"glass", 1.5}});
+  auto back = design.insert(image_plane, {"back", 0.0, Focus{}});
+  ZoomId first = design.zooms()[0];
+  for (int i = 1; i < settings; i++) design.set_gap(object, 200.0 + i, design.add_zoom(first));
+
+  auto start = std::chrono::steady_clock::now();
+  design.freeze(back, Column::gap);
+  std::chrono::duration<double, std::micro> spent = std::chrono::steady_clock::now() - start;
+  std::printf("%5d zoom settings: %.1f us to freeze\n", settings, spent.count());
+  for (ZoomId zoom : design.zooms()) {
+    if (design.entries(zoom)[2].has_own_gap != (zoom != first)) {
+      throw std::logic_error("the wrong settings have their own frozen value");
+    }
+  }
+}
+
 int main() {
   run_relay(20, false, 10000);
   run_relay(10000, false, 3);
@@ -100,4 +124,5 @@ int main() {
   run_slides(10000, false, 3);
   run_slides(1000, true, 1);
   run_chain(10000);
+  run_zooms(10000);
 }

@@ -241,6 +241,11 @@ void Lens::clear_own(SurfaceId surface, Column column, ZoomId zoom) {
   check(lens_Lens_clear_own(&handle_, &c_surface, to_c(column), &c_zoom));
 }
 
+void Lens::freeze(SurfaceId surface, Column column) {
+  auto c_surface = to_c(surface);
+  check(lens_Lens_freeze(&handle_, &c_surface, to_c(column)));
+}
+
 ZoomId Lens::add_zoom(ZoomId like) {
   auto c_like = to_c(like);
   auto result = lens_Lens_add_zoom(&handle_, &c_like);

@@ -147,6 +147,9 @@ class Lens {
   void set_gap(SurfaceId surface, const GapRule &rule, Scope scope = shared);
   void set_material(SurfaceId surface, const MaterialRule &rule, Scope scope = shared);
   void clear_own(SurfaceId surface, Column column, ZoomId zoom);
+  // Fixes a cell at what it now shows in each zoom setting. This is refused if it has no number in
+  // one of them, or if a slide would then move.
+  void freeze(SurfaceId surface, Column column);
 
   ZoomId add_zoom(ZoomId like);
   void remove_zoom(ZoomId zoom);

@@ -121,6 +121,37 @@ static void a_slide_is_set_read_back_and_solved() {
   CHECK(is_near(solved.surfaces[2].gap, 96) && is_near(solved.surfaces[3].gap, 0));
 }
 
+static void each_column_is_frozen_and_read_back() {
+  auto [design, wide, front, back] = Singlet{};
+  auto tele = design.add_zoom(wide);
+  auto window = design.insert(image_plane, {"window", Pickup{front}, Pickup{front}, SameAs{front}});
+  design.set_material(front, Material{"F2", 1.62}, tele);
+  for (int n = 0; n < 3; n++) design.freeze(window, Column{n});
+  design.remove(front, back);
+
+  auto row = design.entries(tele)[1];
+  CHECK(std::get<double>(row.curvature) == 0.02 && std::get<double>(row.gap) == 6);
+  CHECK(std::get<Material>(row.material).name == "F2");
+  CHECK(!row.has_own_curvature && !row.has_own_gap && row.has_own_material);
+}
+
+static void a_refused_freeze_says_why() {
+  Singlet s;
+  s.design.insert(image_plane, {"second", 0.02, 6.0, SameAs{s.front}});
+  auto last = s.design.insert(image_plane, {"last", 0.0, Length{s.front, image_plane, 150}});
+  auto refusal = [&](SurfaceId id) { return thrown_by([&] { s.design.freeze(id, Column::gap); }); };
+  CHECK(refusal(image_plane).reason == lens_Refusal_end_of_table);
+  CHECK(refusal(SurfaceId{-1}).reason == lens_Refusal_unknown_surface);
+  CHECK(refusal(last).reason == lens_Refusal_no_number);
+
+  // In parallel light, only the held length tells the slide where to be.
+  s.design.set_gap(object, 100.0);
+  s.design.set_gap(s.back, Slide{0, 70});
+  CHECK(refusal(last).reason == lens_Refusal_moves_slide);
+  CHECK(std::string(refusal(last).what()) ==
+        "the freeze would move a slide, or lose its focus, in the zoom setting with id 0");
+}
+
 static void zoom_settings_and_copies_are_separate() {
   auto [design, wide, front, back] = Singlet{};
   auto tele = design.add_zoom(wide);
@@ -231,6 +262,7 @@ static void an_enum_value_with_no_name_throws() {
   for (int n = -256; n <= 512; n++) {
     if (0 <= n && n < 3) continue;
     thrown_by<std::invalid_argument>([&] { s.design.clear_own(s.front, Column{n}, s.wide); });
+    thrown_by<std::invalid_argument>([&] { s.design.freeze(s.front, Column{n}); });
     thrown_by<std::invalid_argument>([&] { message(Cause{n}); });
   }
   CHECK(s.design.entries(s.wide)[1].has_own_curvature);
@@ -263,6 +295,8 @@ int main() {
   rules_read_back_as_they_were_set();
   a_rule_needs_its_number();
   a_slide_is_set_read_back_and_solved();
+  each_column_is_frozen_and_read_back();
+  a_refused_freeze_says_why();
   zoom_settings_and_copies_are_separate();
   an_undone_surfaces_id_never_finds_another();
   no_id_comes_twice_through_random_undos_and_redos();
