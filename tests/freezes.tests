@@ -308,3 +308,17 @@ test "rounding isn't a move for a slide that's at or near 0" {
   design.freeze(id_of(design, "F"), :gap)
   expect is_near(design.resolve(wide).surfaces[4].gap, position, 1e-10)
 }
+
+test "a copy may magnify a slide's rounding, but not lose its number by it" {
+  // A freeze takes this slide from 1e-11 below 200 to as much above.
+  var design = relay()
+  (q, r) = (id_of(design, "Q"), design.insert(image_plane, surface("R")))
+  design.set(object, slides(0.0, 450.0, r))
+  design.set(q, holds(400.0 - 2e-11, object, r))
+  design.set(r, copies(object, F64.max_value() / 200.0))
+  expect design.resolve(wide).faults.is_empty()
+  expect_would_move(design, "Q", wide)
+
+  design.set(r, copies(object, 1e6, -2e8))
+  expect design.freeze(q, :gap) succeeds
+}
