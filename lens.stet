@@ -5,7 +5,9 @@ must not panic
 must terminate
 
 import ./core/flip { flipped, may_flip, turn_of }
-import ./core/freeze { frozen }
+import ./core/freeze {
+  changes_one_cell, check_nothing_moves, frozen, moves_nothing, reads_back_frozen, resolved,
+}
 import ./core/prescription { Prescription }
 import ./core/refusal { Refusal }
 import ./core/rows {
@@ -15,6 +17,7 @@ import ./core/rows {
 }
 import ./core/rules { Column, Entry, Rule, Surface, SurfaceId, air, image_plane, is_table, object }
 import ./core/zooms { Scope, ZoomId }
+import ./model/freezes { is_fixed_at }
 
 // The object's row comes first, and then the surfaces in the order that light meets them.
 pub type Lens { rows: List<Row>, zooms: List<ZoomId>, next_surface: Int, next_zoom: Int }
@@ -255,8 +258,35 @@ export fn Lens.clear_own(edit self, surface: SurfaceId, column: Column, zoom: Zo
 
 // Fixes a cell at what it now shows, in every zoom setting.
 export fn Lens.freeze(edit self, surface: SurfaceId, column: Column) fails Refusal {
+  claim succeeds
+    == (row_of(old @rows, surface) returns place
+      and frozen(old @rows, @zooms, place, column) returns typed
+      and moves_nothing(old @rows, typed, @zooms))
+
+  // **A freeze moves nothing.**
+  claim if succeeds { moves_nothing(old @rows, @rows, @zooms) }
+  claim if succeeds {
+    place = row_of(old @rows, surface)
+    every zoom in @zooms {
+      is_fixed_at(
+        @rows[place].entry(:zoom(zoom)).rule(column),
+        resolved(old @rows, zoom).surfaces[place],
+      )
+    }
+  }
+
+  // **A frozen value stands alone.**
+  claim if succeeds {
+    place = row_of(old @rows, surface)
+    changes_one_cell(old @rows, @rows, place, column)
+      and reads_back_frozen((old @rows)[place], @rows[place], column, @zooms)
+      and every scope: Scope { @rows[place].entry(scope).rule(column).is_fixed() }
+  }
+
   at = row_of(@rows, surface)
-  @rows = frozen(@rows, @zooms, at, column)
+  after = frozen(@rows, @zooms, at, column)
+  check_nothing_moves(@rows, after, @zooms)
+  @rows = after
 }
 
 // Adds a zoom setting that starts with the same rules as another.
@@ -363,5 +393,12 @@ pub proof fn like_rules_resolve_alike(a: Lens, first: ZoomId, b: Lens, second: Z
 
   claim if a.resolve(first) returns one and b.resolve(second) returns other {
     identical(one, other)
+  }
+}
+
+// **A freeze moves nothing.** The values that its claims speak of are those that `resolve` shows.
+pub proof fn freezes_see_what_is_shown(design: Lens, zoom: ZoomId) {
+  claim if design.resolve(zoom) returns shown and resolved(design.rows, zoom) returns seen {
+    identical(seen, shown)
   }
 }

@@ -70,6 +70,11 @@ pub spec fn Rule.column(self) -> Column {
 
 // Whether a rule is a value in itself, and not a copy or a solve.
 pub fn Rule.is_fixed(self) -> Bool {
+  // Just such a rule relies on no surface.
+  claim result == every id: SurfaceId {
+    not @needs_row(id) and not (self is :gap(gap) and gap.ends_at(id))
+  }
+
   self is :curvature(:fixed(_)) | :gap(:fixed(_) | :infinite) | :material(:fixed(_))
 }
 

@@ -58,6 +58,7 @@ pub spec fn remainder(sheet: Sheet, length: F64, from: Int, to: Int, skipped: In
   decreases max(to - from, 0)
 
   claim if result is :unresolved(fault) { fault.origin is none or has_fault(sheet, fault) }
+  claim result is not :infinite
 
   if from >= to { return checked(length) }
   if from == skipped { return remainder(sheet, length, from + 1, to, skipped) }

@@ -45,7 +45,7 @@ spec fn Circle.is_whole(self, entries: [Entry]) -> Bool {
     and every spot: Spot { @has(spot) == go_together(entries, gap_at(@rows[0]), spot) }
 }
 
-proof fn need_is_dependence(entries: [Entry], spot: Spot, source: Spot) {
+pub proof fn need_is_dependence(entries: [Entry], spot: Spot, source: Spot) {
   claim if needs(entries, spot, source) { depends(entries, spot, source) }
 }
 
@@ -67,7 +67,7 @@ proof fn chains_join(entries: [Entry], a: Spot, b: Spot, c: Spot, first: Int, se
   }
 }
 
-proof fn dependence_is_transitive(entries: [Entry], a: Spot, b: Spot, c: Spot) {
+pub proof fn dependence_is_transitive(entries: [Entry], a: Spot, b: Spot, c: Spot) {
   claim if depends(entries, a, b) and depends(entries, b, c) { depends(entries, a, c) }
 
   prove every to_b: order.Hops {
