@@ -4,7 +4,7 @@ part proofs/freeze
 
 import /model/cells { Spot }
 import /model/freezes { is_fixed_at, stays_put, value_in }
-import /model/slides { gap_at, go_together, is_moved, is_settled, is_slide }
+import /model/slides { gap_at, is_moved, is_slide }
 import ./prescription { Prescription, ResolvedSurface }
 import ./refusal { Refusal }
 import ./rows {

@@ -47,21 +47,10 @@ proof fn only_the_object_is_infinite(entries: [Entry], sheet: Sheet, row: Int) {
   claim sheet.at(row, :curvature) is not :infinite
   claim row == 0 or sheet.at(row, :gap) is not :infinite
 
+  // A slide has no formula, but it's either circular or solved within its travel.
   gap = gap_at(row)
-  if is_moved(entries, gap) {
-    unfold is_moved(entries, gap)
-    prove every slide in 0..entries.size {
-      if is_settled(entries, sheet, slide) and go_together(entries, gap_at(slide), gap) {
-        sheet.at(row, :gap) is not :infinite
-      }
-    } by {
-      unfold is_settled(entries, sheet, slide)
-    }
-  } else {
-    prove identical(sheet.at(row, :gap), cells.value_of(entries, sheet, gap))
-    if is_slide(entries, gap) and not cells.is_circular(entries, gap) {
-      solver.lone_slide_is_moved(entries, gap)
-    }
+  if not is_moved(entries, gap) and is_slide(entries, gap) and not cells.is_circular(entries, gap) {
+    solver.lone_slide_is_moved(entries, gap)
   }
 }
 
@@ -85,11 +74,8 @@ proof fn copies_lead_to_a_material(
 
   claim is_material(sheet.at(row, :material), names[row])
 
-  prove identical(sheet.at(row, :material), cells.value_of(entries, sheet, spot))
   if entries[row].material is :pickup(id) and not cells.is_circular(entries, spot) {
     source = Spot { ..spot, row: place_in(entries, id) }
-    prove links_are_placed(entries, row, entries[row].rule(:material))
-    prove identical(sheet.at(source.row, :material), cells.value_of(entries, sheet, source))
     if not cells.is_circular(entries, source) {
       solver.need_is_dependence(entries, spot, source)
       prove every other: Spot {
