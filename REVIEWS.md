@@ -76,3 +76,53 @@ of the 60 cases were lost. With the object at 100,010, 24 were.
    `design` and Y in `trial`, and assign `design = trial`. Setting a gap by X's id then changes Y, with
    no warning. NOTES.md says that this may happen, but an optimizer that keeps its best trial could
    meet it.
+
+## 2027-01-08, a second review, at 03689b8
+One more bug was found. It's rare, but gives wrong numbers with no fault. The code is as it was for the
+review above, whose bugs and questions still stand.
+
+### What was tried
+All of it went through the C++ wrapper and a release build, from callers that aren't committed.
+- About 575,000 slides against exact arithmetic, many in light that's nearly parallel because a gap was
+  typed to 4 to 17 digits, and many with an object at 1e10 to 1e30 in place of infinity. That gave
+  bug 3. Positions beyond 10 m, or that depend on the inputs' last digits, weren't judged.
+- 288,000 relays of up to four stages, each with its own slide or focus solve, some in oil or water.
+  Those that focus were also tried in other units, with travels that end at the answer, with a dummy
+  surface, flipped twice, and frozen a cell at a time. Four freezes were refused for a slight shift, as
+  in bug 1. About 30 relays were a little off, and those that I read were like question 1.
+- 30,000 lenses with the sensor frozen at the focus for infinity. In each, a sliding stop took the least
+  of its travel, and a focus solve put the object at infinity.
+- The false focus in parallel light that NOTES.md warns of. It appeared only once a beam had narrowed
+  10 million times, which shouldn't hurt a user.
+- The library in a host: lenses made, edited and freed on different threads, eight threads trading a
+  best design, global and thread-local lenses, `fork` while busy, a fiber, a 32 KB stack and a shared
+  object. All worked, and memory stayed at 3 MB through 300,000 rounds of edits, refusals and undo.
+- Speed before and after the freeze was added. No resolve, copy or edit that I measured takes more
+  instructions. README.md's example builds and runs.
+
+### Bug 3: a slide with a wide-open travel skips its focus, and shows a position that doesn't focus
+One lens makes the light parallel, and a second slides to focus it on a fixed sensor. The object is at
+the first one's focus, 2400/37, typed to 13 digits. A travel can't be infinite, so 1e20 stands for
+"no limit".
+```cpp
+Lens design;
+design.set_gap(object, 64.86486486486);
+auto a = design.insert(image_plane, {"A", 0.01, 6.0, Material{"glass", 1.5}});
+design.insert(image_plane, {"B", -0.02, Length{a, image_plane, 75}});
+design.insert(image_plane, {"C", 0.02, 4.0, Material{"F2", 1.62}});
+design.insert(image_plane, {"D", -0.02, Slide{0, 1e20}});
+```
+**Right answer:** D's gap is 39.6957, B's is 25.3043, the focal length is 34.325, and the image is at 75.
+That's the smallest position that focuses in exact arithmetic, as rule 9 in NOTES.md asks, and it isn't
+delicate. The library gives it too with a travel up to 75 or 1e10, or with the object typed to 12 or 14
+digits.
+
+**What it did:** with no fault, D's gap is 1.87e15, B's is -1.87e15 and the focal length is 1.5e-12. The
+image is at -1.87e15 and the image plane at 75, which breaks rule 8 as well. It's the same with a travel
+up to 1e16 or `DBL_MAX`, and with one up to 1e15, D's gap is 1e15. Freezing D's gap is accepted, and keeps
+the wrong number.
+
+With A's gap at 0.1, 0.2 and so on to 10, and the object at the focus to 13 digits, 14 of the 100 lenses
+were wrong. None was with 10 to 12 digits, or 14 to 17. Of the random slides, 699 skipped an ordinary
+focus. All had travels up to 1e20 or more, and those that I read had a gap typed to 12 or 13 digits. None
+did with a travel up to 200 or 1e10.
