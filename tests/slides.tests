@@ -1,7 +1,7 @@
 import random
 import /core/prescription { Prescription }
 import /core/refusal { Refusal }
-import /core/rules { Rule, Slide, Surface, air, image_plane, object }
+import /core/rules { Material, Rule, Slide, Surface, air, image_plane, object }
 import /core/values { Fault }
 import /lens { Lens }
 import ./oracle { expect_resolved }
@@ -311,4 +311,38 @@ test "a lens that blurs at the slide's last digit gets the nearest position" {
 
   // This was checked with exact fractions.
   expect is_near(solved.surfaces[5].gap, 76.20879991973962, 3e-14)
+}
+
+// The object is at the first lens's focus to 13 digits, so the light behind it is all but parallel.
+fn collimated_relay(least: F64, most: F64) -> Lens {
+  var design = Lens.new()
+  design.set(object, :gap(:fixed(64.86486486486)))
+  a = design.insert(image_plane, surface("A", 0.01, 6.0, glass))
+  b = design.insert(image_plane, surface("B", -0.02))
+  _ = design.insert(image_plane, surface("C", 0.02, 4.0, Material { name: "F2", index: 1.62 }))
+  d = design.insert(image_plane, surface("D", -0.02))
+  design.set(b, holds(75.0, a))
+  design.set(d, slides(least, most))
+  design
+}
+
+test "a slide with a wide-open travel finds the same focus" {
+  (least, most) = each(
+    (0.0, 75.0),
+    (0.0, 1e10),
+    (0.0, 1e15),
+    (0.0, 1e20),
+    (0.0, F64.max_value()),
+    (-1000.0, 1e20),
+  )
+  solved = collimated_relay(least, most).resolve(wide)
+  expect_gaps(solved, [("D", 39.6957), ("B", 25.3043)])
+  expect is_near(solved.focal_length, 34.325, 5e-5)
+  expect is_near(solved.image_position, 75.0) and is_near(solved.image_plane_position, 75.0)
+}
+
+test "a wide-open travel that leaves out the focus can't focus" {
+  (least, most) = each((0.0, 39.0), (-1e20, 39.0), (40.0, 6e14), (40.0, 1e20))
+  design = collimated_relay(least, most)
+  expect_fault(design.resolve(wide), fault_at(:no_focus, id_of(design, "D"), :gap), ["B", "D"])
 }
