@@ -97,6 +97,33 @@ pub fn add_linked_lens(edit design: Lens, edit rng: Rng) -> (List<Int>, F64) {
     _ = design.insert(image_plane, added)
   }
 
+  link_gaps(edit design, edit rng)
+}
+
+// Adds a random singlet whose focus is on the image so far, apart from this share of its distance,
+// and another that takes the nearly parallel light to a new image.
+pub fn add_collimated_pair(edit design: Lens, edit rng: Rng, error: F64) {
+  for is_collimator in [true, false] {
+    (front, back, thickness) = (0.01 + 0.03 * rng.float(), -0.03 * rng.float(), 9.0 * rng.float())
+    rows = design.resolve(wide).surfaces
+    last = rows[rows.size - 1]
+    if is_collimator {
+      lever = 1.0 + thickness * back / 3.0
+      to_focus = 2.0 * lever / (front * lever - back)
+      to_image = if last.id == object { 0.0 } else { last.gap.number() }
+      design.set(last.id, :gap(:fixed(to_image + to_focus * (1.0 + error))))
+    } else {
+      design.set(last.id, :gap(:fixed(80.0 * rng.float())))
+    }
+
+    _ = design.insert(image_plane, surface("{rows.size}", front, thickness, glass))
+    added = surface("{rows.size + 1}", back)
+    _ = design.insert(image_plane, Surface { ..added, gap: :focus(image_plane) })
+  }
+}
+
+// Focuses a lens, and has up to three gaps follow another. Returns what `add_linked_lens` does.
+pub fn link_gaps(edit design: Lens, edit rng: Rng) -> (List<Int>, F64) {
   // The lens is focused first, and then linked so that its gaps are one of the slide's positions.
   ids = design.entries(:shared).map(entry => entry.id)
   design.set(ids[ids.size - 1], :gap(:focus(image_plane)))

@@ -1,13 +1,13 @@
 import random
 import /core/prescription { Prescription }
 import /core/refusal { Refusal }
-import /core/rules { Material, Rule, Slide, Surface, air, image_plane, object }
-import /core/values { Fault }
+import /core/rules { Material, Rule, Slide, Surface, SurfaceId, air, image_plane, object }
+import /core/values { Fault, Value }
 import /lens { Lens }
 import ./oracle { expect_resolved }
 import ./samples {
-  add_linked_lens, add_singlet, copies, fault_at, glass, holds, id_of, is_near, relay, slides,
-  surface, wide, zoom_lens,
+  add_collimated_pair, add_linked_lens, add_singlet, link_gaps, copies, fault_at, glass, holds,
+  id_of, is_near, relay, slides, surface, wide, zoom_lens,
 }
 
 // The table has just this fault, and just these gaps show it.
@@ -345,4 +345,33 @@ test "a wide-open travel that leaves out the focus can't focus" {
   (least, most) = each((0.0, 39.0), (-1e20, 39.0), (40.0, 6e14), (40.0, 1e20))
   design = collimated_relay(least, most)
   expect_fault(design.resolve(wide), fault_at(:no_focus, id_of(design, "D"), :gap), ["B", "D"])
+}
+
+test "widening a travel never changes its first focus, however nearly parallel the light" (
+  seed: u64,
+) {
+  var rng = random.new(seed), design = Lens.new()
+  error = each(1e-9, 1e-11, 1e-12, 3e-13, 1e-13, 3e-14, 0.0)
+  for _ in 0..=rng.below(2) {
+    add_collimated_pair(edit design, edit rng, error * (8.0 * rng.float() - 4.0))
+  }
+
+  (rows, planted) = link_gaps(edit design, edit rng)
+  slider = design.entries(:shared)[rows[0]].id
+  least = planted - 50.0
+  focus = slid_to(design, slider, least, planted + 50.0).number()
+
+  // If the lens is still sharp nearby, its position is a matter of rounding.
+  if slid_to(design, slider, focus + 1e-6, focus + 1e-6) is :known(_) { return }
+
+  for most in [1e10, 1e13, 1e14, 1e15, 1e16, 1e20, F64.max_value()] {
+    expect is_near(slid_to(design, slider, least, most), focus, 1e-6)
+  }
+}
+
+// The value of a gap, if it slid in this travel.
+fn slid_to(design: Lens, id: SurfaceId, least: F64, most: F64) -> Value {
+  var trial = copy design
+  trial.set(id, slides(least, most))
+  trial.resolve(wide).surfaces.first_where(row => row.id == id)?.gap else panic("no such surface")
 }

@@ -60,6 +60,28 @@ test "a gap in parallel light focuses everywhere or nowhere, however far it may 
   expect first_focus(blurred, least, far) is none
 }
 
+test "a far position is a real focus, and is found unless the light is parallel" (size: u16) {
+  // The beam narrows by this share of its width in each focal length.
+  narrowing = 10.0.pow(-9.0 - F64(size % 700) / 100.0)
+  collimator = thin(50.0, sliding)
+  path =
+    from_object(Motion.fixed(50.0 / (1.0 - narrowing)), collimator + thin(71.3, Motion.fixed(80.0)))
+  focus = 50.0 / narrowing
+  least = each(0.0, -far)
+  expect first_focus(path, least, focus * 0.8) is none
+  if first_focus(path, least, each(focus * 1.2, far)) is some(position) {
+    expect position.is_near(focus, 0.01 * focus)
+  } else {
+    expect narrowing < 1e-12
+  }
+}
+
+test "a focus is found in front of where the rays overflow" {
+  half = sliding.scaled(0.5)
+  path = from_object(sliding, thin(100.0, half) + thin(1e300, half))
+  expect is_about(first_focus(path, 1.0, each(500.0, far)), 200.0)
+}
+
 test "an object with no lens is sharp at exactly zero" {
   expect first_focus(from_object(sliding, []), each(-7.0, 0.0), each(0.0, 3.0))?.bits() == 0
 }
