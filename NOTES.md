@@ -19,8 +19,8 @@
 7. **A refused edit changes nothing.**
 8. **A slide's number is right.** It's within the travel, the image is sharp on its target, and every
    copy and held length holds too.
-9. **A slide misses no focus.** I get the smallest position that focuses, and am told that it can't
-   focus only when none does.
+9. **A slide misses no focus.** I get the smallest position that focuses, however wide the travel and
+   even at an end of it, and am told that it can't focus only when none does.
 10. **A slide has no memory.** Its answer follows from that zoom setting's rules as they are now, and
     never from an earlier answer or another setting.
 11. **A freeze moves nothing.** In every zoom setting, the frozen value is exactly what it was, and

@@ -39,4 +39,17 @@ pub fn Polynomial.sizes(self, scale: F64 = 1.0) -> Polynomial {
   Polynomial { terms }
 }
 
+// Leaves out the terms above a degree.
+pub fn Polynomial.up_to(self, degree: Degree) -> Polynomial {
+  var terms = @terms
+  for higher in degree + 1..=max_degree { terms[higher] = 0.0 }
+  Polynomial { terms }
+}
+
+pub fn Polynomial.at(self, x: F64) -> F64 {
+  var value = 0.0
+  for term in reverse @terms { value = value * x + term }
+  value
+}
+
 pub fn Polynomial.is_finite(self) -> Bool { @terms.all(term => term.is_finite()) }

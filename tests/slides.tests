@@ -342,9 +342,35 @@ test "a slide with a wide-open travel finds the same focus" {
 }
 
 test "a wide-open travel that leaves out the focus can't focus" {
-  (least, most) = each((0.0, 39.0), (-1e20, 39.0), (40.0, 6e14), (40.0, 1e20))
+  (least, most) = each((0.0, 39.0), (-1e20, 39.0), (40.0, 6e14))
   design = collimated_relay(least, most)
   expect_fault(design.resolve(wide), fault_at(:no_focus, id_of(design, "D"), :gap), ["B", "D"])
+}
+
+test "nearly parallel light has a second focus, far away" {
+  // This was checked with exact fractions. Rounding leaves it only a few digits.
+  expect is_near(collimated_relay(40.0, 1e20).resolve(wide).surfaces[4].gap, 9.379e14, 1e13)
+}
+
+test "followers whose moves cancel give no false focus far away" {
+  var design = Lens.new()
+  design.set(object, :gap(:fixed(116.097264207)))
+  for added in [
+    surface("A", 0.03, 4.1, glass),
+    surface("B", 0.013),
+    surface("C", 0.05, 20.6, glass),
+    surface("D"),
+    surface("E", 0.03, 10.4, Material { name: "F2", index: 1.62 }),
+    surface("F", 0.02),
+  ] {
+    _ = design.insert(image_plane, added)
+  }
+
+  f = id_of(design, "F")
+  design.set(f, slides(0.0, each(200.0, 1e10, 1e20)))
+  design.set(id_of(design, "B"), copies(f, -1.0, 84.2))
+  design.set(id_of(design, "D"), holds(286.12829595219, id_of(design, "A")))
+  expect_fault(design.resolve(wide), fault_at(:no_focus, f, :gap), ["B", "D", "F"])
 }
 
 test "widening a travel never changes its first focus, however nearly parallel the light" (
