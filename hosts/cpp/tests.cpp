@@ -206,6 +206,48 @@ static void no_id_comes_twice_through_random_undos_and_redos() {
   }
 }
 
+static Lens camera() {
+  Lens design;
+  design.set_gap(object, 10000.0);
+  auto s = design.insert(image_plane, {"S", 0.0, Slide{0, 2}});
+  design.insert(image_plane, {"A", 0.25, 1.0, Material{"N-BK7", 1.5168}});
+  design.insert(image_plane, {"B", -0.25, Length{s, image_plane, 5.5}});
+  return design;
+}
+
+static void an_id_from_before_a_trial_was_assigned_is_unknown() {
+  Lens design = camera(), trial = design;
+  auto s = design.entries()[1].id;
+  auto first = design.zooms()[0];
+  auto x = design.insert(image_plane, {"X", 0.0, 1.0});
+  auto y = trial.insert(image_plane, {"Y", 0.0, 2.0});
+  auto dropped = design.add_zoom(first), kept = trial.add_zoom(first);
+  design = trial;
+
+  CHECK(thrown_by([&] { design.set_gap(x, 7.0); }).reason == lens_Refusal_unknown_surface);
+  CHECK(thrown_by([&] { design.insert(image_plane, {"Z", Pickup{x}}); }).reason ==
+        lens_Refusal_unknown_surface);
+  CHECK(thrown_by([&] { design.resolve(dropped); }).reason == lens_Refusal_unknown_zoom);
+  for (ZoomId zoom : {first, kept}) CHECK(is_near(design.resolve(zoom).surfaces[4].gap, 2));
+
+  design.rename(s, "stop");
+  design.rename(y, "window");
+  CHECK(design.entries()[1].name == "stop" && design.entries()[4].name == "window");
+}
+
+static void copies_of_copies_outlive_their_original_and_share_no_new_id() {
+  std::optional<Lens> design = camera();
+  Lens first = *design, second = first;
+  design.reset();
+  auto x = first.insert(image_plane, {"X"}), y = second.insert(image_plane, {"Y"});
+  CHECK(x != y);
+  CHECK(thrown_by([&] { second.rename(x, "Z"); }).reason == lens_Refusal_unknown_surface);
+
+  second = first;
+  second.rename(x, "Z");
+  CHECK(thrown_by([&] { second.rename(y, "W"); }).reason == lens_Refusal_unknown_surface);
+}
+
 static void a_circle_has_faults_in_place_of_numbers() {
   auto [design, wide, front, back] = Singlet{};
   design.set_gap(front, Pickup{back});
@@ -300,6 +342,8 @@ int main() {
   zoom_settings_and_copies_are_separate();
   an_undone_surfaces_id_never_finds_another();
   no_id_comes_twice_through_random_undos_and_redos();
+  an_id_from_before_a_trial_was_assigned_is_unknown();
+  copies_of_copies_outlive_their_original_and_share_no_new_id();
   a_circle_has_faults_in_place_of_numbers();
   unsolvable_and_overflowing_values_have_their_own_faults();
   bad_calls_throw();
