@@ -2,6 +2,8 @@
 #include <cmath>
 #include <cstdio>
 #include <cstdlib>
+#include <map>
+#include <mutex>
 #include <random>
 #include <set>
 #include <thread>
@@ -248,6 +250,58 @@ static void copies_of_copies_outlive_their_original_and_share_no_new_id() {
   CHECK(thrown_by([&] { second.rename(y, "W"); }).reason == lens_Refusal_unknown_surface);
 }
 
+// Threads copy, assign, destroy and add to their own lenses, and trade them through a shared one.
+// Each surface has a name of its own, so an id has to have the same name wherever it's seen.
+static void no_id_stands_for_two_things_among_copies(int thread_count) {
+  Lens traded = camera();
+  std::mutex lock;
+  std::map<SurfaceId, std::string> names;
+  std::set<ZoomId> zooms{traded.zooms()[0]};
+  auto run = [&, start = traded](int thread) {
+    std::mt19937 random(thread);
+    std::vector<std::optional<Lens>> lenses(4, start);
+    for (int step = 0; step < 1500; step++) {
+      auto &mine = lenses[random() % 4];
+      const Lens other = *lenses[random() % 4];
+      std::optional<ZoomId> added;
+      int kind = random() % 8;
+      if (kind < 2) mine->insert(image_plane, {std::to_string(step * thread_count + thread)});
+      if (kind == 2) added = mine->add_zoom(mine->zooms()[0]);
+      if (kind == 3) *mine = random() % 4 == 0 ? start : other;
+      if (kind == 4) mine.emplace(other);
+      if (kind == 5) mine.emplace() = other;  // A new lens becomes a copy too.
+
+      std::lock_guard guard(lock);
+      if (kind == 6) traded = *mine;
+      if (kind == 7) *mine = traded;
+      if (added) CHECK(zooms.insert(*added).second);
+      for (const Entry &row : mine->entries()) {
+        CHECK(names.emplace(row.id, row.name).first->second == row.name);
+      }
+    }
+  };
+
+  std::vector<std::thread> threads;
+  for (int thread = 0; thread < thread_count; thread++) threads.emplace_back(run, thread);
+  for (auto &thread : threads) thread.join();
+}
+
+static void threads_that_insert_at_once_get_different_ids() {
+  const Lens design;
+  std::vector<std::vector<SurfaceId>> given(4);
+  std::vector<std::thread> threads;
+  for (auto &ids : given) {
+    threads.emplace_back([&design, &ids] {
+      for (int i = 0; i < 5000; i++) ids.push_back(Lens(design).insert(image_plane, {"X"}));
+    });
+  }
+  for (auto &thread : threads) thread.join();
+
+  std::set<SurfaceId> all;
+  for (auto &ids : given) all.insert(ids.begin(), ids.end());
+  CHECK(all.size() == 4 * 5000);
+}
+
 static void a_circle_has_faults_in_place_of_numbers() {
   auto [design, wide, front, back] = Singlet{};
   design.set_gap(front, Pickup{back});
@@ -344,6 +398,8 @@ int main() {
   no_id_comes_twice_through_random_undos_and_redos();
   an_id_from_before_a_trial_was_assigned_is_unknown();
   copies_of_copies_outlive_their_original_and_share_no_new_id();
+  for (int threads : {1, 4}) no_id_stands_for_two_things_among_copies(threads);
+  threads_that_insert_at_once_get_different_ids();
   a_circle_has_faults_in_place_of_numbers();
   unsolvable_and_overflowing_values_have_their_own_faults();
   bad_calls_throw();
