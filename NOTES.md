@@ -26,6 +26,8 @@
 11. **A freeze moves nothing.** In every zoom setting, the frozen value is exactly what it was, and
     every other value is the same apart from rounding.
 12. **A frozen value stands alone.** It relies on no surface, and no other cell's rule changes.
+13. **An id keeps its meaning.** It never comes to stand for another surface or zoom setting, whichever
+    copy of my lens I use it on or assign, and on whatever thread.
 
 ## Other rules
 - All lengths are in one unit of the caller's choice. A curvature is positive if its center lies
@@ -53,9 +55,8 @@
   if either isn't finite. Apart from that, edits treat it as a focus solve, and keep its travel.
 - A copy reads the same column in the same zoom setting, from any row before or after it.
 - A surface's name is UTF-8, isn't blank, and differs from every other.
-- Assigning a saved copy to a lens, as an undo does, doesn't free the ids that it has given out since.
-  Two copies that are edited apart may give the same id to different things.
-- A lens that has given out 2^63 ids for surfaces, or for zoom settings, refuses to add another.
+- A program has 2^63 ids for surfaces, and as many for zoom settings. A refused call may use one up.
+  A lens that reaches the last refuses to add another.
 - The object and the image plane can't be removed or flipped. The image plane is flat, with no row.
 - A surface is inserted and deleted with the gap behind it, including any solve on that gap. The
   surface in front keeps its own gap's rule.

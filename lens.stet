@@ -27,6 +27,7 @@ pub type Lens { rows: List<Row>, zooms: List<ZoomId>, next_surface: Int, next_zo
   claim @next_surface > image_plane.number
   claim every row in @rows { row.id != image_plane and row.id.number < @next_surface }
   claim every method { @next_surface >= old @next_surface }
+  claim every method except [insert, restore] { @next_surface == old @next_surface }
   // **No broken links.**
   claim links_are_whole(@rows)
   // **Solves hold.** A solved gap stays inside its length, or in front of its focus.
@@ -36,6 +37,7 @@ pub type Lens { rows: List<Row>, zooms: List<ZoomId>, next_surface: Int, next_zo
   claim @zooms.size > 0
   claim every zoom in @zooms { zoom.number < @next_zoom and @zooms.count_of(zoom) == 1 }
   claim every method { @next_zoom >= old @next_zoom }
+  claim every method except [add_zoom, restore] { @next_zoom == old @next_zoom }
   claim every row in @rows {
     every zoom: ZoomId { @zooms.has(zoom) or not row.has_own(zoom) }
   }
@@ -84,7 +86,8 @@ export fn Lens.duplicate(self) -> Lens {
 // one that the caller still holds can't come to stand for something that's added later.
 export fn Lens.restore(edit self, saved: Lens) {
   claim identical(@rows, saved.rows), @zooms == saved.zooms
-  claim @next_surface >= saved.next_surface, @next_zoom >= saved.next_zoom
+  claim @next_surface == max(old @next_surface, saved.next_surface)
+  claim @next_zoom == max(old @next_zoom, saved.next_zoom)
 
   self = Lens {
     ..saved,
@@ -117,10 +120,15 @@ export fn Lens.resolve(self, zoom: ZoomId) -> Prescription fails Refusal {
   Prescription.of(@entries(:zoom(zoom)))
 }
 
-// Adds a surface in front of another, or in front of the image plane.
-export fn Lens.insert(edit self, before: SurfaceId, surface: Surface) -> SurfaceId fails Refusal {
+// Adds a surface in front of another, or in front of the image plane. Its id is `serial`, unless
+// this lens's ids have passed that. A lens can't see its copies, so to keep their ids apart, take
+// each serial from one counter that they share, as lens.cpp does.
+export fn Lens.insert(edit self, before: SurfaceId, surface: Surface, serial: Int = 0) -> SurfaceId
+    fails Refusal {
   claim succeeds
-    == (place_of(old @rows, before) returns place and may_insert(old self, place, surface))
+    == (place_of(old @rows, before) returns place
+      and may_insert(old self, place, surface)
+      and serial < Int.max_value())
 
   // **Links stay put.** Every other row is exactly as it was.
   claim if succeeds {
@@ -139,13 +147,16 @@ export fn Lens.insert(edit self, before: SurfaceId, surface: Surface) -> Surface
       and every zoom: ZoomId { not row.has_own(zoom) }
   }
 
-  claim if succeeds { old @next_surface <= result.number < @next_surface }
+  claim if succeeds {
+    result.number == max(old @next_surface, serial) and @next_surface == result.number + 1
+  }
 
   at = place_of(@rows, before)
   if at == 0 { fail :end_of_table }
-  if @next_surface == Int.max_value() { fail :out_of_ids }
 
-  id = SurfaceId { number: @next_surface }
+  id = SurfaceId { number: max(@next_surface, serial) }
+  if id.number == Int.max_value() { fail :out_of_ids }
+
   site = Site { is_object: false, gap_end: at }
   check_name(@rows, id, surface.name)
   check_rule(@rows, site, :curvature(surface.curvature))
@@ -154,7 +165,7 @@ export fn Lens.insert(edit self, before: SurfaceId, surface: Surface) -> Surface
 
   @rows.insert(at, Row.new(id, surface))
   proof inserting_keeps_sense(old @rows, @rows, at)
-  @next_surface += 1
+  @next_surface = id.number + 1
   id
 }
 
@@ -289,23 +300,26 @@ export fn Lens.freeze(edit self, surface: SurfaceId, column: Column) fails Refus
   @rows = after
 }
 
-// Adds a zoom setting that starts with the same rules as another.
-export fn Lens.add_zoom(edit self, like: ZoomId) -> ZoomId fails Refusal {
-  claim succeeds == ((old @zooms).has(like) and old @next_zoom < Int.max_value())
+// Adds a zoom setting that starts with the same rules as another. `serial` is as for `insert`.
+export fn Lens.add_zoom(edit self, like: ZoomId, serial: Int = 0) -> ZoomId fails Refusal {
+  claim succeeds == ((old @zooms).has(like) and max(old @next_zoom, serial) < Int.max_value())
   claim if succeeds { @zooms == old @zooms + [result] }
 
   // **Zooms are separate.** The id has never been used, and no other setting changes.
-  claim if succeeds { old @next_zoom <= result.number < @next_zoom }
+  claim if succeeds {
+    result.number == max(old @next_zoom, serial) and @next_zoom == result.number + 1
+  }
+
   claim if succeeds { differ_only_in(result, self, old self) }
   claim if succeeds {
     every row in @rows { identical(row.entry(:zoom(result)), row.entry(:zoom(like))) }
   }
 
   @check_zoom(like)
-  if @next_zoom == Int.max_value() { fail :out_of_ids }
+  zoom = ZoomId { number: max(@next_zoom, serial) }
+  if zoom.number == Int.max_value() { fail :out_of_ids }
 
-  zoom = ZoomId { number: @next_zoom }
-  @next_zoom += 1
+  @next_zoom = zoom.number + 1
   @zooms.push(zoom)
   for edit row in @rows { row.copy_own(like, zoom) }
   proof reused_rules_stay_sound(old @rows, @rows, :zoom(like))

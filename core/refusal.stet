@@ -21,7 +21,7 @@ pub type Refusal =
   // The names of the surfaces whose solved gaps a flip would move out of a length, or behind a
   // focus.
   | breaks_solves(List<Text>)
-  // The lens has given out all of its 2^63 ids for surfaces, or for zoom settings.
+  // All 2^63 ids for surfaces, or for zoom settings, have been used.
   | out_of_ids
   // The least of a slide's travel exceeds the most.
   | backward_travel

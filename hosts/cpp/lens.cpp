@@ -1,12 +1,18 @@
-// Converts between lens.hpp's types and the library's. All the logic is in the library.
+// Converts between lens.hpp's types and the library's. All the logic is in the library, apart
+// from the counters of ids, since it can't keep anything that several lenses share.
 #include "lens.hpp"
 
+#include <atomic>
 #include <cmath>
 #include <memory>
 #include <utility>
 
 namespace lens {
 namespace {
+
+// Every lens takes its new ids from these, so no two get the same, however they were copied. They
+// start past the ids that a new lens has.
+std::atomic<std::int64_t> next_surface{lens_image_plane_id + 1}, next_zoom{1};
 
 // Frees a result of the library's when it goes out of scope, even if copying that result throws.
 template <class T>
@@ -196,7 +202,7 @@ SurfaceId Lens::insert(SurfaceId before, const Surface &surface) {
   auto c_before = to_c(before);
   lens_Surface c_surface{.name = to_c(surface.name), .curvature = to_c(surface.curvature),
                          .gap = to_c(surface.gap), .material = to_c(surface.material)};
-  auto result = lens_Lens_insert(&handle_, &c_before, &c_surface);
+  auto result = lens_Lens_insert(&handle_, &c_before, &c_surface, next_surface++);
   if (result.kind == lens_SurfaceIdOrRefusal_failed) throw_refused(result.failed);
   return from_c(result.ok);
 }
@@ -248,7 +254,7 @@ void Lens::freeze(SurfaceId surface, Column column) {
 
 ZoomId Lens::add_zoom(ZoomId like) {
   auto c_like = to_c(like);
-  auto result = lens_Lens_add_zoom(&handle_, &c_like);
+  auto result = lens_Lens_add_zoom(&handle_, &c_like, next_zoom++);
   if (result.kind == lens_ZoomIdOrRefusal_failed) throw_refused(result.failed);
   return from_c(result.ok);
 }

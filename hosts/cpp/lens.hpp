@@ -18,8 +18,8 @@
 
 namespace lens {
 
-// An id stands for the same thing through every edit. It's only for the lens that gave it out, and
-// for copies made of that lens afterward.
+// An id stands for the same thing through every edit, in a lens and in all its copies. One of those
+// that hasn't that thing refuses the id. Lenses that were each started from nothing may share ids.
 enum class SurfaceId : std::int64_t {};
 enum class ZoomId : std::int64_t {};
 
@@ -134,7 +134,7 @@ class Lens {
   // Starts with one zoom setting, and an object at infinity in air.
   Lens();
   Lens(const Lens &other);
-  // To undo, assign a saved copy. The ids of what was undone aren't given out again.
+  // To undo, or to keep a trial, assign a copy. The ids of what's dropped aren't given out again.
   Lens &operator=(const Lens &other);
   ~Lens();
 
