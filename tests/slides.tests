@@ -401,3 +401,29 @@ fn slid_to(design: Lens, id: SurfaceId, least: F64, most: F64) -> Value {
   trial.set(id, slides(least, most))
   trial.resolve(wide).surfaces.first_where(row => row.id == id)?.gap else panic("no such surface")
 }
+
+// A thin lens of focal length 10, in which Q's gap is what's left of a length from the object.
+fn thin_lens(distance: F64, total: F64, least: F64, most: F64) -> Lens {
+  var design = Lens.new()
+  design.set(object, :gap(:fixed(distance)))
+  _ = design.insert(image_plane, surface("P", 0.2, 0.0, glass))
+  q = design.insert(image_plane, surface("Q"))
+  r = design.insert(image_plane, surface("R"))
+  design.set(q, holds(total, object, r))
+  design.set(r, slides(least, most))
+  design
+}
+
+test "a slide behind a held length focuses at either end of its travel" {
+  solved = thin_lens(10010.0, 10010.3, 0.0, 9.71).resolve(wide)
+  expect_gaps(solved, [("R", 9.71), ("Q", 0.3)])
+  expect is_near(solved.image_position, 10.01) and is_near(solved.image_plane_position, 10.01)
+
+  expect_gaps(thin_lens(10010.0, 10010.2, 9.81, 20.0).resolve(wide), [("R", 9.81)])
+  expect_gaps(thin_lens(100010.0, 100010.2, 0.0, 9.801).resolve(wide), [("R", 9.801)])
+}
+
+test "a real miss behind a held length can't focus" {
+  design = thin_lens(10010.0, 10010.3, 0.0, each(9.7099, 9.71 - 1e-9))
+  expect_fault(design.resolve(wide), fault_at(:no_focus, id_of(design, "R"), :gap), ["R"])
+}
