@@ -1,7 +1,7 @@
 import random
 import /core/prescription { Prescription }
 import /core/refusal { Refusal }
-import /core/rules { Material, Rule, Slide, Surface, SurfaceId, air, image_plane, object }
+import /core/rules { Material, Pickup, Rule, Slide, Surface, SurfaceId, air, image_plane, object }
 import /core/values { Fault, Value }
 import /lens { Lens }
 import ./oracle { expect_resolved }
@@ -426,4 +426,75 @@ test "a slide behind a held length focuses at either end of its travel" {
 test "a real miss behind a held length can't focus" {
   design = thin_lens(10010.0, 10010.3, 0.0, each(9.7099, 9.71 - 1e-9))
   expect_fault(design.resolve(wide), fault_at(:no_focus, id_of(design, "R"), :gap), ["R"])
+}
+
+test "a focus is found at an end of the travel, however the values in front are given" (seed: u64) {
+  var rng = random.new(seed), design = Lens.new()
+  far = 10.0.pow(2.0 + 4.0 * rng.float())
+  design.set(object, :gap(:fixed(far)))
+  design.set(object, :curvature(:fixed(far / 100.0)))
+  for row in 0..2 + rng.below(5) {
+    material = if row % 2 == 0 { glass } else { air }
+    added = surface("{row}", 0.2 * rng.float() - 0.1, 9.0 * rng.float(), material)
+    _ = design.insert(image_plane, added)
+  }
+
+  // The focus is found with typed values, which are then given as what's left of larger ones.
+  typed = design.resolve(wide).surfaces
+  slider = typed[typed.size - 1].id
+  focus = slid_to(design, slider, -1e20, 1e20).number()
+  for at in 1..typed.size - 1 {
+    (row, source, scale) = (typed[at], typed[rng.below(at)], 4.0 * rng.float() - 2.0)
+    match rng.below(4) {
+      0 => design.set(
+        row.id,
+        holds(far + typed[at + 1].position.number(), object, typed[at + 1].id),
+      )
+      1 => {
+        offset = row.gap.number() - scale * source.gap.number()
+        design.set(row.id, copies(source.id, scale, offset))
+      }
+      2 => {
+        offset = row.curvature.number() - scale * source.curvature.number()
+        design.set(row.id, :curvature(:pickup(Pickup { source: source.id, scale, offset })))
+      }
+      else => {}
+    }
+  }
+
+  for (least, most) in [(focus - 1e3, focus), (focus, focus), (focus, focus + 1e3)] {
+    expect slid_to(design, slider, least, most) == :known(focus)
+  }
+
+  miss = 1e-3 * (1.0 + focus.abs())
+  for (least, most) in [(-1e20, focus - miss), (focus + miss, 1e20)] {
+    expect slid_to(design, slider, least, most) == :unresolved(fault_at(:no_focus, slider, :gap))
+  }
+}
+
+test "a real miss can't focus, however many held lengths include each other" {
+  var design = thin_lens(10010.0, 10010.3, 0.0, 0.0)
+  r = id_of(design, "R")
+  var last = id_of(design, "Q")
+  for count in 1..=80 {
+    added = design.insert(r, surface("{count}"))
+    design.set(last, holds(10010.0 + 0.1 * F64(count), object, added))
+    last = added
+  }
+
+  expect slid_to(design, r, 0.0, 2.01) == :known(2.01)
+  expect slid_to(design, r, 2.01, 9.0) == :known(2.01)
+  expect slid_to(design, r, 0.0, 2.01 - 1e-7) == :unresolved(fault_at(:no_focus, r, :gap))
+}
+
+test "two positions merge, however a gap in front is given" (step: u8) {
+  var design = relay()
+  gap = 0.1 * F64(step)
+  q = id_of(design, "Q")
+  (r, s) = (design.insert(image_plane, surface("R")), design.insert(image_plane, surface("S")))
+  design.set(s, :gap(:fixed(1e7)))
+  design.set(r, each(holds(1e7 + gap, r), copies(s, -1.0, 1e7 + gap)))
+  design.set(q, copies(object, -1.0, 400.0 - gap))
+  design.set(object, slides(0.0, 450.0, s))
+  expect is_near(design.resolve(wide).surfaces[0].gap, 200.0, 1e-8)
 }
