@@ -48,6 +48,8 @@
   be circular if the slide were a typed number.
 - A slide that focuses everywhere takes the least of its travel. One on the object's gap never puts
   the object at infinity.
+- For a slide's tolerance, a held length that it doesn't move may be off by 1e-14 of its total and of
+  each of its other gaps, or by as much as the worst of those gaps may be, whichever is more.
 - A slide and its followers all have numbers, or all have one fault. That's the first of these: a
   fault of a value that one of them needs, "out of range" at a follower that's so throughout the
   travel, and "can't focus" at the slide. If its rays overflow, the slide is out of range.

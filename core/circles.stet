@@ -89,12 +89,13 @@ fn Table.slide_at(self, cell: Size) -> Slide? {
 }
 
 // Gives each of a circle's gaps a number, or else gives them all one fault.
-fn Table.solve_circle(self, edit sheet: Sheet, circle: Circle) {
+fn Table.solve_circle(self, edit sheet: Sheet, hidden: [F64], circle: Circle) {
+  proved require hidden.size == sheet.cells.size
   proved require circle.is_ready(@entries, sheet), cells.faults_have_origins(@entries, sheet)
 
   claim circle.is_filled(@entries, old sheet, sheet)
 
-  @move_circle(edit sheet, circle) catch fault {
+  @move_circle(edit sheet, hidden, circle) catch fault {
     value = Value.unresolved(fault).blaming(@gap_id(circle.rows[0]))
     prove if circle.meets(@entries, old sheet, fault) { fault.origin is not none }
     for at, row in circle.rows {
@@ -106,7 +107,8 @@ fn Table.solve_circle(self, edit sheet: Sheet, circle: Circle) {
   }
 }
 
-fn Table.move_circle(self, edit sheet: Sheet, circle: Circle) {
+fn Table.move_circle(self, edit sheet: Sheet, hidden: [F64], circle: Circle) {
+  proved require hidden.size == sheet.cells.size
   proved require circle.is_ready(@entries, sheet)
 
   claim circle.keeps_the_rest(old sheet, sheet)
@@ -118,7 +120,7 @@ fn Table.move_circle(self, edit sheet: Sheet, circle: Circle) {
 
   for row in circle.rows { @check_inputs(sheet, row) }
 
-  position = @focusing_position(sheet, circle)
+  position = @focusing_position(sheet, hidden, circle)
   sheet.fill(cell_at(circle.rows[0], :gap), Value.of(position))
   for at in 1..circle.rows.size {
     // Just the slide and the followers so far have been filled in.
@@ -156,7 +158,8 @@ fn Table.check_inputs(self, sheet: Sheet, row: Size) {
   }
 }
 
-fn Table.focusing_position(self, sheet: Sheet, circle: Circle) -> F64 {
+fn Table.focusing_position(self, sheet: Sheet, hidden: [F64], circle: Circle) -> F64 {
+  proved require hidden.size == sheet.cells.size
   proved require circle.is_ready(@entries, sheet), circle.is_clear(@entries, sheet)
 
   claim if succeeds {
@@ -176,7 +179,7 @@ fn Table.focusing_position(self, sheet: Sheet, circle: Circle) -> F64 {
     row = circle.rows[at]
 
     // The slide can only go where each follower has a number.
-    moved = @follower_motion(sheet, motions, row)
+    moved = @follower_motion(sheet, hidden, motions, row)
     (low, high) = moved.finite_part(circle.slide.least, circle.slide.most)
       else fail Fault { cause: :out_of_range, origin: @gap_id(row) }
     least = max(least, low)
@@ -186,25 +189,32 @@ fn Table.focusing_position(self, sheet: Sheet, circle: Circle) -> F64 {
 
   if least > most { fail unblamed_no_focus }
   proof motions_are_known(@entries, sheet, circle, motions, 0)
-  path = light_path(sheet, motions, @place(circle.slide.target))
+  path = light_path(sheet, hidden, motions, @place(circle.slide.target))
   travel.first_focus(path, least, most) else fail unblamed_no_focus
 }
 
-fn Table.follower_motion(self, sheet: Sheet, motions: Map<Size, Motion>, row: Size) -> Motion {
+fn Table.follower_motion(
+  self,
+  sheet: Sheet,
+  hidden: [F64],
+  motions: Map<Size, Motion>,
+  row: Size,
+) -> Motion {
+  proved require hidden.size == sheet.cells.size
   proved require may_follow(@entries, gap_at(row)), has_motions(@entries, sheet, motions, row)
 
   claim succeeds
 
   match @entries[row].gap {
     :pickup(pickup) => {
-      source = motion_of(sheet, motions, @place(pickup.source))
+      source = motion_of(sheet, hidden, motions, @place(pickup.source))
       source.scaled(pickup.scale).plus(Motion.fixed(pickup.offset))
     }
     :length(length) => {
       var rest = Motion.fixed(length.total)
       for other in @place(length.from)..@place(length.to) {
         if other != row {
-          rest = rest.plus(motion_of(sheet, motions, other).scaled(-1.0))
+          rest = rest.plus(motion_of(sheet, hidden, motions, other).scaled(-1.0))
         }
       }
 
@@ -215,15 +225,17 @@ fn Table.follower_motion(self, sheet: Sheet, motions: Map<Size, Motion>, row: Si
 }
 
 // How a row's gap moves. `motions` has the rows of those that do.
-fn motion_of(sheet: Sheet, motions: Map<Size, Motion>, row: Size) -> Motion {
+fn motion_of(sheet: Sheet, hidden: [F64], motions: Map<Size, Motion>, row: Size) -> Motion {
+  proved require hidden.size == sheet.cells.size
   proved require motions.has(row) or has_number(sheet, row, :gap)
 
   claim succeeds
 
-  motions.get(row) else Motion.fixed(sheet.number(row, :gap))
+  motions.get(row) else Motion.fixed(sheet.number(row, :gap), hidden[cell_at(row, :gap)])
 }
 
-fn light_path(sheet: Sheet, motions: Map<Size, Motion>, target: Size) -> LightPath {
+fn light_path(sheet: Sheet, hidden: [F64], motions: Map<Size, Motion>, target: Size) -> LightPath {
+  proved require hidden.size == sheet.cells.size
   proved require target > 0,
     every row in 0..target {
       (row == 0 or has_number(sheet, row, :curvature))
@@ -237,7 +249,7 @@ fn light_path(sheet: Sheet, motions: Map<Size, Motion>, target: Size) -> LightPa
   var stages = List<Stage>()
   if not is_from_infinity {
     index = sheet.number(0, :material)
-    stages.push(Stage.new(index, 0.0, motion_of(sheet, motions, 0), index))
+    stages.push(Stage.new(index, 0.0, motion_of(sheet, hidden, motions, 0), index))
   }
 
   for row in 1..target {
@@ -245,8 +257,9 @@ fn light_path(sheet: Sheet, motions: Map<Size, Motion>, target: Size) -> LightPa
       Stage.new(
         sheet.number(row - 1, :material),
         sheet.number(row, :curvature),
-        motion_of(sheet, motions, row),
+        motion_of(sheet, hidden, motions, row),
         sheet.number(row, :material),
+        hidden[cell_at(row, :curvature)],
       )
     )
   }

@@ -12,8 +12,13 @@ pub data Motion { base: F64, rate: F64, base_noise: F64, rate_noise: F64 }
 // The slide's own gap.
 pub const sliding = Motion { base: 0.0, rate: 1.0, base_noise: 0.0, rate_noise: tolerance }
 
-pub fn Motion.fixed(gap: F64) -> Motion {
-  Motion { base: gap, rate: 0.0, base_noise: tolerance * gap.abs(), rate_noise: 0.0 }
+// How much more a sum may be off by than if it had been typed. Its parts' sizes add up to `size`.
+pub fn hidden_noise(sum: F64, size: F64, part_count: Int) -> F64 {
+  (tolerance + F64(part_count) * F64.epsilon()) * max(size - sum.abs(), 0.0)
+}
+
+pub fn Motion.fixed(gap: F64, hidden: F64 = 0.0) -> Motion {
+  Motion { base: gap, rate: 0.0, base_noise: tolerance * gap.abs() + hidden, rate_noise: 0.0 }
 }
 
 pub fn Motion.scaled(self, scale: F64) -> Motion {
@@ -56,11 +61,17 @@ fn Motion.noise_around(self, position: F64) -> Polynomial {
 // A surface, and the gap behind it divided by its refractive index.
 pub data Stage { power: F64, power_noise: F64, gap: Motion }
 
-pub fn Stage.new(front_index: F64, curvature: F64, gap: Motion, index: F64) -> Stage {
+pub fn Stage.new(
+  front_index: F64,
+  curvature: F64,
+  gap: Motion,
+  index: F64,
+  curvature_noise: F64 = 0.0,
+) -> Stage {
   index_noise = if index == front_index { 0.0 } else { tolerance * (index + front_index) }
   Stage {
     power: curvature * (index - front_index),
-    power_noise: curvature.abs() * index_noise,
+    power_noise: curvature.abs() * index_noise + curvature_noise * (index - front_index).abs(),
     gap: gap.scaled(1.0 / index),
   }
 }

@@ -1,13 +1,13 @@
 // Works out the value of every cell in one zoom setting, each after the cells that it reads.
 
-part circles, proofs/circles, proofs/slides, proofs/solver
+part circles, noise, proofs/circles, proofs/slides, proofs/solver
 
 import /model/cells { Spot, depends, is_circular, needs }
 import /model/optics
 import /model/slides {
   follows, gap_at, go_together, is_moved, is_settled, is_slide, is_solved, may_follow, typed,
 }
-import ./motion { LightPath, Motion, Stage }
+import ./motion { LightPath, Motion, Stage, hidden_noise }
 import ./order { Inputs, Step, steps_for }
 import ./paraxial { Ray }
 import ./rules {
@@ -50,13 +50,14 @@ pub fn solve(entries: [Entry]) -> Solution {
 
   inputs = List.filled_by(solution.sheet.cells.size, cell => table.inputs(cell))
   steps = steps_for(inputs)
+  var hidden = List.filled(inputs.size, 0.0)
   for turn, step in steps {
     // The steps so far are filled in, and all that's filled in is right.
     invariant solution.is_sound(entries), solution.sheet.cells.size == inputs.size
     invariant has_steps(solution.sheet, steps, turn)
 
     proof step_is_ready(entries, inputs, steps, solution.sheet, turn)
-    table.take_step(edit solution, step, steps)
+    table.take_step(edit solution, edit hidden, step, steps)
   }
 
   proof full_solution_is_right(entries, solution)
@@ -64,7 +65,9 @@ pub fn solve(entries: [Entry]) -> Solution {
   solution
 }
 
-fn Table.take_step(self, edit solution: Solution, step: Step, steps: [Step]) {
+// `hidden` has each cell's hidden noise.
+fn Table.take_step(self, edit solution: Solution, edit hidden: [F64], step: Step, steps: [Step]) {
+  proved require hidden.size == 3 * @entries.size
   proved require step.cell < solution.sheet.cells.size, step.from <= step.to <= steps.size
   proved require solution.is_sound(@entries),
     may_take(@entries, solution.sheet, step, steps[step.from..step.to])
@@ -78,10 +81,13 @@ fn Table.take_step(self, edit solution: Solution, step: Step, steps: [Step]) {
   group = steps[step.from..step.to]
   if @circle_of(group) is some(circle) {
     proof circle_is_ready(@entries, solution.sheet, group, circle, spot_of(step.cell))
-    @solve_circle(edit solution.sheet, circle)
+    @solve_circle(edit solution.sheet, hidden, circle)
     proof filling_a_circle_is_right(@entries, circle, old solution, solution)
+    for row in circle.rows { @note_noise(edit hidden, solution.sheet, row, :gap) }
   } else {
     @solve_cell(edit solution, step)
+    (row, column) = locate(step.cell)
+    @note_noise(edit hidden, solution.sheet, row, column)
   }
 }
 

@@ -10,7 +10,7 @@ import /core/rules {
 import /core/values { Value }
 import /core/zooms { Scope, ZoomId }
 import /lens { Lens }
-import ./oracle { all_inputs, expect_resolved }
+import ./oracle { Spot, all_inputs, expect_resolved }
 import ./samples { add_linked_lens, add_singlet, glass, is_near, names, slides, surface, wide }
 
 // These go with the sample singlet, so that light is often exactly parallel.
@@ -223,11 +223,11 @@ fn try_freeze(edit design: Lens, at: Int, column: Column) {
     (was, now) = (before.resolve(zoom), design.resolve(zoom))
     expect shown_rule(now, at, column) == shown_rule(was, at, column)
 
-    // There's not even rounding, unless the cell followed a slide.
+    // There's not even rounding, unless the cell followed a slide or widened one's tolerance.
     entries = before.entries(:zoom(zoom))
-    if entries[at].gap is :slide(_) or not all_inputs(entries, (at, column)).has((at, column)) {
-      expect now == was
-    }
+    follows =
+      entries[at].gap is not :slide(_) and all_inputs(entries, (at, column)).has((at, column))
+    if not (follows or widens_a_tolerance(entries, (at, column))) { expect now == was }
 
     new_values = all_values(now)
     for index, value in all_values(was) {
@@ -238,6 +238,24 @@ fn try_freeze(edit design: Lens, at: Int, column: Column) {
       }
     }
   }
+}
+
+// Whether a slide needs a cell that brings in a total or an offset, directly or through copies.
+fn widens_a_tolerance(entries: [Entry], spot: Spot) -> Bool {
+  var is_needed = false
+  for at, entry in entries {
+    if entry.gap is :slide(_) and all_inputs(entries, (at, Column.gap)).has(spot) {
+      is_needed = true
+    }
+  }
+
+  var rule = entries[spot.0].rule(spot.1)
+  while rule is :curvature(:pickup(link)) | :gap(:pickup(link)) and link.offset == 0.0 {
+    source = entries.first_where(entry => entry.id == link.source) else panic("a broken link")
+    rule = source.rule(spot.1)
+  }
+
+  is_needed and rule is :curvature(:pickup(_)) | :gap(:pickup(_) | :length(_))
 }
 
 // Freezes a cell by hand, as a designer would, if it has a value in every zoom setting.

@@ -423,6 +423,16 @@ test "a slide behind a held length focuses at either end of its travel" {
   expect_gaps(thin_lens(100010.0, 100010.2, 0.0, 9.801).resolve(wide), [("R", 9.801)])
 }
 
+test "a held length isn't frozen if the slide needs its tolerance to focus" {
+  var design = thin_lens(10010.0, 10010.3, 0.0, 9.71)
+  (q, r) = (id_of(design, "Q"), id_of(design, "R"))
+  expect design.freeze(q, :gap) fails refusal and refusal == :moves_slide(wide)
+
+  design.set(r, slides(0.0, 9.72))
+  design.freeze(q, :gap)
+  expect_gaps(design.resolve(wide), [("R", 9.71), ("Q", 0.3)])
+}
+
 test "a real miss behind a held length can't focus" {
   design = thin_lens(10010.0, 10010.3, 0.0, each(9.7099, 9.71 - 1e-9))
   expect_fault(design.resolve(wide), fault_at(:no_focus, id_of(design, "R"), :gap), ["R"])
