@@ -257,7 +257,9 @@ test "narrowing the travel goes through each focus of a random lens in turn" (se
     solved = design.resolve(wide)
     expect_resolved(design.entries(:shared), solved)
     :known(position) = solved.surfaces[slider].gap else break
-    found.push(position)
+
+    // In nearly parallel light, the last focus may still be within the tolerance of the new least.
+    if found.is_empty() or position != least { found.push(position) }
     expect found.size <= followers + 1
     least = position + 1e-6 * (1.0 + position.abs())
   }
