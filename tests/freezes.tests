@@ -322,3 +322,30 @@ test "a copy may magnify a slide's rounding, but not lose its number by it" {
   design.set(r, copies(object, 1e6, -2e8))
   expect design.freeze(q, :gap) succeeds
 }
+
+// A 4 mm lens slides behind a stop, in front of a sensor that stays put.
+fn camera(distance: F64, unit: F64 = 1.0) -> Lens {
+  var design = Lens.new()
+  if distance.is_finite() { design.set(object, :gap(:fixed(distance * unit))) }
+  s = design.insert(image_plane, surface("S"))
+  _ = design.insert(image_plane, surface("A", 0.25 / unit, unit, bk7))
+  b = design.insert(image_plane, surface("B", -0.25 / unit))
+  design.set(s, slides(0.0, 2.0 * unit))
+  design.set(b, holds(5.5 * unit, s))
+  design
+}
+
+test "a camera's back gap is frozen with its object far away" {
+  (distance, back, slid) = each((1e4, 3.6995, 0.8005), (3e4, 3.6984, 0.8016), (1e5, 3.698, 0.802))
+  var design = camera(distance)
+  design.freeze(id_of(design, "B"), :gap)
+  expect_fixed_gap(design, "B", back, [none])
+  expect read_back(design, "S").all(entry => entry.rule(:gap) == slides(0.0, 2.0))
+  expect_shown_gap(design, "S", [slid])
+}
+
+test "a camera's back gap isn't frozen with its object at infinity" {
+  design = camera(F64.infinity())
+  expect_would_move(design, "B", wide)
+  expect_shown_gap(design, "S", [0.8022])
+}
