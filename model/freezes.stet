@@ -50,5 +50,5 @@ spec fn keeps_its_kind(was: Value, now: Value) -> Bool {
 }
 
 spec fn has_shifted(was: Value, now: Value, size: F64) -> Bool {
-  was is :known(from) and now is :known(to) and (to - from).abs() > 1e-9 * max(from.abs(), size)
+  was is :known(from) and now is :known(to) and (to - from).abs() > 1e-6 * max(from.abs(), size)
 }

@@ -266,13 +266,20 @@ fn collimator() -> Lens {
 test "a slide in parallel light needs its follower, unless it's at the least of its travel" {
   var design = collimator()
   back = id_of(design, "A back")
-  design.set(back, slides(each(0.0, 41.999999), 70.0))
+  design.set(back, slides(each(0.0, 42.0 - 5.1e-5), 70.0))
   expect_shown_gap(design, "A back", [42.0])
   expect_would_move(design, "B back", wide)
 
   design.set(back, slides(42.0, 70.0))
   design.freeze(id_of(design, "B back"), :gap)
   expect_shown_gap(design, "A back", [42.0])
+}
+
+test "a shift of up to 1e-6 of the lens's size is rounding" {
+  var design = collimator()
+  design.set(id_of(design, "A back"), slides(42.0 - 4.9e-5, 70.0))
+  design.freeze(id_of(design, "B back"), :gap)
+  expect design.resolve(wide).surfaces[2].gap == :known(42.0 - 4.9e-5)
 }
 
 test "a follower isn't frozen if its slide would lose its focus" {
@@ -348,4 +355,14 @@ test "a camera's back gap isn't frozen with its object at infinity" {
   design = camera(F64.infinity())
   expect_would_move(design, "B", wide)
   expect_shown_gap(design, "S", [0.8022])
+}
+
+test "a camera is frozen at any everyday distance, in any unit" (step: u16) {
+  unit = each(1.0, 1e-3, 1.0 / 25.4, 12.5)
+  var design = camera(100.0 + F64(step), unit)
+  before = design.resolve(wide).surfaces
+  design.freeze(id_of(design, "B"), :gap)
+  after = design.resolve(wide).surfaces
+  expect after[3].gap == before[3].gap
+  expect is_near(after[1].gap, before[1].gap.number(), 4e-6 * unit)
 }

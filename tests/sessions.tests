@@ -308,7 +308,7 @@ fn slides_stay(before: Lens, after: Lens, zoom: ZoomId) -> Bool {
 
   for at, entry in before.entries(:zoom(zoom)) {
     if entry.gap is :slide(_) and old_rows[at].gap is :known(gap) {
-      rounding = 1e-9 * max(gap.abs(), min(longest, tightest))
+      rounding = 1e-6 * max(gap.abs(), min(longest, tightest))
       if not is_near(new_rows[at].gap, gap, rounding) { return false }
     }
   }
