@@ -1,10 +1,5 @@
 # Notes
 
-## Open questions
-- How much may a freeze shift a slide "apart from rounding"? The ticket gives no figure, so the last
-  rule below chooses 1e-9. In nearly parallel light, rounding alone can shift a slide by more than
-  that, and the freeze is then refused.
-
 ## Rules that must always hold
 1. **Links stay put.** My links point at the same surfaces, whatever I insert.
 2. **No broken links.** I can't delete a surface that others rely on, and I'm told their names.
@@ -75,6 +70,6 @@
   or lose its focus. The refusal gives the first such setting, and a missing number comes before a
   move. Faults in other cells don't stand in the way, and stay as they are.
 - To a freeze, 0 and -0 are the same value.
-- After a freeze, a slide's shift counts as rounding if it's at most 1e-9 of its own gap or of the
+- After a freeze, a slide's shift counts as rounding if it's at most 1e-6 of its own gap or of the
   lens's size, and no value gains or loses its number. The lens's size is its longest finite gap or
   its tightest radius, whichever is less.

@@ -15,9 +15,9 @@ import ./solver
 import ./values { Fault, Sheet, Value }
 import ./zooms { Scope, ZoomId }
 
-// A slide may shift by this share of its gap, or of the lens's size. That's far more than ordinary
-// rounding, and far less than lies between two positions that its search can tell apart.
-const shift_tolerance = 1e-9
+// A slide may shift by this share of its gap, or of the lens's size. That leaves room for a slide
+// in nearly parallel light, which magnifies the rounding of the frozen value.
+const shift_tolerance = 1e-6
 
 // Returns the rows with one cell fixed at what it shows in each zoom setting.
 pub fn frozen(rows: [Row], zooms: [ZoomId], at: Size, column: Column) -> List<Row> {
