@@ -1,19 +1,30 @@
 # Notes
 
+## Open questions
+- Should a slide ignore the focus that all but parallel light has far away? Today it counts, as rule 9
+  asks. So a travel that starts at -1e20, or past the ordinary focus, may get a position such as 9e14,
+  where the image isn't sharp.
+- Should a freeze be accepted where a slide only focuses thanks to the frozen cell's tolerance, as at
+  the end of a travel behind a length that's held from a far object? Today it's refused, since the
+  slide would lose its focus, as it does if the number is typed in.
+
 ## Rules that must always hold
 1. **Links stay put.** My links point at the same surfaces, whatever I insert.
 2. **No broken links.** I can't delete a surface that others rely on, and I'm told their names.
 3. **No stale numbers.** Every number I'm shown follows from the table as it is now. A circular or
    unsolvable value is reported, and neither it nor anything worked out from it has a number.
-4. **Solves hold.** A copy matches its source, a held length adds up, and a focused image is sharp.
+4. **Solves hold.** A copy matches its source, a held length adds up, and a focused image is sharp,
+   within rule 8's limit for a slide.
 5. **Zooms are separate.** Editing one zoom setting's own value leaves the others unchanged.
 6. **A flip keeps the glass.** Turning an element around doesn't reshape it, or what copies it. The
    exception is a gap, even a glass's thickness, that slides or is solved to keep focus, or that
    holds a length between one of the element's inner surfaces and a surface outside. That's solved
    again for the new layout, and any gap that's worked out from it follows.
 7. **A refused edit changes nothing.**
-8. **A slide's number is right.** It's within the travel, the image is sharp on its target, and every
-   copy and held length holds too.
+8. **A slide's number is right.** It's within the travel, every copy and held length holds, and the
+   image is as sharp on its target as the number's digits and rounding allow. With an extreme
+   magnification that can leave it visibly off, with no fault. I'm still shown where it really forms,
+   so comparing its position with the image plane's reveals that.
 9. **A slide misses no focus.** I get the smallest position that focuses, however wide the travel and
    even at an end of it, and am told that it can't focus only when none does.
 10. **A slide has no memory.** Its answer follows from that zoom setting's rules as they are now, and

@@ -510,3 +510,27 @@ test "two positions merge, however a gap in front is given" (step: u8) {
   design.set(object, slides(0.0, 450.0, s))
   expect is_near(design.resolve(wide).surfaces[0].gap, 200.0, 1e-8)
 }
+
+test "with an extreme magnification, the best number may leave the image off its target" {
+  var design = Lens.new()
+  a = design.insert(image_plane, surface("A", 0.05, 0.0, glass))
+  b = design.insert(image_plane, surface("B", 0.0, 100.0))
+  c = design.insert(image_plane, surface("C", -0.02, 0.0, Material { name: "dense", index: 2.0 }))
+  d = design.insert(image_plane, surface("D", -0.02))
+  design.set(object, holds(10200.1, object))
+  design.set(a, slides(0.0, 1e10))
+  design.set(c, copies(a, -1.0))
+  design.set(d, holds(450.0, b))
+  solved = design.resolve(wide)
+  expect_gaps(solved, [("A", 9709.857), ("object", 40.243)])
+  expect is_near(solved.image_plane_position, 10159.857, 5e-5)
+  expect is_near(solved.image_position, 10163.0, 0.5)
+
+  bits = solved.surfaces[1].gap.number().bits()
+  design.set(a, :gap(:fixed(F64.from_bits(each(bits - 1, bits + 1)))))
+  expect defocus(design.resolve(wide)) > defocus(solved)
+}
+
+fn defocus(solved: Prescription) -> F64 {
+  (solved.image_position.number() - solved.image_plane_position.number()).abs()
+}

@@ -53,7 +53,8 @@ struct Length {
 };
 
 // Keeps the image on the target, by the smallest gap from `least` to `most` that does. Up to three
-// copied gaps or held lengths in its circle move with it.
+// copied gaps or held lengths in its circle move with it. With an extreme magnification even the
+// best gap may leave the image off the target, which Prescription::image_position shows.
 struct Slide {
   Slide(double least, double most, SurfaceId target = image_plane)
       : least(least), most(most), target(target) {}
