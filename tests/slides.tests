@@ -435,6 +435,17 @@ test "a held length isn't frozen if the slide needs its tolerance to focus" {
   expect_gaps(design.resolve(wide), [("R", 9.71), ("Q", 0.3)])
 }
 
+test "a slide behind another's follower focuses at either end of its travel" {
+  var design = thin_lens(10010.0, 10010.3, 0.0, 0.0)
+  (q, r) = (id_of(design, "Q"), id_of(design, "R"))
+  t = design.insert(image_plane, surface("T"))
+  design.set(q, slides(9.43, 9.43, t))
+  design.set(r, holds(10020.3, object, t))
+  design.set(r, :material(:fixed(glass)))
+  design.set(t, each(slides(0.0, 5.0), slides(-5.0, 0.0)))
+  expect_gaps(design.resolve(wide), [("Q", 9.43), ("R", 0.87), ("T", 0.0)])
+}
+
 test "a real miss behind a held length can't focus" {
   design = thin_lens(10010.0, 10010.3, 0.0, each(9.7099, 9.71 - 1e-9))
   expect_fault(design.resolve(wide), fault_at(:no_focus, id_of(design, "R"), :gap), ["R"])
