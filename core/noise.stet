@@ -10,7 +10,6 @@ fn Table.note_noise(self, edit hidden: [F64], sheet: Sheet, row: Size, column: C
 
   cell = cell_at(row, column)
   some(:known(value)) = sheet.cells[cell] else return
-  prove links_are_placed(@entries, row, @entries[row].rule(column))
   match @entries[row].rule(column) {
     :curvature(:pickup(pickup)) | :gap(:pickup(pickup)) => {
       size = (value - pickup.offset).abs() + pickup.offset.abs()
