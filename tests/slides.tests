@@ -436,14 +436,14 @@ test "a held length isn't frozen if the slide needs its tolerance to focus" {
 }
 
 test "a slide behind another's follower focuses at either end of its travel" {
-  var design = thin_lens(10010.0, 10010.3, 0.0, 0.0)
+  var design = thin_lens(100010.0, 100010.3, 0.0, 0.0)
   (q, r) = (id_of(design, "Q"), id_of(design, "R"))
   t = design.insert(image_plane, surface("T"))
-  design.set(q, slides(9.43, 9.43, t))
-  design.set(r, holds(10020.3, object, t))
+  design.set(q, slides(9.403, 9.403, t))
+  design.set(r, holds(100020.3, object, t))
   design.set(r, :material(:fixed(glass)))
   design.set(t, each(slides(0.0, 5.0), slides(-5.0, 0.0)))
-  expect_gaps(design.resolve(wide), [("Q", 9.43), ("R", 0.87), ("T", 0.0)])
+  expect_gaps(design.resolve(wide), [("Q", 9.403), ("R", 0.897), ("T", 0.0)])
 }
 
 test "a real miss behind a held length can't focus" {
