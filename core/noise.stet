@@ -8,6 +8,8 @@ fn Table.note_noise(self, edit hidden: [F64], sheet: Sheet, row: Size, column: C
   proved require row < @entries.size, sheet.cells.size == 3 * @entries.size
   proved require hidden.size == sheet.cells.size
 
+  if not @has_slide { return }
+
   cell = cell_at(row, column)
   some(:known(value)) = sheet.cells[cell] else return
   match @entries[row].rule(column) {

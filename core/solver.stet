@@ -24,7 +24,7 @@ pub data Solution {
 }
 
 // A zoom setting's rules, with the place of each surface that they can name.
-type Table { entries: [Entry], places: Map<SurfaceId, Size> }
+type Table { entries: [Entry], places: Map<SurfaceId, Size>, has_slide: Bool }
   claim is_table(@entries)
   claim every id: SurfaceId {
     if has_place(@entries, id) {
@@ -124,7 +124,7 @@ fn Table.new(entries: [Entry]) -> Table {
   var places = Map<SurfaceId, Size>()
   for row, entry in entries { places[entry.id] = row }
   places[image_plane] = entries.size
-  Table { entries, places }
+  Table { entries, places, has_slide: entries.any(entry => entry.gap is :slide(_)) }
 }
 
 fn Table.place(self, id: SurfaceId) -> Size {
