@@ -397,7 +397,7 @@ pub proof fn other_zooms_resolve_alike(edited: ZoomId, other: ZoomId, a: Lens, b
   )
 }
 
-// **A slide has no memory.** Settings with the same rules get the same answer, however each came by
+// **No stale numbers.** Settings with the same rules get the same answer, however each came by
 // them, and whatever other settings there are.
 pub proof fn like_rules_resolve_alike(a: Lens, first: ZoomId, b: Lens, second: ZoomId) {
   require identical(

@@ -61,7 +61,7 @@ pub proof fn faults_spread(entries: [Entry], shown: Prescription, spot: Spot, in
   }
 }
 
-// **A slide's number is right,** as far as its travel goes. Each follower has a number too, or else
+// **Solves hold.** A slide's number is within its travel. Each follower has a number too, or else
 // they have the same fault.
 pub proof fn slides_stay_in_their_travel(
   entries: [Entry],

@@ -297,7 +297,7 @@ fn all_values(solved: Prescription) -> List<Value> {
     + [solved.focal_length, solved.image_position, solved.image_plane_position]
 }
 
-// Whether each slide that had a number still has it, to within what NOTES.md counts as rounding.
+// Whether each slide that had a number still has it, to within what README.md counts as rounding.
 fn slides_stay(before: Lens, after: Lens, zoom: ZoomId) -> Bool {
   (old_rows, new_rows) = (before.resolve(zoom).surfaces, after.resolve(zoom).surfaces)
   var longest = 0.0, tightest = F64.infinity()
