@@ -1,6 +1,7 @@
 import /core/rules { Length, Material, Pickup, Rule, image_plane, object }
 import /lens { Lens }
-import ./samples { add_singlet, names, surface, wide }
+import ./helpers { names, surface, wide }
+import ./samples { add_singlet }
 
 test "surfaces are inserted, renamed and removed" {
   var design = Lens.new()

@@ -1,6 +1,7 @@
 import /core/rules { Length, Material, Pickup, SurfaceId, image_plane, object }
 import /lens { Lens }
-import ./samples { add_singlet, glass, is_near, names, surface, wide }
+import ./helpers { is_near, names, surface, wide }
+import ./samples { add_singlet, glass }
 
 // Returns a cemented doublet's front, joint and back.
 fn add_doublet(edit design: Lens) -> (SurfaceId, SurfaceId, SurfaceId) {

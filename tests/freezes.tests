@@ -1,17 +1,15 @@
-import /core/rules { Column, Entry, Material, Pickup, Rule, image_plane, object }
+import /core/rules { Entry, Material, Pickup, Rule, image_plane, object }
 import /core/values { Cause }
-import /core/zooms { Scope, ZoomId }
+import /core/zooms { ZoomId }
 import /lens { Lens }
-import ./samples {
-  add_singlet, copies, holds, id_of, is_near, relay, slides, surface, wide, zoom_lens,
+import ./helpers {
+  copies, expect_gaps, holds, id_of, is_near, last_place, scopes_in, slides, surface, wide,
 }
+import ./samples { add_singlet, relay, zoom_lens }
 
 const second = ZoomId { number: 1 }
 const bk7 = Material { name: "N-BK7", index: 1.5168 }
 const f2 = Material { name: "F2", index: 1.62 }
-
-// The examples' numbers are rounded to four places.
-const last_place = 5e-5
 
 // Its back copies its front and keeps focus. The second setting has a near object.
 fn singlet() -> Lens {
@@ -34,8 +32,7 @@ fn two_zooms() -> Lens {
 
 // A surface's shared rules, and then each zoom setting's.
 fn read_back(design: Lens, name: Str) -> List<Entry> {
-  scopes = [Scope.shared] + design.zoom_ids().map(zoom => Scope.zoom(zoom))
-  scopes.flat_map(scope => design.entries(scope).filter(entry => entry.name == name))
+  scopes_in(design).flat_map(scope => design.entries(scope).filter(entry => entry.name == name))
 }
 
 // `own` has each zoom setting's own gap, if it has one.
@@ -44,13 +41,6 @@ fn expect_fixed_gap(design: Lens, name: Str, shared: F64, own: [F64?]) {
   expect entries[1..].map(entry => entry.has_own_gap) == own.map(gap => gap is not none)
   for at, expected in [shared] + own.map(gap => gap else shared) {
     expect entries[at].gap is :fixed(gap) and gap.is_near(expected, last_place)
-  }
-}
-
-fn expect_shown_gap(design: Lens, name: Str, gaps: [F64]) {
-  for at, zoom in design.zoom_ids() {
-    rows = design.resolve(zoom).surfaces
-    expect rows.any(row => row.name == name and is_near(row.gap, gaps[at], last_place))
   }
 }
 
@@ -63,17 +53,20 @@ test "a frozen copy no longer follows its source" {
 
   design.set(id_of(design, "A"), :curvature(:fixed(0.02)))
   expect design.resolve(each(wide, second)).surfaces[2].curvature == :known(-0.01)
-  expect_shown_gap(design, "B", [63.0176, 72.7827])
+  expect_gaps(design.resolve(wide), [("B", 63.0176)])
+  expect_gaps(design.resolve(second), [("B", 72.7827)])
 }
 
 test "a frozen focus gives its own value to just the settings that differ" {
   var design = singlet()
-  _ = design.add_zoom(wide)
+  third = design.add_zoom(wide)
   design.freeze(id_of(design, "B"), :gap)
   expect_fixed_gap(design, "B", 95.918, [none, 119.4824, none])
 
   design.set(id_of(design, "A"), :curvature(:fixed(0.02)))
-  expect_shown_gap(design, "B", [95.918, 119.4824, 95.918])
+  expect_gaps(design.resolve(wide), [("B", 95.918)])
+  expect_gaps(design.resolve(second), [("B", 119.4824)])
+  expect_gaps(design.resolve(third), [("B", 95.918)])
   solved = design.resolve(wide)
   expect is_near(solved.image_position, 52.5362, last_place)
   expect is_near(solved.image_plane_position, 100.918, last_place) and solved.faults.is_empty()
@@ -87,7 +80,8 @@ test "the shared value comes from the first setting that uses it" {
   expect_fixed_gap(design, "B", 119.4824, [95.0, none])
 
   design.clear_own(b, :gap, wide)
-  expect_shown_gap(design, "B", [119.4824, 119.4824])
+  expect_gaps(design.resolve(wide), [("B", 119.4824)])
+  expect_gaps(design.resolve(second), [("B", 119.4824)])
 }
 
 test "an unused shared rule stays if it's fixed, and otherwise takes the first setting's value" {
@@ -159,8 +153,8 @@ test "a frozen slide stays as its follower moves" {
   expect_fixed_gap(design, "D", 59.9524, [none, 37.3626])
 
   design.set(id_of(design, "F"), holds(140.0, id_of(design, "A")))
-  expect_shown_gap(design, "D", [59.9524, 37.3626])
-  expect_shown_gap(design, "F", [58.0476, 60.6374])
+  expect_gaps(design.resolve(wide), [("D", 59.9524), ("F", 58.0476)])
+  expect_gaps(design.resolve(second), [("D", 37.3626), ("F", 60.6374)])
   expect is_near(design.resolve(each(wide, second)).image_position, 135.0)
 }
 
@@ -169,10 +163,12 @@ test "a slide still slides once its follower is frozen" {
   design.freeze(id_of(design, "F"), :gap)
   expect_fixed_gap(design, "F", 53.0476, [none, 55.6374])
   expect read_back(design, "D").all(entry => entry.rule(:gap) == slides(0.0, 70.0))
-  expect_shown_gap(design, "D", [59.9524, 37.3626])
+  expect_gaps(design.resolve(wide), [("D", 59.9524)])
+  expect_gaps(design.resolve(second), [("D", 37.3626)])
 
   design.set(object, :gap(:fixed(1000.0)), :zoom(second))
-  expect_shown_gap(design, "D", [59.9524, 46.2664])
+  expect_gaps(design.resolve(wide), [("D", 59.9524)])
+  expect_gaps(design.resolve(second), [("D", 46.2664)])
 }
 
 test "freezing a fixed cell changes nothing, even in a table with faults" {
@@ -248,7 +244,7 @@ test "a small jump is a move, however long another gap is" {
   design.set(object, slides(0.0, 450.0, target))
   design.set(id_of(design, "Q"), copies(object, -1.0, position * position / (position - 100.0)))
   design.set(id_of(design, "R"), copies(object, 1.0, -position))
-  expect_shown_gap(design, "object", [position])
+  expect_gaps(design.resolve(wide), [("object", position)])
   expect_would_move(design, "R", wide)
 }
 
@@ -267,12 +263,12 @@ test "a slide in parallel light needs its follower, unless it's at the least of 
   var design = collimator()
   back = id_of(design, "A back")
   design.set(back, slides(each(0.0, 42.0 - 5.1e-5), 70.0))
-  expect_shown_gap(design, "A back", [42.0])
+  expect_gaps(design.resolve(wide), [("A back", 42.0)])
   expect_would_move(design, "B back", wide)
 
   design.set(back, slides(42.0, 70.0))
   design.freeze(id_of(design, "B back"), :gap)
-  expect_shown_gap(design, "A back", [42.0])
+  expect_gaps(design.resolve(wide), [("A back", 42.0)])
 }
 
 test "a shift of up to 1e-6 of the lens's size is rounding" {
@@ -289,7 +285,7 @@ test "a follower isn't frozen if its slide would lose its focus" {
   _ = design.insert(image_plane, surface("R", 0.0, 1e9))
   _ = design.insert(image_plane, surface("S", 0.0, -1e9))
   design.set(object, slides(0.0, 149.999999, id_of(design, "R")))
-  expect_shown_gap(design, "object", [150.0])
+  expect_gaps(design.resolve(wide), [("object", 150.0)])
   expect_would_move(design, "Q", wide)
 }
 
@@ -348,13 +344,13 @@ test "a camera's back gap is frozen with its object far away" {
   design.freeze(id_of(design, "B"), :gap)
   expect_fixed_gap(design, "B", back, [none])
   expect read_back(design, "S").all(entry => entry.rule(:gap) == slides(0.0, 2.0))
-  expect_shown_gap(design, "S", [slid])
+  expect_gaps(design.resolve(wide), [("S", slid)])
 }
 
 test "a camera's back gap isn't frozen with its object at infinity" {
   design = camera(F64.infinity())
   expect_would_move(design, "B", wide)
-  expect_shown_gap(design, "S", [0.8022])
+  expect_gaps(design.resolve(wide), [("S", 0.8022)])
 }
 
 test "a camera is frozen at any everyday distance, in any unit" (step: u16) {

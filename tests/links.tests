@@ -1,6 +1,7 @@
 import /core/rules { Material, Pickup, Rule, Surface, SurfaceId, image_plane, object }
 import /lens { Lens }
-import ./samples { add_singlet, fault_at, is_near, names, surface, wide }
+import ./helpers { fault_at, is_near, names, surface, wide }
+import ./samples { add_singlet }
 
 test "copies stay current, even if they come before their source" {
   var design = Lens.new()

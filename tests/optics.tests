@@ -1,7 +1,8 @@
 import /core/rules { image_plane, object }
 import /core/values { Fault }
 import /lens { Lens }
-import ./samples { add_singlet, glass, is_near, surface, wide }
+import ./helpers { is_near, surface, wide }
+import ./samples { add_singlet, glass }
 
 test "a singlet's focal length and positions" {
   var design = Lens.new()

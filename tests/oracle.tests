@@ -4,7 +4,7 @@
 import /core/prescription { Prescription, ResolvedSurface }
 import /core/rules { Column, Entry, Slide, SurfaceId }
 import /core/values { Fault, Value }
-import ./samples { fault_at }
+import ./helpers { fault_at }
 
 pub type Spot = (Int, Column)
 

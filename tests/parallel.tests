@@ -3,7 +3,8 @@
 import random { Rng }
 import /core/rules { SurfaceId, image_plane, object }
 import /lens { Lens }
-import ./samples { add_singlet, fault_at, glass, is_near, surface, wide }
+import ./helpers { fault_at, is_near, surface, wide }
+import ./samples { add_singlet, glass }
 
 // Adds two plano-convex elements with these focal lengths, whose focal points are `defocus` apart.
 // Returns the last surface.

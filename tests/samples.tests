@@ -1,27 +1,12 @@
-// Lenses and helpers that the tests share.
+// The glasses and lenses that the tests share.
 
 import math
 import random { Rng }
-import /core/rules {
-  Column, Length, Material, Pickup, Rule, Slide, Surface, SurfaceId, air, image_plane, object,
-}
-import /core/values { Cause, CellId, Fault, Value }
-import /core/zooms { ZoomId }
+import /core/rules { Material, Surface, SurfaceId, air, image_plane, object }
 import /lens { Lens }
-
-// The zoom setting that a new lens has.
-pub const wide = ZoomId { number: 0 }
+import ./helpers { copies, holds, id_of, slides, surface, wide }
 
 pub const glass = Material { name: "glass", index: 1.5 }
-
-pub fn surface(
-  name: Str,
-  curvature: F64 = 0.0,
-  gap: F64 = 0.0,
-  material: Material = air,
-) -> Surface {
-  Surface { name, curvature: :fixed(curvature), gap: :fixed(gap), material: :fixed(material) }
-}
 
 // Adds a plano-convex element with a focal length of 100, which focuses 96 behind its flat back.
 // It's 6 thick, and 50 of air follow it. Returns its front and its back.
@@ -29,32 +14,6 @@ pub fn add_singlet(edit design: Lens, name: Str) -> (SurfaceId, SurfaceId) {
   front = design.insert(image_plane, surface("{name} front", 0.02, 6.0, glass))
   back = design.insert(image_plane, surface("{name} back", 0.0, 50.0))
   (front, back)
-}
-
-pub fn names(design: Lens) -> List<Text> { design.entries(:shared).map(entry => entry.name) }
-
-pub fn is_near(value: Value, expected: F64, tolerance: F64 = 1e-9) -> Bool {
-  value is :known(number) and (number - expected).abs() <= tolerance
-}
-
-pub fn fault_at(cause: Cause, id: SurfaceId, column: Column) -> Fault {
-  Fault { cause, origin: CellId { surface: id, column } }
-}
-
-pub fn slides(least: F64, most: F64, target: SurfaceId = image_plane) -> Rule {
-  :gap(:slide(Slide { target, least, most }))
-}
-
-pub fn holds(total: F64, from: SurfaceId, to: SurfaceId = image_plane) -> Rule {
-  :gap(:length(Length { from, to, total }))
-}
-
-pub fn copies(source: SurfaceId, scale: F64 = 1.0, offset: F64 = 0.0) -> Rule {
-  :gap(:pickup(Pickup { source, scale, offset }))
-}
-
-pub fn id_of(design: Lens, name: Str) -> SurfaceId {
-  design.entries(:shared).first_where(entry => entry.name == name)?.id else panic("no such name")
 }
 
 // Three groups, of which the last slides in front of a sensor that stays put.

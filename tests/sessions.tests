@@ -10,8 +10,9 @@ import /core/rules {
 import /core/values { Value }
 import /core/zooms { Scope, ZoomId }
 import /lens { Lens }
+import ./helpers { is_near, names, scopes_in, slides, surface, wide }
 import ./oracle { Spot, all_inputs, expect_resolved }
-import ./samples { add_linked_lens, add_singlet, glass, is_near, names, slides, surface, wide }
+import ./samples { add_linked_lens, add_singlet, glass }
 
 // These go with the sample singlet, so that light is often exactly parallel.
 const gaps = [0.0, 3.0, 6.0, 41.0, 96.0, 100.0, 196.0, -7.0]
@@ -67,12 +68,6 @@ fn random_name(edit rng: Rng, design: Lens, unused: Str) -> Text {
 // Each row's id, and then the image plane's.
 fn ids_in(design: Lens) -> List<SurfaceId> {
   design.entries(:shared).map(entry => entry.id) + [image_plane]
-}
-
-fn scopes_in(design: Lens) -> List<Scope> {
-  var scopes: List<Scope> = [:shared]
-  for zoom in design.zoom_ids() { scopes.push(:zoom(zoom)) }
-  scopes
 }
 
 // The shared rules, and then each zoom setting's.

@@ -1,32 +1,20 @@
 import random
 import /core/prescription { Prescription }
 import /core/refusal { Refusal }
-import /core/rules { Material, Pickup, Rule, Slide, Surface, SurfaceId, air, image_plane, object }
-import /core/values { Fault, Value }
+import /core/rules { Material, Pickup, Rule, Slide, Surface, air, image_plane, object }
 import /lens { Lens }
+import ./helpers {
+  copies, expect_fault, expect_gaps, fault_at, holds, id_of, is_near, last_place, slid_to, slides,
+  surface, wide,
+}
 import ./oracle { expect_resolved }
 import ./samples {
-  add_collimated_pair, add_linked_lens, add_singlet, link_gaps, copies, fault_at, glass, holds,
-  id_of, is_near, relay, slides, surface, wide, zoom_lens,
-}
-
-// The table has just this fault, and just these gaps show it.
-fn expect_fault(solved: Prescription, fault: Fault, names: [Text]) {
-  expect solved.faults == [fault]
-  expect solved.surfaces.filter(row => row.gap == :unresolved(fault)).map(row => row.name) == names
+  add_collimated_pair, add_linked_lens, add_singlet, glass, link_gaps, relay, zoom_lens,
 }
 
 fn expect_circular(design: Lens, names: [Str]) {
   expect design.resolve(wide).faults
     == names.map(name => fault_at(:circular, id_of(design, name), :gap))
-}
-
-// The numbers are rounded to four places.
-fn expect_gaps(solved: Prescription, gaps: [(Str, F64)]) {
-  expect solved.faults.is_empty()
-  for (name, gap) in gaps {
-    expect solved.surfaces.any(row => row.name == name and is_near(row.gap, gap, 5e-5))
-  }
 }
 
 test "a slide with no followers focuses within its travel, or not at all" {
@@ -95,7 +83,7 @@ test "a zoom keeps its image on the sensor, each setting by its own rules" {
   ] {
     solved = design.resolve(zoom)
     expect_gaps(solved, [("D", slid), ("F", rest)])
-    expect is_near(solved.focal_length, focal_length, 5e-5)
+    expect is_near(solved.focal_length, focal_length, last_place)
     expect is_near(solved.image_position, 135.0) and is_near(solved.image_plane_position, 135.0)
   }
 
@@ -339,7 +327,7 @@ test "a slide with a wide-open travel finds the same focus" {
   )
   solved = collimated_relay(least, most).resolve(wide)
   expect_gaps(solved, [("D", 39.6957), ("B", 25.3043)])
-  expect is_near(solved.focal_length, 34.325, 5e-5)
+  expect is_near(solved.focal_length, 34.325, last_place)
   expect is_near(solved.image_position, 75.0) and is_near(solved.image_plane_position, 75.0)
 }
 
@@ -395,13 +383,6 @@ test "widening a travel never changes its first focus, however nearly parallel t
   for most in [1e10, 1e13, 1e14, 1e15, 1e16, 1e20, F64.max_value()] {
     expect is_near(slid_to(design, slider, least, most), focus, 1e-6)
   }
-}
-
-// The value of a gap, if it slid in this travel.
-fn slid_to(design: Lens, id: SurfaceId, least: F64, most: F64) -> Value {
-  var trial = copy design
-  trial.set(id, slides(least, most))
-  trial.resolve(wide).surfaces.first_where(row => row.id == id)?.gap else panic("no such surface")
 }
 
 // A thin lens of focal length 10, in which Q's gap is what's left of a length from the object.
@@ -534,7 +515,7 @@ test "with an extreme magnification, the best number may leave the image off its
   design.set(d, holds(450.0, b))
   solved = design.resolve(wide)
   expect_gaps(solved, [("A", 9709.857), ("object", 40.243)])
-  expect is_near(solved.image_plane_position, 10159.857, 5e-5)
+  expect is_near(solved.image_plane_position, 10159.857, last_place)
   expect is_near(solved.image_position, 10163.0, 0.5)
 
   bits = solved.surfaces[1].gap.number().bits()

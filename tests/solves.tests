@@ -1,6 +1,7 @@
 import /core/rules { GapRule, Length, Material, Pickup, Rule, Slide, Surface, image_plane, object }
 import /lens { Lens }
-import ./samples { add_singlet, fault_at, glass, is_near, surface, wide }
+import ./helpers { fault_at, is_near, surface, wide }
+import ./samples { add_singlet, glass }
 
 test "a held length stays the same across zoom settings and insertions" {
   var design = Lens.new()

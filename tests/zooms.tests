@@ -1,6 +1,7 @@
 import /core/rules { Column, Material, Rule, object }
 import /lens { Lens }
-import ./samples { add_singlet, is_near, wide }
+import ./helpers { is_near, wide }
+import ./samples { add_singlet }
 
 test "a zoom setting's own value leaves the others unchanged, and can be cleared" {
   var design = Lens.new()
