@@ -1,11 +1,10 @@
-import /core/rules { Length, Material, Pickup, SurfaceId, image_plane, object }
+import /core/rules { Length, Pickup, SurfaceId, image_plane, object }
 import /lens { Lens }
 import ./helpers { is_near, names, surface, wide }
-import ./samples { add_singlet, glass }
+import ./samples { add_singlet, flint, glass }
 
 // Returns a cemented doublet's front, joint and back.
 fn add_doublet(edit design: Lens) -> (SurfaceId, SurfaceId, SurfaceId) {
-  flint = Material { name: "flint", index: 1.7 }
   front = design.insert(image_plane, surface("front", 0.02, 6.0, glass))
   joint = design.insert(image_plane, surface("joint", -0.03, 2.0, flint))
   back = design.insert(image_plane, surface("back", -0.01, 40.0))

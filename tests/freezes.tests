@@ -5,14 +5,12 @@ import /lens { Lens }
 import ./helpers {
   copies, expect_gaps, holds, id_of, is_near, last_place, scopes_in, slides, surface, wide,
 }
-import ./samples { add_singlet, relay, zoom_lens }
+import ./samples { add_singlet, bk7, f2, relay, zoom_lens }
 
 const second = ZoomId { number: 1 }
-const bk7 = Material { name: "N-BK7", index: 1.5168 }
-const f2 = Material { name: "F2", index: 1.62 }
 
 // Its back copies its front and keeps focus. The second setting has a near object.
-fn singlet() -> Lens {
+fn biconvex() -> Lens {
   var design = Lens.new()
   a = design.insert(image_plane, surface("A", 0.01, 5.0, bk7))
   b = design.insert(image_plane, surface("B"))
@@ -45,7 +43,7 @@ fn expect_fixed_gap(design: Lens, name: Str, shared: F64, own: [F64?]) {
 }
 
 test "a frozen copy no longer follows its source" {
-  var design = singlet()
+  var design = biconvex()
   design.freeze(id_of(design, "B"), :curvature)
   for entry in read_back(design, "B") {
     expect entry.curvature == :fixed(-0.01) and not entry.has_own_curvature
@@ -58,7 +56,7 @@ test "a frozen copy no longer follows its source" {
 }
 
 test "a frozen focus gives its own value to just the settings that differ" {
-  var design = singlet()
+  var design = biconvex()
   third = design.add_zoom(wide)
   design.freeze(id_of(design, "B"), :gap)
   expect_fixed_gap(design, "B", 95.918, [none, 119.4824, none])
@@ -73,7 +71,7 @@ test "a frozen focus gives its own value to just the settings that differ" {
 }
 
 test "the shared value comes from the first setting that uses it" {
-  var design = singlet()
+  var design = biconvex()
   b = id_of(design, "B")
   design.set(b, holds(100.0, id_of(design, "A")), :zoom(wide))
   design.freeze(b, :gap)
@@ -85,7 +83,7 @@ test "the shared value comes from the first setting that uses it" {
 }
 
 test "an unused shared rule stays if it's fixed, and otherwise takes the first setting's value" {
-  var design = singlet()
+  var design = biconvex()
   b = id_of(design, "B")
   (rule, shared) = each((Rule.gap(:fixed(7.0)), 7.0), (copies(b), 95.918))
   design.set(b, rule)
@@ -95,7 +93,7 @@ test "an unused shared rule stays if it's fixed, and otherwise takes the first s
 }
 
 test "a frozen material lets its source be deleted" {
-  var design = singlet()
+  var design = biconvex()
   (a, b) = (id_of(design, "A"), id_of(design, "B"))
   c = design.insert(image_plane, surface("C", 0.0, 3.0))
   _ = design.insert(image_plane, surface("D", 0.0, 2.0))
@@ -110,7 +108,7 @@ test "a frozen material lets its source be deleted" {
 }
 
 test "a material's name or its last digit is enough for a setting to get its own" {
-  var design = singlet()
+  var design = biconvex()
   (a, b) = (id_of(design, "A"), id_of(design, "B"))
   other =
     each(Material { ..bk7, name: "S-BSL7" }, Material { ..bk7, index: bk7.index + F64.epsilon() })
@@ -122,7 +120,7 @@ test "a material's name or its last digit is enough for a setting to get its own
 }
 
 test "a gap differs by however little, but not by the sign of a zero" {
-  var design = singlet()
+  var design = biconvex()
   (a, b) = (id_of(design, "A"), id_of(design, "B"))
   (gap, differs) = each((5e-324, true), (-0.0, false))
   design.set(a, :gap(:fixed(0.0)))
@@ -172,7 +170,7 @@ test "a slide still slides once its follower is frozen" {
 }
 
 test "freezing a fixed cell changes nothing, even in a table with faults" {
-  var design = singlet()
+  var design = biconvex()
   b = id_of(design, "B")
   if each(false, true) { design.set(b, copies(b)) }
   before = copy design
@@ -182,7 +180,7 @@ test "freezing a fixed cell changes nothing, even in a table with faults" {
 }
 
 test "the image plane and a deleted surface can't be frozen" {
-  var design = singlet()
+  var design = biconvex()
   gone = design.insert(image_plane, surface("C"))
   design.remove(gone, gone)
   expect design.freeze(image_plane, :curvature) fails :end_of_table
@@ -190,7 +188,7 @@ test "the image plane and a deleted surface can't be frozen" {
 }
 
 test "a cell with no number in one setting is frozen in none" {
-  var design = singlet()
+  var design = biconvex()
   (a, b) = (id_of(design, "A"), id_of(design, "B"))
   (changed, rule, cause) = each(
     (b, copies(b), Cause.circular),

@@ -35,6 +35,12 @@ pub fn copies(source: SurfaceId, scale: F64 = 1.0, offset: F64 = 0.0) -> Rule {
   :gap(:pickup(Pickup { source, scale, offset }))
 }
 
+pub fn lens_of(surfaces: [Surface]) -> Lens {
+  var design = Lens.new()
+  for added in surfaces { _ = design.insert(image_plane, added) }
+  design
+}
+
 pub fn names(design: Lens) -> List<Text> { design.entries(:shared).map(entry => entry.name) }
 
 pub fn id_of(design: Lens, name: Str) -> SurfaceId {

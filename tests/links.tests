@@ -1,7 +1,7 @@
-import /core/rules { Material, Pickup, Rule, Surface, SurfaceId, image_plane, object }
+import /core/rules { Pickup, Rule, Surface, SurfaceId, image_plane, object }
 import /lens { Lens }
 import ./helpers { fault_at, is_near, names, surface, wide }
-import ./samples { add_singlet }
+import ./samples { add_singlet, flint }
 
 test "copies stay current, even if they come before their source" {
   var design = Lens.new()
@@ -13,7 +13,7 @@ test "copies stay current, even if they come before their source" {
 
   design.set(b, :curvature(:fixed(0.03)))
   design.set(b, :gap(:fixed(4.0)))
-  design.set(b, :material(:fixed(Material { name: "flint", index: 1.7 })))
+  design.set(b, :material(:fixed(flint)))
   row = design.resolve(wide).surfaces[1]
   expect row.curvature == :known(-0.03) and row.gap == :known(9.0)
   expect row.material == "flint" and row.index == :known(1.7)

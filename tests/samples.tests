@@ -4,9 +4,12 @@ import math
 import random { Rng }
 import /core/rules { Material, Surface, SurfaceId, air, image_plane, object }
 import /lens { Lens }
-import ./helpers { copies, holds, id_of, slides, surface, wide }
+import ./helpers { copies, holds, id_of, lens_of, slides, surface, wide }
 
 pub const glass = Material { name: "glass", index: 1.5 }
+pub const flint = Material { name: "flint", index: 1.7 }
+pub const bk7 = Material { name: "N-BK7", index: 1.5168 }
+pub const f2 = Material { name: "F2", index: 1.62 }
 
 // Adds a plano-convex element with a focal length of 100, which focuses 96 behind its flat back.
 // It's 6 thick, and 50 of air follow it. Returns its front and its back.
@@ -18,19 +21,14 @@ pub fn add_singlet(edit design: Lens, name: Str) -> (SurfaceId, SurfaceId) {
 
 // Three groups, of which the last slides in front of a sensor that stays put.
 pub fn zoom_lens() -> Lens {
-  var design = Lens.new()
-  crown = Material { name: "crown", index: 1.5168 }
-  for added in [
-    surface("A", 0.016, 5.0, crown),
+  var design = lens_of([
+    surface("A", 0.016, 5.0, bk7),
     surface("B", 0.0, 10.0),
-    surface("C", -0.02, 2.0, Material { name: "flint", index: 1.62 }),
+    surface("C", -0.02, 2.0, f2),
     surface("D", 0.02),
-    surface("E", 0.012, 5.0, crown),
+    surface("E", 0.012, 5.0, bk7),
     surface("F", -0.04),
-  ] {
-    _ = design.insert(image_plane, added)
-  }
-
+  ])
   design.set(id_of(design, "D"), slides(0.0, 70.0))
   design.set(id_of(design, "F"), holds(135.0, id_of(design, "A")))
   design
@@ -46,16 +44,20 @@ pub fn relay(total: F64 = 450.0) -> Lens {
   design
 }
 
+// Adds `fewest` surfaces or up to four more, with glass and air behind them by turns.
+pub fn add_random_surfaces(edit design: Lens, edit rng: Rng, fewest: Int, longest_gap: F64) {
+  for row in 0..fewest + rng.below(5) {
+    material = if row % 2 == 0 { glass } else { air }
+    added = surface("{row}", 0.2 * rng.float() - 0.1, longest_gap * rng.float(), material)
+    _ = design.insert(image_plane, added)
+  }
+}
+
 // Adds a random lens that's in focus, with up to three gaps that follow another. Returns that gap's
 // row and then theirs, and its number.
 pub fn add_linked_lens(edit design: Lens, edit rng: Rng) -> (List<Int>, F64) {
   design.set(object, :gap(:fixed(300.0 * rng.float())))
-  for row in 0..4 + rng.below(5) {
-    material = if row % 2 == 0 { glass } else { air }
-    added = surface("{row}", 0.2 * rng.float() - 0.1, 80.0 * rng.float(), material)
-    _ = design.insert(image_plane, added)
-  }
-
+  add_random_surfaces(edit design, edit rng, fewest: 4, longest_gap: 80.0)
   link_gaps(edit design, edit rng)
 }
 

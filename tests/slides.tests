@@ -1,15 +1,16 @@
 import random
 import /core/prescription { Prescription }
 import /core/refusal { Refusal }
-import /core/rules { Material, Pickup, Rule, Slide, Surface, air, image_plane, object }
+import /core/rules { Material, Pickup, Rule, Slide, Surface, image_plane, object }
 import /lens { Lens }
 import ./helpers {
-  copies, expect_fault, expect_gaps, fault_at, holds, id_of, is_near, last_place, slid_to, slides,
-  surface, wide,
+  copies, expect_fault, expect_gaps, fault_at, holds, id_of, is_near, last_place, lens_of, slid_to,
+  slides, surface, wide,
 }
 import ./oracle { expect_resolved }
 import ./samples {
-  add_collimated_pair, add_linked_lens, add_singlet, glass, link_gaps, relay, zoom_lens,
+  add_collimated_pair, add_linked_lens, add_random_surfaces, add_singlet, f2, glass, link_gaps,
+  relay, zoom_lens,
 }
 
 fn expect_circular(design: Lens, names: [Str]) {
@@ -276,9 +277,7 @@ test "extreme numbers give a whole circle numbers or one fault" (
 }
 
 test "a lens that blurs at the slide's last digit gets the nearest position" {
-  var design = Lens.new()
-  design.set(object, :gap(:fixed(170.88243650768604)))
-  for added in [
+  var design = lens_of([
     surface("A", -0.061481307108922995, 17.975207640834636, glass),
     surface("B", 0.00998547375217465),
     surface("C", -0.086955798637183, 0.0, glass),
@@ -287,10 +286,8 @@ test "a lens that blurs at the slide's last digit gets the nearest position" {
     surface("F", 0.06940441582921172, 31.780583090542862),
     surface("G", -0.08018986093393109, 0.0, glass),
     surface("H", -0.08759488248207957, 35968.383724914755),
-  ] {
-    _ = design.insert(image_plane, added)
-  }
-
+  ])
+  design.set(object, :gap(:fixed(170.88243650768604)))
   (e, g) = (id_of(design, "E"), id_of(design, "G"))
   design.set(e, slides(30.0, 500.0))
   design.set(id_of(design, "B"), copies(g, -1.9174427059703434, 93.79019429489128))
@@ -309,7 +306,7 @@ fn collimated_relay(least: F64, most: F64) -> Lens {
   design.set(object, :gap(:fixed(64.86486486486)))
   a = design.insert(image_plane, surface("A", 0.01, 6.0, glass))
   b = design.insert(image_plane, surface("B", -0.02))
-  _ = design.insert(image_plane, surface("C", 0.02, 4.0, Material { name: "F2", index: 1.62 }))
+  _ = design.insert(image_plane, surface("C", 0.02, 4.0, f2))
   d = design.insert(image_plane, surface("D", -0.02))
   design.set(b, holds(75.0, a))
   design.set(d, slides(least, most))
@@ -343,19 +340,15 @@ test "nearly parallel light has a second focus, far away" {
 }
 
 test "followers whose moves cancel give no false focus far away" {
-  var design = Lens.new()
-  design.set(object, :gap(:fixed(116.097264207)))
-  for added in [
+  var design = lens_of([
     surface("A", 0.03, 4.1, glass),
     surface("B", 0.013),
     surface("C", 0.05, 20.6, glass),
     surface("D"),
-    surface("E", 0.03, 10.4, Material { name: "F2", index: 1.62 }),
+    surface("E", 0.03, 10.4, f2),
     surface("F", 0.02),
-  ] {
-    _ = design.insert(image_plane, added)
-  }
-
+  ])
+  design.set(object, :gap(:fixed(116.097264207)))
   f = id_of(design, "F")
   design.set(f, slides(0.0, each(200.0, 1e10, 1e20)))
   design.set(id_of(design, "B"), copies(f, -1.0, 84.2))
@@ -437,11 +430,7 @@ test "a focus is found at an end of the travel, however the values in front are 
   far = 10.0.pow(2.0 + 4.0 * rng.float())
   design.set(object, :gap(:fixed(far)))
   design.set(object, :curvature(:fixed(far / 100.0)))
-  for row in 0..2 + rng.below(5) {
-    material = if row % 2 == 0 { glass } else { air }
-    added = surface("{row}", 0.2 * rng.float() - 0.1, 9.0 * rng.float(), material)
-    _ = design.insert(image_plane, added)
-  }
+  add_random_surfaces(edit design, edit rng, fewest: 2, longest_gap: 9.0)
 
   // The focus is found with typed values, which are then given as what's left of larger ones.
   typed = design.resolve(wide).surfaces

@@ -38,8 +38,8 @@ test "a relay focuses on a reticle, and then on the image plane" {
   var design = Lens.new()
   (_, objective) = add_singlet(edit design, "objective")
   reticle = design.insert(image_plane, surface("reticle"))
-  (_, relay) = add_singlet(edit design, "relay")
-  design.set(relay, :gap(:fixed(196.0)))
+  (_, relay_back) = add_singlet(edit design, "relay")
+  design.set(relay_back, :gap(:fixed(196.0)))
   design.set(objective, :gap(:focus(reticle)))
   design.set(reticle, :gap(:focus(image_plane)))
   solved = design.resolve(wide)

@@ -14,7 +14,7 @@ fn from_object(gap: Motion, lenses: [Stage]) -> LightPath {
 }
 
 // A thin lens that slides between an object and a target that are `length` apart.
-fn relay(focal_length: F64, length: F64) -> LightPath {
+fn relay_path(focal_length: F64, length: F64) -> LightPath {
   from_object(sliding, thin(focal_length, Motion.fixed(length).plus(sliding.scaled(-1.0))))
 }
 
@@ -25,7 +25,7 @@ fn is_about(found: F64?, expected: F64) -> Bool {
 test "each of a relay's two positions is found, even at an end" (size: u16, ratio: u16) {
   (focal_length, magnification) = (0.37 * (F64(size) + 1.0), 1.01 + 0.13 * F64(ratio))
   (short, long) = (focal_length * (1.0 + 1.0 / magnification), focal_length * (1.0 + magnification))
-  path = relay(focal_length, short + long)
+  path = relay_path(focal_length, short + long)
   for (least, most) in [(-far, far), (0.0, short), (short, short), (short, long)] {
     expect is_about(first_focus(path, least, most), short)
   }
@@ -42,11 +42,11 @@ test "the two merge at life size, and a hair less has none" (size: u16) {
   focal_length = 0.37 * (F64(size) + 1.0) * each(1e-30, 1.0, 1e30)
   length = 4.0 * focal_length
   for (least, most) in [(-far, far), (0.0, length / 2.0), (length / 2.0, length)] {
-    expect is_about(first_focus(relay(focal_length, length), least, most), length / 2.0)
-    expect first_focus(relay(focal_length, length * (1.0 - 1e-12)), least, most) is none
+    expect is_about(first_focus(relay_path(focal_length, length), least, most), length / 2.0)
+    expect first_focus(relay_path(focal_length, length * (1.0 - 1e-12)), least, most) is none
   }
 
-  split = first_focus(relay(focal_length, length * (1.0 + 1e-12)), 0.0, length)
+  split = first_focus(relay_path(focal_length, length * (1.0 + 1e-12)), 0.0, length)
   expect split is some(position) and (position / length).is_near(0.5 - 0.5e-6, 1e-9)
 }
 
@@ -87,5 +87,5 @@ test "an object with no lens is sharp at exactly zero" {
 }
 
 test "rays that overflow are out of range" {
-  expect first_focus(relay(1e-300, 1e300), 0.0, 1.0) fails Fault { cause: :out_of_range, .. }
+  expect first_focus(relay_path(1e-300, 1e300), 0.0, 1.0) fails Fault { cause: :out_of_range, .. }
 }

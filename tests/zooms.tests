@@ -1,7 +1,7 @@
-import /core/rules { Column, Material, Rule, object }
+import /core/rules { Column, Rule, object }
 import /lens { Lens }
 import ./helpers { is_near, wide }
-import ./samples { add_singlet }
+import ./samples { add_singlet, flint }
 
 test "a zoom setting's own value leaves the others unchanged, and can be cleared" {
   var design = Lens.new()
@@ -13,7 +13,7 @@ test "a zoom setting's own value leaves the others unchanged, and can be cleared
   rule: Rule = match column {
     :curvature => :curvature(:fixed(0.01))
     :gap => :gap(:fixed(9.0))
-    :material => :material(:fixed(Material { name: "flint", index: 1.7 }))
+    :material => :material(:fixed(flint))
   }
 
   design.set(front, rule, :zoom(tele))
