@@ -5,7 +5,7 @@ import /lens { Lens }
 import ./helpers {
   copies, expect_gaps, holds, id_of, is_near, last_place, scopes_in, slides, surface, wide,
 }
-import ./samples { add_singlet, bk7, f2, relay, zoom_lens }
+import ./samples { add_singlet, bk7, camera, f2, relay, thin_lens, zoom_lens }
 
 const second = ZoomId { number: 1 }
 
@@ -28,6 +28,29 @@ fn two_zooms() -> Lens {
   design
 }
 
+// A thin lens of focal length 100, whose object slides by x. Q's gap is 450 - x, and R's, which is
+// x - 300, ends at the image plane. That focuses at 300, and also at 150 if R's gap stays 0.
+fn two_follower_relay(unit: F64) -> Lens {
+  var design = relay()
+  (q, r) = (id_of(design, "Q"), design.insert(image_plane, surface("R")))
+  design.set(id_of(design, "P"), :curvature(:fixed(0.01 / unit)))
+  design.set(q, :curvature(:fixed(-0.01 / unit)))
+  design.set(q, copies(object, -1.0, 450.0 * unit))
+  design.set(r, copies(object, 1.0, -300.0 * unit))
+  design
+}
+
+// The light is parallel between its two singlets, where a slide is 42 by way of its follower.
+fn collimator() -> Lens {
+  var design = Lens.new()
+  (front, back) = add_singlet(edit design, "A")
+  (_, last) = add_singlet(edit design, "B")
+  design.set(object, :gap(:fixed(100.0)))
+  design.set(back, slides(0.0, 70.0))
+  design.set(last, holds(150.0, front))
+  design
+}
+
 // A surface's shared rules, and then each zoom setting's.
 fn read_back(design: Lens, name: Str) -> List<Entry> {
   scopes_in(design).flat_map(scope => design.entries(scope).filter(entry => entry.name == name))
@@ -40,6 +63,12 @@ fn expect_fixed_gap(design: Lens, name: Str, shared: F64, own: [F64?]) {
   for at, expected in [shared] + own.map(gap => gap else shared) {
     expect entries[at].gap is :fixed(gap) and gap.is_near(expected, last_place)
   }
+}
+
+fn expect_would_move(design: Lens, name: Str, zoom: ZoomId) {
+  var trial = copy design
+  expect trial.freeze(id_of(design, name), :gap) fails refusal and refusal == :moves_slide(zoom)
+  expect read_back(trial, name) == read_back(design, name)
 }
 
 test "a frozen copy no longer follows its source" {
@@ -202,24 +231,6 @@ test "a cell with no number in one setting is frozen in none" {
   expect read_back(design, "B") == before
 }
 
-fn expect_would_move(design: Lens, name: Str, zoom: ZoomId) {
-  var trial = copy design
-  expect trial.freeze(id_of(design, name), :gap) fails refusal and refusal == :moves_slide(zoom)
-  expect read_back(trial, name) == read_back(design, name)
-}
-
-// A thin lens of focal length 100, whose object slides by x. Q's gap is 450 - x, and R's, which is
-// x - 300, ends at the image plane. That focuses at 300, and also at 150 if R's gap stays 0.
-fn two_follower_relay(unit: F64) -> Lens {
-  var design = relay()
-  (q, r) = (id_of(design, "Q"), design.insert(image_plane, surface("R")))
-  design.set(id_of(design, "P"), :curvature(:fixed(0.01 / unit)))
-  design.set(q, :curvature(:fixed(-0.01 / unit)))
-  design.set(q, copies(object, -1.0, 450.0 * unit))
-  design.set(r, copies(object, 1.0, -300.0 * unit))
-  design
-}
-
 test "a follower isn't frozen if its slide would find a smaller position, in any unit" {
   unit = each(1.0, 1e-12, 1e12)
   var design = two_follower_relay(unit)
@@ -244,17 +255,6 @@ test "a small jump is a move, however long another gap is" {
   design.set(id_of(design, "R"), copies(object, 1.0, -position))
   expect_gaps(design.resolve(wide), [("object", position)])
   expect_would_move(design, "R", wide)
-}
-
-// The light is parallel between its two singlets, where a slide is 42 by way of its follower.
-fn collimator() -> Lens {
-  var design = Lens.new()
-  (front, back) = add_singlet(edit design, "A")
-  (_, last) = add_singlet(edit design, "B")
-  design.set(object, :gap(:fixed(100.0)))
-  design.set(back, slides(0.0, 70.0))
-  design.set(last, holds(150.0, front))
-  design
 }
 
 test "a slide in parallel light needs its follower, unless it's at the least of its travel" {
@@ -285,6 +285,16 @@ test "a follower isn't frozen if its slide would lose its focus" {
   design.set(object, slides(0.0, 149.999999, id_of(design, "R")))
   expect_gaps(design.resolve(wide), [("object", 150.0)])
   expect_would_move(design, "Q", wide)
+}
+
+test "a held length isn't frozen if the slide needs its tolerance to focus" {
+  var design = thin_lens(10010.0, 10010.3, 0.0, 9.71)
+  (q, r) = (id_of(design, "Q"), id_of(design, "R"))
+  expect design.freeze(q, :gap) fails refusal and refusal == :moves_slide(wide)
+
+  design.set(r, slides(0.0, 9.72))
+  design.freeze(q, :gap)
+  expect_gaps(design.resolve(wide), [("R", 9.71), ("Q", 0.3)])
 }
 
 test "a follower is frozen with its slide at an end of the travel, or where two positions merge" {
@@ -322,18 +332,6 @@ test "a copy may magnify a slide's rounding, but not lose its number by it" {
 
   design.set(r, copies(object, 1e6, -2e8))
   expect design.freeze(q, :gap) succeeds
-}
-
-// A 4 mm lens slides behind a stop, in front of a sensor that stays put.
-fn camera(distance: F64, unit: F64 = 1.0) -> Lens {
-  var design = Lens.new()
-  if distance.is_finite() { design.set(object, :gap(:fixed(distance * unit))) }
-  s = design.insert(image_plane, surface("S"))
-  _ = design.insert(image_plane, surface("A", 0.25 / unit, unit, bk7))
-  b = design.insert(image_plane, surface("B", -0.25 / unit))
-  design.set(s, slides(0.0, 2.0 * unit))
-  design.set(b, holds(5.5 * unit, s))
-  design
 }
 
 test "a camera's back gap is frozen with its object far away" {

@@ -2,7 +2,7 @@
 
 import math
 import random { Rng }
-import /core/rules { Material, Surface, SurfaceId, air, image_plane, object }
+import /core/rules { Material, SurfaceId, air, image_plane, object }
 import /lens { Lens }
 import ./helpers { copies, holds, id_of, lens_of, slides, surface, wide }
 
@@ -44,6 +44,30 @@ pub fn relay(total: F64 = 450.0) -> Lens {
   design
 }
 
+// A thin lens of focal length 10, in which Q's gap is what's left of a length from the object.
+pub fn thin_lens(distance: F64, total: F64, least: F64, most: F64) -> Lens {
+  var design = Lens.new()
+  design.set(object, :gap(:fixed(distance)))
+  _ = design.insert(image_plane, surface("P", 0.2, 0.0, glass))
+  q = design.insert(image_plane, surface("Q"))
+  r = design.insert(image_plane, surface("R"))
+  design.set(q, holds(total, object, r))
+  design.set(r, slides(least, most))
+  design
+}
+
+// A 4 mm lens slides behind a stop, in front of a sensor that stays put.
+pub fn camera(distance: F64, unit: F64 = 1.0) -> Lens {
+  var design = Lens.new()
+  if distance.is_finite() { design.set(object, :gap(:fixed(distance * unit))) }
+  s = design.insert(image_plane, surface("S"))
+  _ = design.insert(image_plane, surface("A", 0.25 / unit, unit, bk7))
+  b = design.insert(image_plane, surface("B", -0.25 / unit))
+  design.set(s, slides(0.0, 2.0 * unit))
+  design.set(b, holds(5.5 * unit, s))
+  design
+}
+
 // Adds `fewest` surfaces or up to four more, with glass and air behind them by turns.
 pub fn add_random_surfaces(edit design: Lens, edit rng: Rng, fewest: Int, longest_gap: F64) {
   for row in 0..fewest + rng.below(5) {
@@ -59,28 +83,6 @@ pub fn add_linked_lens(edit design: Lens, edit rng: Rng) -> (List<Int>, F64) {
   design.set(object, :gap(:fixed(300.0 * rng.float())))
   add_random_surfaces(edit design, edit rng, fewest: 4, longest_gap: 80.0)
   link_gaps(edit design, edit rng)
-}
-
-// Adds a random singlet whose focus is on the image so far, apart from this share of its distance,
-// and another that takes the nearly parallel light to a new image.
-pub fn add_collimated_pair(edit design: Lens, edit rng: Rng, error: F64) {
-  for is_collimator in [true, false] {
-    (front, back, thickness) = (0.01 + 0.03 * rng.float(), -0.03 * rng.float(), 9.0 * rng.float())
-    rows = design.resolve(wide).surfaces
-    last = rows[rows.size - 1]
-    if is_collimator {
-      lever = 1.0 + thickness * back / 3.0
-      to_focus = 2.0 * lever / (front * lever - back)
-      to_image = if last.id == object { 0.0 } else { last.gap.number() }
-      design.set(last.id, :gap(:fixed(to_image + to_focus * (1.0 + error))))
-    } else {
-      design.set(last.id, :gap(:fixed(80.0 * rng.float())))
-    }
-
-    _ = design.insert(image_plane, surface("{rows.size}", front, thickness, glass))
-    added = surface("{rows.size + 1}", back)
-    _ = design.insert(image_plane, Surface { ..added, gap: :focus(image_plane) })
-  }
 }
 
 // Focuses a lens, and has up to three gaps follow another. Returns what `add_linked_lens` does.
