@@ -253,6 +253,10 @@ static void copies_of_copies_outlive_their_original_and_share_no_new_id() {
 // Threads copy, assign, destroy and add to their own lenses, and trade them through a shared one.
 // Each surface has a name of its own, so an id has to have the same name wherever it's seen.
 static void no_id_stands_for_two_things_among_copies(int thread_count) {
+  enum class Step { insert, add_zoom, assign, construct, assign_to_new, give, take };
+  // An insertion is drawn twice as often as any other step.
+  static constexpr Step steps[] = {Step::insert, Step::insert, Step::add_zoom, Step::assign,
+                                   Step::construct, Step::assign_to_new, Step::give, Step::take};
   Lens traded = camera();
   std::mutex lock;
   std::map<SurfaceId, std::string> names;
@@ -260,20 +264,21 @@ static void no_id_stands_for_two_things_among_copies(int thread_count) {
   auto run = [&, start = traded](int thread) {
     std::mt19937 random(thread);
     std::vector<std::optional<Lens>> lenses(4, start);
-    for (int step = 0; step < 1500; step++) {
+    for (int turn = 0; turn < 1500; turn++) {
       auto &mine = lenses[random() % 4];
       const Lens other = *lenses[random() % 4];
       std::optional<ZoomId> added;
-      int kind = random() % 8;
-      if (kind < 2) mine->insert(image_plane, {std::to_string(step * thread_count + thread)});
-      if (kind == 2) added = mine->add_zoom(mine->zooms()[0]);
-      if (kind == 3) *mine = random() % 4 == 0 ? start : other;
-      if (kind == 4) mine.emplace(other);
-      if (kind == 5) mine.emplace() = other;  // A new lens becomes a copy too.
+      auto name = std::to_string(turn * thread_count + thread);
+      Step step = steps[random() % std::size(steps)];
+      if (step == Step::insert) mine->insert(image_plane, {name});
+      if (step == Step::add_zoom) added = mine->add_zoom(mine->zooms()[0]);
+      if (step == Step::assign) *mine = random() % 4 == 0 ? start : other;
+      if (step == Step::construct) mine.emplace(other);
+      if (step == Step::assign_to_new) mine.emplace() = other;
 
       std::lock_guard guard(lock);
-      if (kind == 6) traded = *mine;
-      if (kind == 7) *mine = traded;
+      if (step == Step::give) traded = *mine;
+      if (step == Step::take) *mine = traded;
       if (added) CHECK(zooms.insert(*added).second);
       for (const Entry &row : mine->entries()) {
         CHECK(names.emplace(row.id, row.name).first->second == row.name);
