@@ -1,7 +1,7 @@
 import /core/rules { Length, Material, Pickup, Rule, image_plane, object }
 import /lens { Lens }
-import ./helpers { names, surface, wide }
-import ./samples { add_singlet }
+import ./helpers { expect_gaps, is_near, last_place, names, surface, wide }
+import ./samples { add_doublet, add_singlet }
 
 test "surfaces are inserted, renamed and removed" {
   var design = Lens.new()
@@ -12,6 +12,16 @@ test "surfaces are inserted, renamed and removed" {
   design.rename(stop, "iris")
   design.remove(front, back)
   expect names(design) == ["object", "iris"]
+}
+
+test "half of a doublet can be deleted alone" {
+  var design = Lens.new()
+  (front, _, back) = add_doublet(edit design)
+  design.set(back, :gap(:focus(image_plane)))
+  design.remove(front, front)
+  solved = design.resolve(wide)
+  expect_gaps(solved, [("C", -74.1087)])
+  expect is_near(solved.focal_length, -72.322, last_place)
 }
 
 test "a renamed surface keeps a zoom setting's own gap" {

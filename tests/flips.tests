@@ -1,22 +1,14 @@
-import /core/rules { Length, Pickup, SurfaceId, image_plane, object }
+import /core/rules { Length, Pickup, image_plane, object }
 import /lens { Lens }
-import ./helpers { is_near, names, surface, wide }
-import ./samples { add_singlet, flint, glass }
-
-// Returns a cemented doublet's front, joint and back.
-fn add_doublet(edit design: Lens) -> (SurfaceId, SurfaceId, SurfaceId) {
-  front = design.insert(image_plane, surface("front", 0.02, 6.0, glass))
-  joint = design.insert(image_plane, surface("joint", -0.03, 2.0, flint))
-  back = design.insert(image_plane, surface("back", -0.01, 40.0))
-  (front, joint, back)
-}
+import ./helpers { expect_gaps, is_near, last_place, names, surface, wide }
+import ./samples { add_doublet, add_singlet, glass }
 
 test "a flipped doublet has the same glass and power, the other way around" {
   var design = Lens.new()
   (front, _, back) = add_doublet(edit design)
   focal_length = design.resolve(wide).focal_length.number()
   design.flip(front, back)
-  expect names(design) == ["object", "back", "joint", "front"]
+  expect names(design) == ["object", "C", "B", "A"]
 
   solved = design.resolve(wide)
   rows = solved.surfaces[1..]
@@ -24,6 +16,21 @@ test "a flipped doublet has the same glass and power, the other way around" {
   expect rows.map(row => row.gap) == [:known(2.0), :known(6.0), :known(40.0)]
   expect rows.filter_map(row => row.material) == ["flint", "glass", "air"]
   expect is_near(solved.focal_length, focal_length)
+}
+
+test "half of a doublet can be flipped alone" {
+  var design = Lens.new()
+  (front, joint, back) = add_doublet(edit design)
+  design.set(back, :gap(:focus(image_plane)))
+  design.flip(front, joint)
+  expect names(design) == ["object", "B", "A", "C"]
+
+  solved = design.resolve(wide)
+  rows = solved.surfaces[1..]
+  expect rows.map(row => row.curvature) == [:known(0.03), :known(-0.02), :known(-0.01)]
+  expect rows.map(row => row.index) == [:known(1.5), :known(1.7), :known(1.0)]
+  expect_gaps(solved, [("B", 6.0), ("A", 2.0), ("C", 52.2792)])
+  expect is_near(solved.focal_length, 56.4097, last_place)
 }
 
 test "a copy keeps its shape, whether it or its source is flipped" {
@@ -94,7 +101,7 @@ test "a flip that would put a solved gap beyond its target is refused" {
   (front, joint, back) = add_doublet(edit design)
   length = Length { from: object, to: joint, total: 50.0 }
   design.set(front, :gap(each(:length(length), :focus(joint))), :zoom(wide))
-  expect design.flip(front, back) fails :breaks_solves(["front"])
+  expect design.flip(front, back) fails :breaks_solves(["A"])
   expect design.flip(object, back) fails :end_of_table
   expect design.flip(back, front) fails :backward_range
 }

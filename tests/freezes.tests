@@ -349,6 +349,27 @@ test "a camera's back gap isn't frozen with its object at infinity" {
   expect_gaps(design.resolve(wide), [("S", 0.8022)])
 }
 
+test "with its object very far away, a camera's slide has to be frozen first" {
+  var design = camera(1e6)
+  expect_would_move(design, "B", wide)
+
+  design.freeze(id_of(design, "S"), :gap)
+  design.freeze(id_of(design, "B"), :gap)
+  expect_fixed_gap(design, "S", 0.8022, [none])
+  expect_fixed_gap(design, "B", 3.6978, [none])
+}
+
+test "a missing number in a later setting comes before a slide's move in an earlier one" {
+  var design = camera(F64.infinity())
+  _ = design.add_zoom(wide)
+  design.set(id_of(design, "S"), slides(0.0, 0.5), :zoom(second))
+  expect design.freeze(id_of(design, "B"), :gap) fails refusal
+    and refusal == :no_number(second, :no_focus)
+
+  design.remove_zoom(second)
+  expect_would_move(design, "B", wide)
+}
+
 test "a camera is frozen at any everyday distance, in any unit" (step: u16) {
   unit = each(1.0, 1e-3, 1.0 / 25.4, 12.5)
   var design = camera(100.0 + F64(step), unit)

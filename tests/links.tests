@@ -1,7 +1,7 @@
 import /core/rules { Pickup, Rule, Surface, SurfaceId, image_plane, object }
 import /lens { Lens }
-import ./helpers { fault_at, is_near, names, surface, wide }
-import ./samples { add_singlet, flint }
+import ./helpers { expect_gaps, fault_at, id_of, is_near, last_place, names, surface, wide }
+import ./samples { add_doublet, add_singlet, flint, pair }
 
 test "copies stay current, even if they come before their source" {
   var design = Lens.new()
@@ -58,6 +58,18 @@ test "deleting a source is refused with the names of all that rely on it, in any
   expect names(design) == ["object", "B front", "B back"]
 }
 
+test "a shared copy that no setting uses still relies on its source, until it's frozen" {
+  var design = pair()
+  (a, b, c) = (id_of(design, "A"), id_of(design, "B"), id_of(design, "C"))
+  design.set(c, :curvature(:pickup(Pickup { source: a, scale: 0.5 })))
+  design.set(c, :curvature(:fixed(0.01)), :zoom(wide))
+  expect design.remove(a, b) fails :in_use(["C"])
+
+  design.freeze(c, :curvature)
+  design.remove(a, b)
+  expect_gaps(design.resolve(wide), [("D", 198.0)])
+}
+
 test "a link needs a source with a row, and finite numbers" {
   var design = Lens.new()
   (front, back) = add_singlet(edit design, "A")
@@ -98,6 +110,17 @@ test "a circle is reported, spoils only what depends on it, and can be mended" {
 
   design.set(front, :curvature(:fixed(0.02)))
   expect design.resolve(wide) == before and before.faults.is_empty()
+}
+
+test "a circle at the object's curvature spoils nothing else" {
+  var design = Lens.new()
+  (_, _, back) = add_doublet(edit design)
+  design.set(back, :gap(:focus(image_plane)))
+  design.set(object, :curvature(:pickup(Pickup { source: object })))
+  solved = design.resolve(wide)
+  expect solved.faults == [fault_at(:circular, object, :curvature)]
+  expect is_near(solved.surfaces[3].gap, 87.4146, last_place)
+  expect is_near(solved.focal_length, 91.5325, last_place)
 }
 
 test "a material that copies itself has no name or index" {

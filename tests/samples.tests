@@ -2,7 +2,7 @@
 
 import math
 import random { Rng }
-import /core/rules { Material, SurfaceId, air, image_plane, object }
+import /core/rules { Material, Surface, SurfaceId, air, image_plane, object }
 import /lens { Lens }
 import ./helpers { copies, holds, id_of, lens_of, slides, surface, wide }
 
@@ -17,6 +17,24 @@ pub fn add_singlet(edit design: Lens, name: Str) -> (SurfaceId, SurfaceId) {
   front = design.insert(image_plane, surface("{name} front", 0.02, 6.0, glass))
   back = design.insert(image_plane, surface("{name} back", 0.0, 50.0))
   (front, back)
+}
+
+// Adds a cemented doublet, which 40 of air follow. Returns its front, its joint and its back.
+pub fn add_doublet(edit design: Lens) -> (SurfaceId, SurfaceId, SurfaceId) {
+  front = design.insert(image_plane, surface("A", 0.02, 6.0, glass))
+  joint = design.insert(image_plane, surface("B", -0.03, 2.0, flint))
+  back = design.insert(image_plane, surface("C", -0.01, 40.0))
+  (front, joint, back)
+}
+
+// Two plano-convex elements, of which the second keeps focus.
+pub fn pair() -> Lens {
+  lens_of([
+    surface("A", 0.02, 6.0, glass),
+    surface("B", 0.0, 20.0),
+    surface("C", 0.01, 3.0, glass),
+    Surface { ..surface("D"), gap: :focus(image_plane) },
+  ])
 }
 
 // Three groups, of which the last slides in front of a sensor that stays put.

@@ -5,11 +5,11 @@ import /core/refusal { Refusal }
 import /core/rules { Rule, Slide, Surface, image_plane, object }
 import /lens { Lens }
 import ./helpers {
-  copies, expect_fault, expect_gaps, fault_at, holds, id_of, is_near, last_place, slides, surface,
-  wide,
+  copies, expect_fault, expect_gaps, fault_at, holds, id_of, is_near, last_place, lens_of, slides,
+  surface, wide,
 }
 import ./oracle { expect_resolved }
-import ./samples { add_linked_lens, add_singlet, glass, relay, zoom_lens }
+import ./samples { add_linked_lens, add_singlet, bk7, camera, glass, relay, zoom_lens }
 
 fn expect_circular(design: Lens, names: [Str]) {
   expect design.resolve(wide).faults
@@ -52,6 +52,15 @@ test "a bad slide is refused, and changes nothing" {
   expect design.set(d, :gap(:slide(slide))) fails refusal and refusal == reason
   expect design.insert(id_of(design, "E"), added) fails other and other == reason
   expect design.entries(:zoom(wide)) == before
+}
+
+test "an infinite travel is refused as backward if it is, and otherwise as a bad number" {
+  var design = camera(F64.infinity())
+  s = id_of(design, "S")
+  expect design.set(s, slides(F64.infinity(), 0.0)) fails :backward_travel
+  expect design.set(s, slides(0.0, -F64.infinity())) fails :backward_travel
+  expect design.set(s, slides(F64.infinity(), F64.infinity())) fails :bad_number
+  expect design.entries(:zoom(wide))[1].rule(:gap) == slides(0.0, 2.0)
 }
 
 test "a flip takes a sliding thickness along, unless it would pass its target" {
@@ -109,6 +118,16 @@ test "the travel chooses between a relay's two positions" {
 
   design.set(object, slides(160.0, 290.0))
   expect_fault(design.resolve(wide), fault_at(:no_focus, object, :gap), ["object", "Q"])
+}
+
+test "a thick lens has two positions too, in which its gaps change places" {
+  var design = lens_of([surface("front", 0.01, 5.0, bk7), surface("back", -0.01)])
+  design.set(id_of(design, "back"), holds(450.0, object))
+  design.set(object, slides(0.0, 450.0))
+  expect_gaps(design.resolve(wide), [("object", 141.8709), ("back", 303.1291)])
+
+  design.set(object, slides(200.0, 450.0))
+  expect_gaps(design.resolve(wide), [("object", 303.1291), ("back", 141.8709)])
 }
 
 test "a relay focuses at life size, but in no shorter length" {

@@ -1,7 +1,7 @@
 import /core/rules { GapRule, Length, Material, Pickup, Rule, Slide, Surface, image_plane, object }
 import /lens { Lens }
-import ./helpers { fault_at, is_near, surface, wide }
-import ./samples { add_singlet, glass }
+import ./helpers { expect_gaps, fault_at, id_of, is_near, surface, wide }
+import ./samples { add_singlet, glass, pair }
 
 test "a held length stays the same across zoom settings and insertions" {
   var design = Lens.new()
@@ -113,6 +113,16 @@ test "a held length relies on its ends, and not on what's between them" {
 
   design.remove(b_front, b_front)
   expect design.resolve(wide).surfaces[2].gap == :known(24.0)
+}
+
+test "a focus solve is deleted with its surface, and leaves no fault" {
+  var design = pair()
+  expect_gaps(design.resolve(wide), [("D", 53.0725)])
+
+  design.remove(id_of(design, "C"), id_of(design, "D"))
+  solved = design.resolve(wide)
+  expect_gaps(solved, [("B", 20.0)])
+  expect is_near(solved.image_plane_position, 26.0) and is_near(solved.image_position, 102.0)
 }
 
 test "a solved gap has to lie inside its length, or in front of its focus" {
