@@ -89,13 +89,12 @@ fn Table.slide_at(self, cell: Size) -> Slide? {
 }
 
 // Gives each of a circle's gaps a number, or else gives them all one fault.
-fn Table.solve_circle(self, edit sheet: Sheet, hidden: [F64], circle: Circle) {
-  proved require hidden.size == sheet.cells.size
+fn Table.solve_circle(self, edit sheet: Sheet, circle: Circle) {
   proved require circle.is_ready(@entries, sheet), cells.faults_have_origins(@entries, sheet)
 
   claim circle.is_filled(@entries, old sheet, sheet)
 
-  @move_circle(edit sheet, hidden, circle) catch fault {
+  @move_circle(edit sheet, circle) catch fault {
     value = Value.unresolved(fault).blaming(@gap_id(circle.rows[0]))
     prove if circle.meets(@entries, old sheet, fault) { fault.origin is not none }
     for at, row in circle.rows {
@@ -107,8 +106,7 @@ fn Table.solve_circle(self, edit sheet: Sheet, hidden: [F64], circle: Circle) {
   }
 }
 
-fn Table.move_circle(self, edit sheet: Sheet, hidden: [F64], circle: Circle) {
-  proved require hidden.size == sheet.cells.size
+fn Table.move_circle(self, edit sheet: Sheet, circle: Circle) {
   proved require circle.is_ready(@entries, sheet)
 
   claim circle.keeps_the_rest(old sheet, sheet)
@@ -120,7 +118,7 @@ fn Table.move_circle(self, edit sheet: Sheet, hidden: [F64], circle: Circle) {
 
   for row in circle.rows { @check_inputs(sheet, row) }
 
-  position = @focusing_position(sheet, hidden, circle)
+  position = @focusing_position(sheet, circle)
   sheet.fill(cell_at(circle.rows[0], :gap), Value.of(position))
   for at in 1..circle.rows.size {
     // Just the slide and the followers so far have been filled in.
@@ -134,6 +132,7 @@ fn Table.move_circle(self, edit sheet: Sheet, hidden: [F64], circle: Circle) {
     value = @evaluate(sheet, row, :gap) catch fault { :unresolved(fault) }
     if value is not :known(_) { fail Fault { cause: :out_of_range, origin: @gap_id(row) } }
     sheet.fill(cell_at(row, :gap), value)
+    @note_noise(edit sheet, row, :gap)
     proof follower_is_placed(@entries, circle, before, sheet, at)
   }
 }
@@ -158,8 +157,7 @@ fn Table.check_inputs(self, sheet: Sheet, row: Size) {
   }
 }
 
-fn Table.focusing_position(self, sheet: Sheet, hidden: [F64], circle: Circle) -> F64 {
-  proved require hidden.size == sheet.cells.size
+fn Table.focusing_position(self, sheet: Sheet, circle: Circle) -> F64 {
   proved require circle.is_ready(@entries, sheet), circle.is_clear(@entries, sheet)
 
   claim if succeeds {
@@ -179,7 +177,7 @@ fn Table.focusing_position(self, sheet: Sheet, hidden: [F64], circle: Circle) ->
     row = circle.rows[at]
 
     // The slide can only go where each follower has a number.
-    moved = @follower_motion(sheet, hidden, motions, row)
+    moved = @follower_motion(sheet, motions, row)
     (low, high) = moved.finite_part(circle.slide.least, circle.slide.most)
       else fail Fault { cause: :out_of_range, origin: @gap_id(row) }
     least = max(least, low)
@@ -189,32 +187,25 @@ fn Table.focusing_position(self, sheet: Sheet, hidden: [F64], circle: Circle) ->
 
   if least > most { fail unblamed_no_focus }
   proof motions_are_known(@entries, sheet, circle, motions, 0)
-  path = light_path(sheet, hidden, motions, @place(circle.slide.target))
+  path = light_path(sheet, motions, @place(circle.slide.target))
   travel.first_focus(path, least, most) else fail unblamed_no_focus
 }
 
-fn Table.follower_motion(
-  self,
-  sheet: Sheet,
-  hidden: [F64],
-  motions: Map<Size, Motion>,
-  row: Size,
-) -> Motion {
-  proved require hidden.size == sheet.cells.size
+fn Table.follower_motion(self, sheet: Sheet, motions: Map<Size, Motion>, row: Size) -> Motion {
   proved require may_follow(@entries, gap_at(row)), has_motions(@entries, sheet, motions, row)
 
   claim succeeds
 
   match @entries[row].gap {
     :pickup(pickup) => {
-      source = motion_of(sheet, hidden, motions, @place(pickup.source))
-      source.scaled(pickup.scale).plus(Motion.fixed(pickup.offset))
+      source = motion_of(sheet, motions, @place(pickup.source))
+      source.scaled(pickup.scale).plus(Motion.fixed(Noisy.typed(pickup.offset)))
     }
     :length(length) => {
-      var rest = Motion.fixed(length.total)
+      var rest = Motion.fixed(Noisy.typed(length.total))
       for other in @place(length.from)..@place(length.to) {
         if other != row {
-          rest = rest.plus(motion_of(sheet, hidden, motions, other).scaled(-1.0))
+          rest = rest.plus(motion_of(sheet, motions, other).scaled(-1.0))
         }
       }
 
@@ -225,17 +216,15 @@ fn Table.follower_motion(
 }
 
 // How a row's gap moves. `motions` has the rows of those that do.
-fn motion_of(sheet: Sheet, hidden: [F64], motions: Map<Size, Motion>, row: Size) -> Motion {
-  proved require hidden.size == sheet.cells.size
+fn motion_of(sheet: Sheet, motions: Map<Size, Motion>, row: Size) -> Motion {
   proved require motions.has(row) or has_number(sheet, row, :gap)
 
   claim succeeds
 
-  motions.get(row) else Motion.fixed(sheet.number(row, :gap), hidden[cell_at(row, :gap)])
+  motions.get(row) else Motion.fixed(Noisy.at(sheet, row, :gap))
 }
 
-fn light_path(sheet: Sheet, hidden: [F64], motions: Map<Size, Motion>, target: Size) -> LightPath {
-  proved require hidden.size == sheet.cells.size
+fn light_path(sheet: Sheet, motions: Map<Size, Motion>, target: Size) -> LightPath {
   proved require target > 0,
     every row in 0..target {
       (row == 0 or has_number(sheet, row, :curvature))
@@ -249,17 +238,16 @@ fn light_path(sheet: Sheet, hidden: [F64], motions: Map<Size, Motion>, target: S
   var stages = List<Stage>()
   if not is_from_infinity {
     index = sheet.number(0, :material)
-    stages.push(Stage.new(index, 0.0, motion_of(sheet, hidden, motions, 0), index))
+    stages.push(Stage.new(index, Noisy.typed(0.0), motion_of(sheet, motions, 0), index))
   }
 
   for row in 1..target {
     stages.push(
       Stage.new(
         sheet.number(row - 1, :material),
-        sheet.number(row, :curvature),
-        motion_of(sheet, hidden, motions, row),
+        Noisy.at(sheet, row, :curvature),
+        motion_of(sheet, motions, row),
         sheet.number(row, :material),
-        hidden[cell_at(row, :curvature)],
       )
     )
   }

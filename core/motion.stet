@@ -1,10 +1,8 @@
 // How gaps and rays change as a slide moves, and how much of that may be rounding.
 
+import ./noise { Noisy, tolerance }
 import ./polynomial { Degree, Polynomial, one, zero }
 import ./values { Fault, unblamed_overflow }
-
-// Each number that a slide is worked out from may be off by this share of itself.
-const tolerance = 1e-14
 
 // A gap that's `base + rate * x` when the slide is at x. Each may be off by its noise.
 pub data Motion { base: F64, rate: F64, base_noise: F64, rate_noise: F64 }
@@ -12,13 +10,9 @@ pub data Motion { base: F64, rate: F64, base_noise: F64, rate_noise: F64 }
 // The slide's own gap.
 pub const sliding = Motion { base: 0.0, rate: 1.0, base_noise: 0.0, rate_noise: tolerance }
 
-// How much more a sum may be off by than if it had been typed. Its parts' sizes add up to `size`.
-pub fn hidden_noise(sum: F64, size: F64, part_count: Int) -> F64 {
-  (tolerance + F64(part_count) * F64.epsilon()) * max(size - sum.abs(), 0.0)
-}
-
-pub fn Motion.fixed(gap: F64, hidden: F64 = 0.0) -> Motion {
-  Motion { base: gap, rate: 0.0, base_noise: tolerance * gap.abs() + hidden, rate_noise: 0.0 }
+pub fn Motion.fixed(gap: Noisy) -> Motion {
+  base_noise = tolerance * gap.number.abs() + gap.hidden_noise
+  Motion { base: gap.number, rate: 0.0, base_noise, rate_noise: 0.0 }
 }
 
 pub fn Motion.scaled(self, scale: F64) -> Motion {
@@ -61,17 +55,12 @@ fn Motion.noise_around(self, position: F64) -> Polynomial {
 // A surface, and the gap behind it divided by its refractive index.
 pub data Stage { power: F64, power_noise: F64, gap: Motion }
 
-pub fn Stage.new(
-  front_index: F64,
-  curvature: F64,
-  gap: Motion,
-  index: F64,
-  curvature_noise: F64 = 0.0,
-) -> Stage {
+pub fn Stage.new(front_index: F64, curvature: Noisy, gap: Motion, index: F64) -> Stage {
+  index_step = index - front_index
   index_noise = if index == front_index { 0.0 } else { tolerance * (index + front_index) }
   Stage {
-    power: curvature * (index - front_index),
-    power_noise: curvature.abs() * index_noise + curvature_noise * (index - front_index).abs(),
+    power: curvature.number * index_step,
+    power_noise: curvature.number.abs() * index_noise + curvature.hidden_noise * index_step.abs(),
     gap: gap.scaled(1.0 / index),
   }
 }

@@ -1,13 +1,14 @@
 // Works out the value of every cell in one zoom setting, each after the cells that it reads.
 
-part circles, noise, proofs/circles, proofs/slides, proofs/solver
+part circles, proofs/circles, proofs/slides, proofs/solver
 
 import /model/cells { Spot, depends, is_circular, needs }
 import /model/optics
 import /model/slides {
   follows, gap_at, go_together, is_moved, is_settled, is_slide, is_solved, may_follow, typed,
 }
-import ./motion { LightPath, Motion, Stage, hidden_noise }
+import ./motion { LightPath, Motion, Stage }
+import ./noise { Noisy, hidden_in_copy, hidden_in_remainder }
 import ./order { Inputs, Step, steps_for }
 import ./paraxial { Ray }
 import ./rules {
@@ -50,14 +51,13 @@ pub fn solve(entries: [Entry]) -> Solution {
 
   inputs = List.filled_by(solution.sheet.cells.size, cell => table.inputs(cell))
   steps = steps_for(inputs)
-  var hidden = List.filled(inputs.size, 0.0)
   for turn, step in steps {
     // The steps so far are filled in, and all that's filled in is right.
     invariant solution.is_sound(entries), solution.sheet.cells.size == inputs.size
     invariant has_steps(solution.sheet, steps, turn)
 
     proof step_is_ready(entries, inputs, steps, solution.sheet, turn)
-    table.take_step(edit solution, edit hidden, step, steps)
+    table.take_step(edit solution, step, steps)
   }
 
   proof full_solution_is_right(entries, solution)
@@ -65,9 +65,7 @@ pub fn solve(entries: [Entry]) -> Solution {
   solution
 }
 
-// `hidden` has each cell's hidden noise.
-fn Table.take_step(self, edit solution: Solution, edit hidden: [F64], step: Step, steps: [Step]) {
-  proved require hidden.size == 3 * @entries.size
+fn Table.take_step(self, edit solution: Solution, step: Step, steps: [Step]) {
   proved require step.cell < solution.sheet.cells.size, step.from <= step.to <= steps.size
   proved require solution.is_sound(@entries),
     may_take(@entries, solution.sheet, step, steps[step.from..step.to])
@@ -81,17 +79,15 @@ fn Table.take_step(self, edit solution: Solution, edit hidden: [F64], step: Step
   group = steps[step.from..step.to]
   if @circle_of(group) is some(circle) {
     proof circle_is_ready(@entries, solution.sheet, group, circle, spot_of(step.cell))
-    @solve_circle(edit solution.sheet, hidden, circle)
+    @solve_circle(edit solution.sheet, circle)
     proof filling_a_circle_is_right(@entries, circle, old solution, solution)
-    for row in circle.rows { @note_noise(edit hidden, solution.sheet, row, :gap) }
   } else {
     @solve_cell(edit solution, step)
-    (row, column) = locate(step.cell)
-    @note_noise(edit hidden, solution.sheet, row, column)
   }
 }
 
-fn Table.solve_cell(self, edit solution: Solution, step: Step) {
+// This is inline, since it runs for nearly every cell.
+inline fn Table.solve_cell(self, edit solution: Solution, step: Step) {
   spec spot = spot_of(step.cell)
   proved require solution.is_sound(@entries), may_fill(@entries, solution.sheet, step)
   proved require not is_moved(@entries, spot), solution.sheet.cells.get(step.cell) is some(none)
@@ -109,11 +105,36 @@ fn Table.solve_cell(self, edit solution: Solution, step: Step) {
     solution.sheet.fill(step.cell, value.blaming(id))
     if column is :material {
       solution.materials[row] = @material_name(solution.materials, row)
+    } else if @has_slide {
+      // Only a slide reads the noise, and noting it would slow other tables by up to an eighth.
+      @note_noise(edit solution.sheet, row, column)
     }
   }
 
   proof filling_a_cell_is_right(@entries, old solution, solution, spot)
   proof filling_a_cell_keeps_circles(@entries, old solution.sheet, solution.sheet, spot)
+}
+
+// Notes the hidden noise of a copy or a held length that has just been filled in. Any other value,
+// even a gap that keeps focus, counts as if it had been typed.
+fn Table.note_noise(self, edit sheet: Sheet, row: Size, column: Column) {
+  proved require row < @entries.size, sheet.cells.size == 3 * @entries.size
+
+  claim identical(sheet.cells, old sheet.cells)
+
+  cell = cell_at(row, column)
+  some(:known(value)) = sheet.cells[cell] else return
+  match (column, @entries[row].curvature, @entries[row].gap) {
+    (:curvature, :pickup(pickup), _) | (:gap, _, :pickup(pickup)) => {
+      inherited = sheet.hidden_noise[cell_at(@place(pickup.source), column)]
+      sheet.hidden_noise[cell] = hidden_in_copy(value, pickup, inherited)
+    }
+    (:gap, _, :length(length)) => {
+      (from, to) = (@place(length.from), @place(length.to))
+      sheet.hidden_noise[cell] = hidden_in_remainder(sheet, row, value, length.total, from, to)
+    }
+    else => {}
+  }
 }
 
 fn Table.new(entries: [Entry]) -> Table {

@@ -67,10 +67,13 @@ pub fn locate(cell: Size) -> (Size, Column) {
 }
 
 // The values of a table's cells, as far as they've been worked out. A material's is its index.
-pub data Sheet { cells: List<Value?> }
+// Beside each value is the noise that's hidden in it, which noise.stet explains.
+pub data Sheet { cells: List<Value?>, hidden_noise: List<F64> }
+  where hidden_noise.size == cells.size
 
 pub fn Sheet.new(row_count: Size) -> Sheet {
-  Sheet { cells: List.filled(row_count * Column.all.size, none) }
+  size = row_count * Column.all.size
+  Sheet { cells: List.filled(size, none), hidden_noise: List.filled(size, 0.0) }
 }
 
 pub fn Sheet.row_count(self) -> Size { @cells.size / Column.all.size }

@@ -1,21 +1,26 @@
 import /core/motion { LightPath, Motion, Stage, sliding }
+import /core/noise { Noisy }
 import /core/travel { first_focus }
 import /core/values { Fault }
 
 const far = F64.max_value()
+const flat = Noisy.typed(0.0)
+
+fn fixed(gap: F64) -> Motion { Motion.fixed(Noisy.typed(gap)) }
 
 // A thin lens in air, and the gap behind it.
 fn thin(focal_length: F64, gap: Motion) -> List<Stage> {
-  [Stage.new(1.0, 2.0 / focal_length, Motion.fixed(0.0), 1.5), Stage.new(1.5, 0.0, gap, 1.0)]
+  front = Noisy.typed(2.0 / focal_length)
+  [Stage.new(1.0, front, fixed(0.0), 1.5), Stage.new(1.5, flat, gap, 1.0)]
 }
 
 fn from_object(gap: Motion, lenses: [Stage]) -> LightPath {
-  LightPath { is_from_infinity: false, stages: [Stage.new(1.0, 0.0, gap, 1.0)] + lenses }
+  LightPath { is_from_infinity: false, stages: [Stage.new(1.0, flat, gap, 1.0)] + lenses }
 }
 
 // A thin lens that slides between an object and a target that are `length` apart.
 fn relay_path(focal_length: F64, length: F64) -> LightPath {
-  from_object(sliding, thin(focal_length, Motion.fixed(length).plus(sliding.scaled(-1.0))))
+  from_object(sliding, thin(focal_length, fixed(length).plus(sliding.scaled(-1.0))))
 }
 
 fn is_about(found: F64?, expected: F64) -> Bool {
@@ -53,8 +58,8 @@ test "the two merge at life size, and a hair less has none" (size: u16) {
 test "a gap in parallel light focuses everywhere or nowhere, however far it may go" (size: u16) {
   focal_length = 0.37 * (F64(size) + 1.0)
   collimator = thin(focal_length, sliding)
-  sharp = from_object(Motion.fixed(focal_length), collimator + thin(71.3, Motion.fixed(71.3)))
-  blurred = from_object(Motion.fixed(focal_length), collimator + thin(71.3, Motion.fixed(71.31)))
+  sharp = from_object(fixed(focal_length), collimator + thin(71.3, fixed(71.3)))
+  blurred = from_object(fixed(focal_length), collimator + thin(71.3, fixed(71.31)))
   least = each(-far, 3.0, 1e30)
   expect first_focus(sharp, least, far) == least
   expect first_focus(blurred, least, far) is none
@@ -64,8 +69,7 @@ test "a far position is a real focus, and is found unless the light is parallel"
   // The beam narrows by this share of its width in each focal length.
   narrowing = 10.0.pow(-9.0 - F64(size % 700) / 100.0)
   collimator = thin(50.0, sliding)
-  path =
-    from_object(Motion.fixed(50.0 / (1.0 - narrowing)), collimator + thin(71.3, Motion.fixed(80.0)))
+  path = from_object(fixed(50.0 / (1.0 - narrowing)), collimator + thin(71.3, fixed(80.0)))
   focus = 50.0 / narrowing
   least = each(0.0, -far)
   expect first_focus(path, least, focus * 0.8) is none
