@@ -1,6 +1,6 @@
 // Works out the value of every cell in one zoom setting, each after the cells that it reads.
 
-part circles, proofs/circles, proofs/slides, proofs/solver
+part circles, paths, slides, proofs/circles, proofs/slides, proofs/solver
 
 import /model/cells { Spot, depends, is_circular, needs }
 import /model/optics
