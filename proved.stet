@@ -42,6 +42,36 @@ pub proof fn fixed_values_are_shown(entries: [Entry], shown: Prescription, spot:
   unfold cells.depends(entries, spot, spot)
 }
 
+// **Solves hold.** A copied curvature or gap, even a slide's follower, shows exactly
+// scale * source + offset. It has a fault just when its source has no number, or that overflows.
+pub proof fn copies_match_their_sources(entries: [Entry], shown: Prescription, spot: Spot) {
+  require is_table(entries), shown.follows_from(entries), 0 <= spot.row < entries.size
+
+  claim matches_its_source(entries, shown, spot)
+
+  prove every sheet: Sheet {
+    if shown.shows(sheet) and cells.solves(entries, sheet) {
+      matches_its_source(entries, shown, spot)
+    }
+  } by {
+    copy_is_shown(entries, shown, sheet, spot)
+  }
+}
+
+spec fn matches_its_source(entries: [Entry], shown: Prescription, spot: Spot) -> Bool {
+  require shown.surfaces.size == entries.size, 0 <= spot.row < entries.size
+
+  rule = entries[spot.row].rule(spot.column)
+  :curvature(:pickup(pickup)) | :gap(:pickup(pickup)) = rule else return true
+  source = Spot { ..spot, row: place_in(entries, pickup.source) }
+  if source.row >= entries.size { return false }
+
+  value = value_at(shown, spot)
+  :known(original) = value_at(shown, source) else return value is :unresolved(_)
+  expected = pickup.scale * original + pickup.offset
+  if expected.is_finite() { identical(value, :known(expected)) } else { value is :unresolved(_) }
+}
+
 // **No stale numbers.** A cell in a circle has no number, unless a slide solves that circle. Nor
 // has one that needs an unresolved cell.
 pub proof fn faults_spread(entries: [Entry], shown: Prescription, spot: Spot, input: Spot) {
@@ -169,6 +199,8 @@ pub proof fn flips_keep_numbers(
   source_is_moved(turn, spot)
   rule_is_shown(turn.before, before, spot)
   rule_is_shown(turn.after, after, moved(turn, spot))
+  copies_match_their_sources(turn.before, before, spot)
+  copies_match_their_sources(turn.after, after, moved(turn, spot))
   if turn.before[spot.row].curvature is :fixed(typed) {
     signing_negates(typed, turn.turns(spot.row))
   }

@@ -4,7 +4,7 @@ import /model/cells
 import /model/optics
 import ./paraxial
 import ./rules { Column, Entry, SurfaceId, is_table }
-import ./solver { Solution, is_copy, solve }
+import ./solver { Solution, solve }
 import ./values { CellId, Fault, Sheet, Value, unblamed_overflow }
 
 pub data ResolvedSurface {
@@ -37,10 +37,6 @@ pub fn Prescription.of(entries: [Entry]) -> Prescription {
 
   // **No stale numbers.**
   claim result.follows_from(entries)
-  claim every row, entry in entries {
-    shows_current_copies(result.surfaces, result.surfaces[row], entry)
-  }
-
   claim result.lists_its_faults()
 
   Solution { sheet, materials } = solve(entries)
@@ -187,23 +183,4 @@ spec fn lists_own_fault(faults: [Fault], surface: SurfaceId, column: Column, val
   if value is :unresolved(fault) and fault.origin == CellId { surface, column } {
     faults.has(fault)
   }
-}
-
-// A copied curvature or gap is shown with a number only if its source is, and follows from that.
-spec fn shows_current_copies(all: [ResolvedSurface], shown: ResolvedSurface, entry: Entry) -> Bool {
-  if entry.curvature is :pickup(pickup) and shown.curvature is :known(number) {
-    if not all.any(
-      source => source.id == pickup.source and is_copy(number, pickup, source.curvature)
-    ) {
-      return false
-    }
-  }
-
-  if entry.gap is :pickup(pickup) and shown.gap is :known(number) {
-    if not all.any(source => source.id == pickup.source and is_copy(number, pickup, source.gap)) {
-      return false
-    }
-  }
-
-  shown.id == entry.id
 }

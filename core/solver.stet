@@ -12,8 +12,8 @@ import ./noise { Noisy, hidden_in_copy, hidden_in_remainder }
 import ./order { Inputs, Step, steps_for }
 import ./paraxial { Ray }
 import ./rules {
-  Column, Entry, Length, Pickup, Slide, SurfaceId, has_place, image_plane, is_table,
-  links_are_placed, place_in,
+  Column, Entry, Length, Slide, SurfaceId, has_place, image_plane, is_table, links_are_placed,
+  place_in,
 }
 import ./travel
 import ./values { CellId, Fault, Sheet, Value, cell_at, locate, unblamed_no_focus }
@@ -40,7 +40,6 @@ pub fn solve(entries: [Entry]) -> Solution {
   claim result.sheet.cells.size == 3 * entries.size
   claim result.sheet.is_full()
   claim cells.solves(entries, result.sheet), cells.names_materials(entries, result.materials)
-  claim copies_are_current(entries, result.sheet)
   claim cells.faults_have_origins(entries, result.sheet)
 
   table = Table.new(entries)
@@ -61,7 +60,6 @@ pub fn solve(entries: [Entry]) -> Solution {
   }
 
   proof full_solution_is_right(entries, solution)
-  proof solving_keeps_copies_current(entries, solution.sheet)
   solution
 }
 
@@ -195,11 +193,6 @@ inline fn Table.evaluate(self, sheet: Sheet, row: Size, column: Column) -> Value
   spec expected = cells.by_rule(@entries, sheet, Spot { row, column })
   claim if succeeds { identical(result, expected) }
   claim if fails fault { expected == :unresolved(fault) }
-  claim if succeeds
-      and result is :known(number)
-      and @entries[row].rule(column) is :curvature(:pickup(pickup)) | :gap(:pickup(pickup)) {
-    is_copy(number, pickup, sheet.cells[cell_at(@places[pickup.source], column)])
-  }
 
   proof inputs_are_filled(@entries, sheet, Spot { row, column })
   match @entries[row].rule(column) {
@@ -244,25 +237,4 @@ fn Table.material_name(self, names: [Text?], row: Size) -> Text? {
     :fixed(material) => material.name
     :pickup(source) => names[@place(source)]
   }
-}
-
-// A copied curvature or gap has a number only if its source has one, from which it follows exactly.
-spec fn copies_are_current(entries: [Entry], sheet: Sheet) -> Bool {
-  sheet.cells.size == 3 * entries.size and every row in 0..entries.size {
-    copy_is_current(entries, sheet, row, :curvature) and copy_is_current(entries, sheet, row, :gap)
-  }
-}
-
-spec fn copy_is_current(entries: [Entry], sheet: Sheet, row: Int, column: Column) -> Bool {
-  require sheet.cells.size == 3 * entries.size, 0 <= row < entries.size
-
-  :curvature(:pickup(pickup)) | :gap(:pickup(pickup)) = entries[row].rule(column) else return true
-  some(:known(number)) = sheet.cells[3 * row + Int(column)] else return true
-  any source, entry in entries {
-    entry.id == pickup.source and is_copy(number, pickup, sheet.cells[3 * source + Int(column)])
-  }
-}
-
-pub spec fn is_copy(number: F64, pickup: Pickup, source: Value?) -> Bool {
-  source is some(:known(original)) and number == pickup.scale * original + pickup.offset
 }

@@ -12,49 +12,66 @@ proof fn rule_is_shown(entries: [Entry], shown: Prescription, spot: Spot) {
       value is :known(number) and identical(number, typed)
     :material(:fixed(typed)) => value is :known(index) and identical(index, typed.index)
     :gap(:infinite) => value is :infinite
-    :curvature(:pickup(pickup)) | :gap(:pickup(pickup)) => is_copied(
-      value,
-      pickup,
-      value_at(shown, Spot { ..spot, row: place_in(entries, pickup.source) }),
-    )
     :material(:pickup(source)) =>
       identical(value, value_at(shown, Spot { ..spot, row: place_in(entries, source) }))
-    :gap(:length(_) | :focus(_) | :slide(_)) => true
+    :curvature(:pickup(_)) | :gap(:pickup(_) | :length(_) | :focus(_) | :slide(_)) => true
   }
 
   followers_depend_on_themselves(entries, spot)
+}
 
-  // A copy and its source are shown from the same sheet.
-  if entries[spot.row].rule(spot.column) is :curvature(:pickup(pickup)) | :gap(:pickup(pickup)) {
-    copied = Spot { ..spot, row: place_in(entries, pickup.source) }
-    prove links_are_placed(entries, spot.row, entries[spot.row].rule(spot.column))
-    prove every sheet: Sheet {
-      if shown.shows(sheet) and cells.solves(entries, sheet) {
-        is_copied(value, pickup, value_at(shown, copied))
-      }
-    } by {
-      prove identical(value, sheet.at(spot.row, spot.column))
-      prove identical(value_at(shown, copied), sheet.at(copied.row, copied.column))
-      copy_follows_source(entries, sheet, spot)
+// A copy needs nothing but its source, so any circle that it's in has the source too.
+proof fn circle_has_the_source(entries: [Entry], spot: Spot, source: Spot) {
+  require is_table(entries), source_of(entries, spot) == source, is_circular(entries, spot)
+
+  claim go_together(entries, spot, source), is_circular(entries, source)
+
+  solver.need_is_dependence(entries, spot, source)
+  prove every hops: Hops {
+    if needs_through(entries, spot, spot, hops.count) {
+      source == spot or cells.depends(entries, source, spot)
     }
+  }
 
-    prove is_copied(value, pickup, value_at(shown, copied))
+  solver.dependence_is_transitive(entries, source, spot, source)
+}
+
+// A cell has what its rule gives, though perhaps with another fault.
+spec fn is_by_rule(entries: [Entry], sheet: Sheet, spot: Spot) -> Bool {
+  require 0 <= spot.row < entries.size
+
+  (value, expected) = (sheet.at(spot.row, spot.column), cells.by_rule(entries, sheet, spot))
+  identical(value, expected) or (value is :unresolved(_) and expected is :unresolved(_))
+}
+
+// In a circle, a copy and its source both have faults, unless a slide has given both numbers.
+proof fn copy_is_by_rule(entries: [Entry], sheet: Sheet, spot: Spot, source: Spot) {
+  require is_table(entries), cells.solves(entries, sheet), source_of(entries, spot) == source
+
+  claim is_by_rule(entries, sheet, spot)
+
+  followers_depend_on_themselves(entries, spot)
+  if is_circular(entries, spot) {
+    circle_has_the_source(entries, spot, source)
+    prove every row in 0..entries.size {
+      go_together(entries, gap_at(row), spot) == go_together(entries, gap_at(row), source)
+    } by {
+      solver.going_together_is_transitive(entries, spot, source, gap_at(row))
+    }
   }
 }
 
-spec fn is_copied(value: Value, pickup: Pickup, source: Value) -> Bool {
-  :known(number) = source else return value is :unresolved(_)
-  identical(value, optics.checked(pickup.scale * number + pickup.offset))
-    or (value is :unresolved(_) and not (pickup.scale * number + pickup.offset).is_finite())
-}
+proof fn copy_is_shown(entries: [Entry], shown: Prescription, sheet: Sheet, spot: Spot) {
+  require is_table(entries), shown.surfaces.size == entries.size, 0 <= spot.row < entries.size
+  require shown.shows(sheet), cells.solves(entries, sheet)
 
-proof fn copy_follows_source(entries: [Entry], sheet: Sheet, spot: Spot) {
-  require 0 <= spot.row < entries.size, not is_circular(entries, spot)
+  claim matches_its_source(entries, shown, spot)
 
-  claim if entries[spot.row].rule(spot.column) is :curvature(:pickup(pickup))
-      | :gap(:pickup(pickup)) {
-    source = sheet.at(place_in(entries, pickup.source), spot.column)
-    is_copied(cells.value_of(entries, sheet, spot), pickup, source)
+  if source_of(entries, spot) is some(source) {
+    prove links_are_placed(entries, spot.row, entries[spot.row].rule(spot.column))
+    prove identical(value_at(shown, spot), sheet.at(spot.row, spot.column))
+    prove identical(value_at(shown, source), sheet.at(source.row, source.column))
+    copy_is_by_rule(entries, sheet, spot, source)
   }
 }
 

@@ -138,7 +138,7 @@ proof fn group_matches(entries: [Entry], inputs: [Inputs], steps: [Step], turn: 
   }
 }
 
-proof fn going_together_is_transitive(entries: [Entry], a: Spot, b: Spot, c: Spot) {
+pub proof fn going_together_is_transitive(entries: [Entry], a: Spot, b: Spot, c: Spot) {
   claim if go_together(entries, a, b) { go_together(entries, a, c) == go_together(entries, b, c) }
 
   dependence_is_transitive(entries, a, b, c)
@@ -329,26 +329,4 @@ proof fn full_solution_is_right(entries: [Entry], full: Solution) {
 
   claim cells.solves(entries, full.sheet), cells.names_materials(entries, full.materials)
   claim cells.faults_have_origins(entries, full.sheet)
-}
-
-// A follower's number is by its rule too.
-pub proof fn number_is_by_rule(entries: [Entry], sheet: Sheet, spot: Spot) {
-  require cells.solves(entries, sheet), 0 <= spot.row < entries.size
-
-  claim if sheet.at(spot.row, spot.column) is :known(_) {
-    identical(sheet.at(spot.row, spot.column), cells.by_rule(entries, sheet, spot))
-  }
-}
-
-proof fn solving_keeps_copies_current(entries: [Entry], sheet: Sheet) {
-  require is_table(entries), sheet.cells.size == 3 * entries.size, cells.solves(entries, sheet)
-
-  claim copies_are_current(entries, sheet)
-
-  prove every row in 0..entries.size {
-    every column: Column { copy_is_current(entries, sheet, row, column) }
-  } by {
-    number_is_by_rule(entries, sheet, Spot { row, column })
-    prove links_are_placed(entries, row, entries[row].rule(column))
-  }
 }
