@@ -6,14 +6,14 @@ must terminate
 
 import ./core/flip { flipped, may_flip, turn_of }
 import ./core/freeze {
-  changes_one_cell, check_nothing_moves, frozen, moves_nothing, reads_back_frozen, resolved,
+  changes_one_cell, check_nothing_moves, frozen, moves_nothing, reads_back_frozen,
 }
-import ./core/prescription { Prescription }
+import ./core/prescription { Prescription, resolved }
 import ./core/refusal { Refusal }
 import ./core/rows {
-  Row, Site, check_name, check_rule, dependents, has_row, ids_are_distinct, inserting_keeps_sense,
-  is_allowed, is_free_name, links_are_whole, names_relying_on, place_of, range_of,
-  reused_rules_stay_sound, row_of, rules_make_sense, sound_rows_give_a_table,
+  Row, Site, check_name, check_rule, dependents, entries_in, has_row, ids_are_distinct,
+  inserting_keeps_sense, is_allowed, is_free_name, links_are_whole, names_relying_on, place_of,
+  range_of, reused_rules_stay_sound, row_of, rules_make_sense,
 }
 import ./core/rules { Column, Entry, Rule, Surface, SurfaceId, air, image_plane, is_table, object }
 import ./core/zooms { Scope, ZoomId }
@@ -103,10 +103,10 @@ export fn Lens.zoom_ids(self) -> [ZoomId] { @zooms }
 export fn Lens.entries(self, scope: Scope) -> List<Entry> fails Refusal {
   claim succeeds == @has_scope(scope)
   claim if succeeds { identical(result, @rows.map(row => row.entry(scope))) }
-  claim if succeeds { is_table(result) } by { sound_rows_give_a_table(@rows, scope, result) }
+  claim if succeeds { is_table(result) }
 
   if scope is :zoom(zoom) { @check_zoom(zoom) }
-  @rows.map(row => row.entry(scope))
+  entries_in(@rows, scope)
 }
 
 // Works out a zoom setting's values, focal length and image position. Nothing is kept from one call
@@ -114,10 +114,12 @@ export fn Lens.entries(self, scope: Scope) -> List<Entry> fails Refusal {
 export fn Lens.resolve(self, zoom: ZoomId) -> Prescription fails Refusal {
   // **No stale numbers.** The answer is for this setting's rules, as they are now.
   claim succeeds == @zooms.has(zoom)
+  claim if succeeds { identical(result, resolved(@rows, zoom)) }
   claim if succeeds { result.follows_from(@entries(:zoom(zoom))) }
   claim if succeeds { result.lists_its_faults() }
 
-  Prescription.of(@entries(:zoom(zoom)))
+  @check_zoom(zoom)
+  resolved(@rows, zoom)
 }
 
 // Adds a surface in front of another, or in front of the image plane. Its id is `serial`, unless
@@ -407,12 +409,5 @@ pub proof fn like_rules_resolve_alike(a: Lens, first: ZoomId, b: Lens, second: Z
 
   claim if a.resolve(first) returns one and b.resolve(second) returns other {
     identical(one, other)
-  }
-}
-
-// **A freeze moves nothing.** The values that its claims speak of are those that `resolve` shows.
-pub proof fn freezes_see_what_is_shown(design: Lens, zoom: ZoomId) {
-  claim if design.resolve(zoom) returns shown and resolved(design.rows, zoom) returns seen {
-    identical(seen, shown)
   }
 }

@@ -3,7 +3,7 @@
 
 part proofs/lemmas
 
-import ./core/prescription { Prescription }
+import ./core/prescription { Prescription, value_at }
 import ./core/rules { Column, Entry, Pickup, is_table, links_are_placed, place_in }
 import ./core/values { Sheet, Value }
 import ./core/paraxial { Ray }
@@ -13,17 +13,6 @@ import ./model/optics
 import ./model/slides { follows, gap_at, go_together, is_moved, is_settled, is_solved }
 import ./core/solver { followers_depend_on_themselves }
 import ./core/order { Hops }
-
-spec fn value_at(shown: Prescription, spot: Spot) -> Value {
-  require 0 <= spot.row < shown.surfaces.size
-
-  surface = shown.surfaces[spot.row]
-  match spot.column {
-    :curvature => surface.curvature
-    :gap => surface.gap
-    :material => surface.index
-  }
-}
 
 // A fixed value is shown as it was typed, whatever is wrong with the rest of the table.
 pub proof fn fixed_values_are_shown(entries: [Entry], shown: Prescription, spot: Spot) {

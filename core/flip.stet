@@ -5,8 +5,8 @@ part proofs/flip
 import /model/flips { Turn, is_stranded }
 import ./refusal { Refusal }
 import ./rows {
-  Row, Site, fits, has_surface, has_surfaces_for, ids_are_distinct, links_are_whole, makes_sense,
-  rules_make_sense, sound_rows_give_a_table,
+  Row, Site, are_sound, fits, has_surface, has_surfaces_for, ids_are_distinct, links_are_whole,
+  makes_sense, sound_rows_give_a_table,
 }
 import ./rules {
   CurvatureRule, Entry, GapRule, Length, MaterialRule, Pickup, Rule, SurfaceId, has_place,
@@ -20,7 +20,7 @@ type Flip { rows: [Row], low: Size, high: Size } where low <= high < rows.size
 // Returns the rows with `low..=high` turned around.
 pub fn flipped(rows: [Row], low: Size, high: Size) -> List<Row> {
   require 0 < low <= high < rows.size
-  proved require ids_are_distinct(rows), links_are_whole(rows), rules_make_sense(rows)
+  proved require are_sound(rows)
 
   claim succeeds == may_flip(rows, low, high)
   claim if succeeds {
@@ -28,7 +28,7 @@ pub fn flipped(rows: [Row], low: Size, high: Size) -> List<Row> {
       and every at in 0..rows.size { result[at].id == rows[mirrored(at, low, high)].id }
   }
 
-  claim if succeeds { links_are_whole(result) and rules_make_sense(result) }
+  claim if succeeds { are_sound(result) }
   claim if succeeds {
     every scope: Scope { turn_of(rows, result, low, high, scope).keeps_the_glass() }
   }
@@ -76,8 +76,7 @@ fn Flip.new_row(self, at: Size) -> Row {
   proved require at < @rows.size
 
   claim @is_new_row(at, result)
-  claim if links_are_whole(@rows) { result.links_into(@rows) }
-  claim if rules_make_sense(@rows) and ids_are_distinct(@rows) { is_usable(result) }
+  claim if are_sound(@rows) { result.links_into(@rows) and is_usable(result) }
 
   surface = @rows[mirrored(at, @low, @high)]
   space = @rows[@old_place_of_gap(at)]

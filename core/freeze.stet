@@ -3,13 +3,11 @@
 part proofs/freeze
 
 import /model/cells { Spot }
-import /model/freezes { is_fixed_at, stays_put, value_in }
+import /model/freezes { is_fixed_at, stays_put }
 import /model/slides { gap_at, is_moved, is_slide }
-import ./prescription { Prescription, ResolvedSurface }
+import ./prescription { Prescription, ResolvedSurface, resolved, value_at }
 import ./refusal { Refusal }
-import ./rows {
-  Row, Site, ids_are_distinct, links_are_whole, rules_make_sense, sound_rows_give_a_table,
-}
+import ./rows { Row, Site, are_sound, entries_in }
 import ./rules { Column, Entry, Material, Rule, is_table, links_are_placed, place_in }
 import ./solver
 import ./values { Fault, Sheet, Value }
@@ -25,7 +23,7 @@ pub fn frozen(rows: [Row], zooms: [ZoomId], at: Size, column: Column) -> List<Ro
   proved require every zoom: ZoomId { zooms.has(zoom) or not rows[at].has_own(zoom) }
 
   claim succeeds == every zoom in zooms {
-    value_in(resolved(rows, zoom).surfaces[at], column) is not :unresolved(_)
+    value_at(resolved(rows, zoom), Spot { row: at, column }) is not :unresolved(_)
   }
 
   claim if succeeds {
@@ -56,15 +54,15 @@ pub fn frozen(rows: [Row], zooms: [ZoomId], at: Size, column: Column) -> List<Ro
         and is_fixed_at(each, resolved(rows, zooms[done]).surfaces[at])
     }
 
-    rule = as_typed(resolved(rows, zoom).surfaces[at], column) catch fault {
-      fail Refusal.no_number(zoom, fault.cause)
-    }
-
+    solved = resolved(rows, zoom)
+    proof shown_values_can_be_typed(entries_in(rows, :zoom(zoom)), solved, at)
+    rule = as_typed(solved, at, column) catch fault { fail Refusal.no_number(zoom, fault.cause) }
     shown.push(rule)
   }
 
   var after = copy rows
   after[at] = fixed_at(rows[at], column, zooms, shown)
+  proof every_rule_is_typed(rows[at], after[at], column, zooms, shown, at == 0)
   proof typed_rules_stay_sound(rows, after, at, column)
   after
 }
@@ -77,31 +75,23 @@ pub fn check_nothing_moves(before: [Row], after: [Row], zooms: [ZoomId]) {
   claim succeeds == moves_nothing(before, after, zooms)
 
   for zoom in zooms {
-    if not nothing_moves(entries_in(before, zoom), resolved(before, zoom), resolved(after, zoom)) {
+    entries = entries_in(before, :zoom(zoom))
+    if not nothing_moves(entries, resolved(before, zoom), resolved(after, zoom)) {
       fail Refusal.moves_slide(zoom)
     }
   }
 }
 
-fn entries_in(rows: [Row], zoom: ZoomId) -> List<Entry> { rows.map(row => row.entry(:zoom(zoom))) }
+// The rule that a designer would type to get what a cell shows.
+fn as_typed(solved: Prescription, at: Size, column: Column) -> Rule fails Fault {
+  proved require at < solved.surfaces.size, can_be_typed(solved.surfaces[at], at == 0)
 
-pub fn resolved(rows: [Row], zoom: ZoomId) -> Prescription {
-  proved require are_sound(rows)
-
-  claim result.surfaces.size == rows.size
-  claim every at, surface in result.surfaces { can_be_typed(surface, at == 0) } by {
-    shown_values_can_be_typed(entries_in(rows, zoom), result, at)
+  claim succeeds == (value_at(solved, Spot { row: at, column }) is not :unresolved(_))
+  claim if succeeds {
+    is_typable(result, column, at == 0) and is_fixed_at(result, solved.surfaces[at])
   }
 
-  entries = entries_in(rows, zoom)
-  proof sound_rows_give_a_table(rows, :zoom(zoom), entries)
-  Prescription.of(entries)
-}
-
-// The rule that a designer would type to get what a cell shows.
-fn as_typed(surface: ResolvedSurface, column: Column) -> Rule fails Fault {
-  proved require is_material(surface.index, surface.material)
-
+  surface = solved.surfaces[at]
   match column {
     :curvature => :curvature(:fixed(surface.curvature.number()))
     :gap => :gap(if surface.gap is :infinite { :infinite } else { :fixed(surface.gap.number()) })
@@ -189,14 +179,10 @@ fn lens_size(shown: Prescription) -> F64 {
   min(longest_gap, 1.0 / strongest_curvature)
 }
 
-spec fn are_sound(rows: [Row]) -> Bool {
-  rows.size > 0 and ids_are_distinct(rows) and links_are_whole(rows) and rules_make_sense(rows)
-}
-
 pub spec fn moves_nothing(before: [Row], after: [Row], zooms: [ZoomId]) -> Bool {
   are_sound(before) and are_sound(after) and every zoom in zooms {
     was = resolved(before, zoom)
-    stays_put(entries_in(before, zoom), was, resolved(after, zoom), lens_size(was))
+    stays_put(entries_in(before, :zoom(zoom)), was, resolved(after, zoom), lens_size(was))
   }
 }
 

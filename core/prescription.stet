@@ -1,11 +1,13 @@
 // What the caller gets back to draw and optimize: a table with every rule replaced by its value.
 
-import /model/cells
+import /model/cells { Spot }
 import /model/optics
 import ./paraxial
+import ./rows { Row, are_sound, entries_in }
 import ./rules { Column, Entry, SurfaceId, is_table }
 import ./solver { Solution, solve }
 import ./values { CellId, Fault, Sheet, Value, unblamed_overflow }
+import ./zooms { ZoomId }
 
 pub data ResolvedSurface {
   id: SurfaceId,
@@ -32,7 +34,16 @@ pub data Prescription {
   faults: List<Fault>,
 }
 
-pub fn Prescription.of(entries: [Entry]) -> Prescription {
+// What a zoom setting shows, both to the caller and to a freeze.
+pub fn resolved(rows: [Row], zoom: ZoomId) -> Prescription {
+  proved require are_sound(rows)
+
+  claim result.follows_from(entries_in(rows, :zoom(zoom))), result.lists_its_faults()
+
+  Prescription.of(entries_in(rows, :zoom(zoom)))
+}
+
+fn Prescription.of(entries: [Entry]) -> Prescription {
   proved require is_table(entries)
 
   // **No stale numbers.**
@@ -160,6 +171,18 @@ pub spec fn Prescription.shows(self, sheet: Sheet) -> Bool {
         and identical(surface.index, sheet.at(row, :material))
         and identical(surface.position, optics.position(sheet, row))
     }
+}
+
+// What a cell shows. For a material, that's its index.
+pub spec fn value_at(shown: Prescription, spot: Spot) -> Value {
+  require 0 <= spot.row < shown.surfaces.size
+
+  surface = shown.surfaces[spot.row]
+  match spot.column {
+    :curvature => surface.curvature
+    :gap => surface.gap
+    :material => surface.index
+  }
 }
 
 // Every fault that's shown is reported, and no other is.

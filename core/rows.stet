@@ -101,6 +101,14 @@ pub fn Row.copy_own(edit self, from: ZoomId, to: ZoomId) {
   @material.copy_own(from, to)
 }
 
+// The rules of every row, as one scope sees them.
+pub fn entries_in(rows: [Row], scope: Scope) -> List<Entry> {
+  claim identical(result, rows.map(row => row.entry(scope)))
+  claim if are_sound(rows) { is_table(result) } by { sound_rows_give_a_table(rows, scope, result) }
+
+  rows.map(row => row.entry(scope))
+}
+
 // Whether any of a row's rules, shared or a zoom setting's own, names a surface.
 pub fn Row.relies_on(self, id: SurfaceId) -> Bool {
   claim result == any scope: Scope { links_in(@entry(scope)).has(id) }
@@ -279,6 +287,11 @@ pub spec fn rules_make_sense(rows: [Row]) -> Bool {
   every at, row in rows { row.makes_sense_at(rows, Site.of_row(at)) }
 }
 
+// What every edit keeps true of a lens's rows, and the solver, a flip and a freeze rely on.
+pub spec fn are_sound(rows: [Row]) -> Bool {
+  rows.size > 0 and ids_are_distinct(rows) and links_are_whole(rows) and rules_make_sense(rows)
+}
+
 // One cell now has this rule, or none, for one scope. The rest of the row is as it was.
 pub spec fn Row.rewrites(self, before: Row, column: Column, scope: Scope, rule: Rule?) -> Bool {
   @id == before.id and @name == before.name and every other_column: Column {
@@ -306,17 +319,17 @@ pub spec fn Row.reuses(self, before: Row, source: Scope) -> Bool {
 }
 
 pub proof fn reused_rules_stay_sound(before: [Row], after: [Row], source: Scope) {
-  require links_are_whole(before), rules_make_sense(before), after.size == before.size
+  require are_sound(before), after.size == before.size
   require every at, row in after { row.reuses(before[at], source) }
 
-  claim links_are_whole(after), rules_make_sense(after)
+  claim are_sound(after)
 
   prove every at, row in before { after[at].id == row.id }
   prove every at, row in after { row.makes_sense_at(before, Site.of_row(at)) }
 }
 
 pub proof fn inserting_keeps_sense(before: [Row], after: [Row], added: Size) {
-  require links_are_whole(before), rules_make_sense(before), added < after.size
+  require are_sound(before), added < after.size
   require identical(after.without(added), before), not has_surface(before, after[added].id)
   require after[added].links_into(before)
   require after[added].makes_sense_at(before, Site { is_object: false, gap_end: added }), added > 0
@@ -328,7 +341,7 @@ pub proof fn inserting_keeps_sense(before: [Row], after: [Row], added: Size) {
 }
 
 pub proof fn sound_rows_give_a_table(rows: [Row], scope: Scope, entries: [Entry]) {
-  require rows.size > 0, ids_are_distinct(rows), links_are_whole(rows), rules_make_sense(rows)
+  require are_sound(rows)
   require entries.size == rows.size,
     every at, entry in entries { identical(entry, rows[at].entry(scope)) }
 

@@ -1,16 +1,8 @@
 // What a freeze should do to a cell's rules, and leave of the values. Only claims use this.
 
 import /core/prescription { Prescription, ResolvedSurface }
-import /core/rules { Column, Entry, Rule }
+import /core/rules { Entry, Rule }
 import /core/values { Value }
-
-pub spec fn value_in(surface: ResolvedSurface, column: Column) -> Value {
-  match column {
-    :curvature => surface.curvature
-    :gap => surface.gap
-    :material => surface.index
-  }
-}
 
 // Whether a rule is fixed at just what a surface shows. Such a rule relies on no surface.
 pub spec fn is_fixed_at(rule: Rule, surface: ResolvedSurface) -> Bool {

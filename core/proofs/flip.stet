@@ -69,7 +69,7 @@ spec fn Flip.is_new_row(self, at: Size, row: Row) -> Bool {
 }
 
 proof fn glass_is_kept(flip: Flip, turned: [Row], scope: Scope) {
-  require ids_are_distinct(flip.rows), links_are_whole(flip.rows), rules_make_sense(flip.rows)
+  require are_sound(flip.rows)
   require turned.size == flip.rows.size, every at, row in turned { flip.is_new_row(at, row) }
 
   spec turn = turn_of(flip.rows, turned, flip.low, flip.high, scope)
@@ -135,7 +135,7 @@ proof fn sense_by_place(turned: [Row], entries: [Entry], at: Size, rule: GapRule
 }
 
 proof fn solve_fits_unless_stranded(flip: Flip, turned: [Row], scope: Scope, at: Size) {
-  require ids_are_distinct(flip.rows), links_are_whole(flip.rows), rules_make_sense(flip.rows)
+  require are_sound(flip.rows)
   require turned.size == flip.rows.size, every place, row in turned { flip.is_new_row(place, row) }
   require flip.low > 0, at < turned.size, has_surfaces_for(turned, :gap(turned[at].gap.rule(scope)))
 
@@ -152,7 +152,7 @@ proof fn solve_fits_unless_stranded(flip: Flip, turned: [Row], scope: Scope, at:
 }
 
 proof fn solves_fit_unless_stranded(flip: Flip, turned: [Row]) {
-  require ids_are_distinct(flip.rows), links_are_whole(flip.rows), rules_make_sense(flip.rows)
+  require are_sound(flip.rows)
   require turned.size == flip.rows.size, every at, row in turned { flip.is_new_row(at, row) }
   require flip.low > 0, links_are_whole(turned)
 

@@ -91,15 +91,32 @@ proof fn copies_lead_to_a_material(
   }
 }
 
+// Each scope has one of the rules in `shown`, or else the shared rule.
+proof fn every_rule_is_typed(
+  before: Row,
+  after: Row,
+  column: Column,
+  zooms: [ZoomId],
+  shown: [Rule],
+  is_object: Bool,
+) {
+  require shown.size == zooms.size, every rule in shown { is_typable(rule, column, is_object) }
+  require has_typed(before, after, column, zooms, shown, zooms.size)
+  require every zoom: ZoomId { zooms.has(zoom) or not before.has_own(zoom) }
+  require is_typable(after.entry(:shared).rule(column), column, is_object)
+
+  claim every scope: Scope {
+    is_typable(after.entry(scope).rule(column), column, is_object)
+  }
+}
+
 proof fn typed_rules_stay_sound(before: [Row], after: [Row], at: Size, column: Column) {
-  require links_are_whole(before),
-    rules_make_sense(before),
-    changes_one_cell(before, after, at, column)
+  require are_sound(before), changes_one_cell(before, after, at, column)
   require every scope: Scope {
     is_typable(after[at].entry(scope).rule(column), column, at == 0)
   }
 
-  claim links_are_whole(after), rules_make_sense(after)
+  claim are_sound(after)
 
   prove every other, row in before { after[other].id == row.id }
   prove every other, row in after { row.makes_sense_at(before, Site.of_row(other)) }
