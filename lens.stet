@@ -20,6 +20,11 @@ import ./core/zooms { Scope, ZoomId }
 import ./model/freezes { is_fixed_at }
 
 // The object's row comes first, and then the surfaces in the order that light meets them.
+//
+// Two kinds of counter keep ids apart. `next_surface` and `next_zoom` are the least ids that this
+// lens may still give out, which proves that it repeats none, whatever its caller passes. But a
+// lens can't see its copies, which may be on other threads. So the caller passes a serial for each
+// new id, from counters that the whole program shares, as hosts/cpp/lens.cpp does.
 pub type Lens { rows: List<Row>, zooms: List<ZoomId>, next_surface: Int, next_zoom: Int }
   claim @rows.size > 0 and @rows[0].id == object
   // **Links stay put.** A link holds an id, which only ever stands for one surface.
@@ -55,6 +60,9 @@ export const object_id = object.number
 // The id of the plane where every lens's last gap ends. It has no row.
 export const image_plane_id = image_plane.number
 
+// The id of the zoom setting that every new lens has.
+export const first_zoom_id = 0
+
 // Passing a name that isn't UTF-8 stops a C program, so ask this first about any from outside.
 export fn is_utf8(bytes: [u8]) -> Bool { bytes.utf8() is not none }
 
@@ -69,9 +77,9 @@ export fn Lens.new() -> Lens {
 
   Lens {
     rows: [Row.new(object, surface)],
-    zooms: [ZoomId { number: 0 }],
+    zooms: [ZoomId { number: first_zoom_id }],
     next_surface: image_plane.number + 1,
-    next_zoom: 1,
+    next_zoom: first_zoom_id + 1,
   }
 }
 
@@ -123,8 +131,7 @@ export fn Lens.resolve(self, zoom: ZoomId) -> Prescription fails Refusal {
 }
 
 // Adds a surface in front of another, or in front of the image plane. Its id is `serial`, unless
-// this lens's ids have passed that. A lens can't see its copies, so to keep their ids apart, take
-// each serial from one counter that they share, as lens.cpp does.
+// this lens's ids have passed that. The comment on `Lens` says where to get a serial.
 export fn Lens.insert(edit self, before: SurfaceId, surface: Surface, serial: Int = 0) -> SurfaceId
     fails Refusal {
   claim succeeds

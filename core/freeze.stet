@@ -67,8 +67,9 @@ pub fn frozen(rows: [Row], zooms: [ZoomId], at: Size, column: Column) -> List<Ro
   after
 }
 
-// A slide searches again without a follower that's frozen, and may then find a smaller position, or
-// none.
+// A slide searches again after a freeze, and may then find another position, or none. A frozen
+// follower no longer moves with it, and a frozen copy or held length in front of it no longer
+// widens its tolerance.
 pub fn check_nothing_moves(before: [Row], after: [Row], zooms: [ZoomId]) {
   proved require are_sound(before), are_sound(after), after.size == before.size
 

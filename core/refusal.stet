@@ -27,7 +27,8 @@ pub type Refusal =
   | backward_travel
   // The cell that was to be frozen has a fault in this zoom setting.
   | no_number(ZoomId, Cause)
-  // A slide wouldn't stay where it is in this zoom setting, if its follower were frozen.
+  // The freeze would move a slide, or lose its focus, in this zoom setting. The cell may be one of
+  // its followers, or a copy or a held length in front of it.
   | moves_slide(ZoomId)
 
 pub Refusal is Shown {

@@ -1,6 +1,7 @@
 // What a designer writes in the table: a rule for each surface's curvature, gap and material.
 
-// Stands for one surface wherever it moves. A lens never gives out the same id twice.
+// Stands for one surface wherever it moves, and never for another in that lens or its copies. The
+// comment on `Lens` says how.
 pub data SurfaceId { number: Int }
 
 // The first row of every table. Its gap is the object distance.

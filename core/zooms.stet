@@ -1,6 +1,7 @@
 // How one cell of the table holds different rules for different zoom settings.
 
-// Stands for one zoom setting. A lens never gives out the same id twice.
+// Stands for one zoom setting, and never for another in that lens or its copies. The comment on
+// `Lens` says how.
 pub data ZoomId { number: Int }
 
 // Whose rule is meant: the one that the zoom settings share, or one setting's own.

@@ -6,10 +6,10 @@ import /core/rules {
 }
 import /core/values { Cause, CellId, Fault, Value }
 import /core/zooms { Scope, ZoomId }
-import /lens { Lens }
+import /lens { Lens, first_zoom_id }
 
 // The zoom setting that a new lens has.
-pub const wide = ZoomId { number: 0 }
+pub const wide = ZoomId { number: first_zoom_id }
 
 // The worked examples' numbers are rounded to four places.
 pub const last_place = 5e-5

@@ -1,5 +1,5 @@
 // Converts between lens.hpp's types and the library's. All the logic is in the library, apart
-// from the counters of ids, since it can't keep anything that several lenses share.
+// from the counters of serials.
 #include "lens.hpp"
 
 #include <atomic>
@@ -10,9 +10,10 @@
 namespace lens {
 namespace {
 
-// Every lens takes its new ids from these, so no two get the same, however they were copied. They
-// start past the ids that a new lens has.
-std::atomic<std::int64_t> next_surface{lens_image_plane_id + 1}, next_zoom{1};
+// The whole program's serials for new ids, which start past the ids that a new lens has. The
+// comment on `Lens` in lens.stet says why a lens has counters of its own too.
+std::atomic<std::int64_t> surface_serial{lens_image_plane_id + 1};
+std::atomic<std::int64_t> zoom_serial{lens_first_zoom_id + 1};
 
 // Frees a result of the library's when it goes out of scope, even if copying that result throws.
 template <class T>
@@ -202,7 +203,7 @@ SurfaceId Lens::insert(SurfaceId before, const Surface &surface) {
   auto c_before = to_c(before);
   lens_Surface c_surface{.name = to_c(surface.name), .curvature = to_c(surface.curvature),
                          .gap = to_c(surface.gap), .material = to_c(surface.material)};
-  auto result = lens_Lens_insert(&handle_, &c_before, &c_surface, next_surface++);
+  auto result = lens_Lens_insert(&handle_, &c_before, &c_surface, surface_serial++);
   if (result.kind == lens_SurfaceIdOrRefusal_failed) throw_refused(result.failed);
   return from_c(result.ok);
 }
@@ -254,7 +255,7 @@ void Lens::freeze(SurfaceId surface, Column column) {
 
 ZoomId Lens::add_zoom(ZoomId like) {
   auto c_like = to_c(like);
-  auto result = lens_Lens_add_zoom(&handle_, &c_like, next_zoom++);
+  auto result = lens_Lens_add_zoom(&handle_, &c_like, zoom_serial++);
   if (result.kind == lens_ZoomIdOrRefusal_failed) throw_refused(result.failed);
   return from_c(result.ok);
 }
