@@ -26,10 +26,6 @@
 
 ## Other rules
 **Values**
-- All lengths are in one unit of the caller's choice. A curvature is positive if its center lies
-  toward the image.
-- There are no mirrors or wavelengths. A material is a name and one positive index.
-- The image plane is flat, with no row.
 - A negative gap is a number and not a fault, as when a held length is too short for its contents.
 - The focal length is 1 / power, even if the image is inside glass.
 - A copy reads the same column in the same zoom setting, from any row before or after it.
