@@ -186,6 +186,8 @@ pub proof fn flips_keep_numbers(
   chain_is_moved(turn, spot, copies)
   chain_is_not_circular(turn.before, spot, copies)
   source_is_moved(turn, spot)
+
+  // On both sides of the flip, the cell shows what its rule gives.
   rule_is_shown(turn.before, before, spot)
   rule_is_shown(turn.after, after, moved(turn, spot))
   copies_match_their_sources(turn.before, before, spot)

@@ -90,8 +90,10 @@ fn faults_in(entries: [Entry], sheet: Sheet) -> List<Fault> {
 
   var faults = List<Fault>()
   for row, entry in entries {
-    // The list has just the faults of the cells so far that blame themselves.
+    // The list has only the faults of cells that blame themselves.
     invariant every fault in faults { cells.is_at_origin(entries, sheet, fault) }
+
+    // It has all of those in the rows so far.
     invariant every done in 0..row {
       every column: Column {
         lists_own_fault(faults, entries[done].id, column, sheet.at(done, column))

@@ -113,18 +113,9 @@ pub fn entries_in(rows: [Row], scope: Scope) -> List<Entry> {
 pub fn Row.relies_on(self, id: SurfaceId) -> Bool {
   claim result == any scope: Scope { links_in(@entry(scope)).has(id) }
 
-  // Each stored rule is seen from some scope.
+  // Each shared rule is seen from the shared scope.
   prove if @curvature.shared.names(id) or @gap.shared.names(id) or @material.shared.names(id) {
     links_in(@entry(:shared)).has(id)
-  }
-
-  prove every zoom, rule in @curvature.own {
-    not rule.names(id) or links_in(@entry(:zoom(zoom))).has(id)
-  }
-
-  prove every zoom, rule in @gap.own { not rule.names(id) or links_in(@entry(:zoom(zoom))).has(id) }
-  prove every zoom, rule in @material.own {
-    not rule.names(id) or links_in(@entry(:zoom(zoom))).has(id)
   }
 
   @curvature.any(rule => rule.names(id))

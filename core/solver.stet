@@ -51,8 +51,10 @@ pub fn solve(entries: [Entry]) -> Solution {
   inputs = List.filled_by(solution.sheet.cells.size, cell => table.inputs(cell))
   steps = steps_for(inputs)
   for turn, step in steps {
-    // The steps so far are filled in, and all that's filled in is right.
+    // All that's filled in is right.
     invariant solution.is_sound(entries), solution.sheet.cells.size == inputs.size
+
+    // The steps so far are filled in.
     invariant has_steps(solution.sheet, steps, turn)
 
     proof step_is_ready(entries, inputs, steps, solution.sheet, turn)
@@ -194,7 +196,6 @@ inline fn Table.evaluate(self, sheet: Sheet, row: Size, column: Column) -> Value
   claim if succeeds { identical(result, expected) }
   claim if fails fault { expected == :unresolved(fault) }
 
-  proof inputs_are_filled(@entries, sheet, Spot { row, column })
   match @entries[row].rule(column) {
     :curvature(:fixed(number)) | :gap(:fixed(number)) => Value.of(number)
     :curvature(:pickup(pickup)) | :gap(:pickup(pickup)) =>

@@ -72,8 +72,6 @@ fn Search.focus_within(self, least: F64, most: F64) -> F64? {
   bounds = @stretch_bounds(least, most)
   var start = @sample(try bounds.first())
   for bound in bounds[1..] {
-    invariant @path.gives(start), least <= start.position <= most
-
     end = @sample(bound)
     if @focus_between(start, end) is some(position) { return position }
     start = end

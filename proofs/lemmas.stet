@@ -55,8 +55,6 @@ proof fn copy_is_by_rule(entries: [Entry], sheet: Sheet, spot: Spot, source: Spo
     circle_has_the_source(entries, spot, source)
     prove every row in 0..entries.size {
       go_together(entries, gap_at(row), spot) == go_together(entries, gap_at(row), source)
-    } by {
-      solver.going_together_is_transitive(entries, spot, source, gap_at(row))
     }
   }
 }

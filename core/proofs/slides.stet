@@ -216,13 +216,7 @@ proof fn filled_circle_is_settled(entries: [Entry], circle: Circle, before: Shee
 
   claim is_settled(entries, after, circle.rows[0])
 
-  row = circle.rows[0]
   filled_circle_extends(entries, circle, before, after)
-
-  if after.at(row, :gap) is :unresolved(fault) {
-    prove every member in circle.rows { go_together(entries, gap_at(row), gap_at(member)) }
-    prove slides.may_have_fault(entries, after, row, fault)
-  }
 }
 
 proof fn filled_circle_has_origins(entries: [Entry], circle: Circle, before: Sheet, after: Sheet) {

@@ -138,7 +138,7 @@ proof fn group_matches(entries: [Entry], inputs: [Inputs], steps: [Step], turn: 
   }
 }
 
-pub proof fn going_together_is_transitive(entries: [Entry], a: Spot, b: Spot, c: Spot) {
+proof fn going_together_is_transitive(entries: [Entry], a: Spot, b: Spot, c: Spot) {
   claim if go_together(entries, a, b) { go_together(entries, a, c) == go_together(entries, b, c) }
 
   dependence_is_transitive(entries, a, b, c)
