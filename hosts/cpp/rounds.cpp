@@ -12,6 +12,7 @@
 #include <cmath>
 #include <cstdio>
 #include <cstdlib>
+#include <random>
 
 #include "lens.hpp"
 
@@ -28,6 +29,10 @@ constexpr bool has_limits = false;
 struct Caller {
   int elements;
   bool types_backs = false;  // Otherwise each back copies its front.
+  bool keeps_answer = false;
+  bool keeps_copy = false;
+  std::size_t name_padding = 0, glass_padding = 0;
+  std::size_t bytes_per_element = 0, bytes_per_round = 0;  // Memory of its own, which it keeps.
 };
 
 // The last round's answer, and the median round's page faults.
@@ -41,15 +46,22 @@ static long faults_so_far() {
 
 static Outcome run(const Caller &caller) {
   Lens design;
+  std::vector<std::string> own;
+  Material glass{"g" + std::string(caller.glass_padding, '-'), 1.5};
   SurfaceId front = object, back = object;
   for (int i = 0; i < caller.elements; i++) {
-    auto name = std::to_string(i);
-    front = design.insert(image_plane, {"f" + name, 0.001, 2.0, Material{"g", 1.5}});
+    auto name = std::to_string(i) + std::string(caller.name_padding, '-');
+    front = design.insert(image_plane, {"f" + name, 0.001, 2.0, glass});
     auto curvature = caller.types_backs ? CurvatureRule{-0.001} : Pickup{front, -1};
     back = design.insert(image_plane, {"b" + name, curvature, 1.0});
+    if (caller.bytes_per_element > 0) own.emplace_back(caller.bytes_per_element, '-');
   }
   design.set_gap(back, Focus{});
 
+  std::optional<Lens> saved;
+  if (caller.keeps_copy) saved.emplace(design);
+
+  Prescription kept;
   Outcome outcome{};
   std::array<long, 41> faults;
   for (long &count : faults) {
@@ -58,6 +70,8 @@ static Outcome run(const Caller &caller) {
     auto solved = design.resolve(design.zooms()[0]);
     outcome.last_gap = solved.surfaces.back().gap.number.value();
     outcome.focal_length = solved.focal_length.number.value();
+    if (caller.keeps_answer) kept = std::move(solved);
+    if (caller.bytes_per_round > 0) own.emplace_back(caller.bytes_per_round, '-');
     count = faults_so_far() - before;
   }
   std::sort(faults.begin(), faults.end());
@@ -96,12 +110,38 @@ static bool check_plain(const Caller &caller, double last_gap, double focal_leng
          (!has_limits || outcome.faults <= most_faults);
 }
 
+// Where a caller's blocks happen to lie decides whether its memory is returned, so any one may be
+// unlucky. But callers of every kind should take few faults on average.
+static bool check_drawn() {
+  constexpr int caller_count = 48;
+  constexpr double most_faults_per_1000_rows = 40;
+
+  std::mt19937 random;
+  auto sometimes_below = [&](std::size_t limit) { return random() % 2 ? random() % limit : 0; };
+  double mean = 0;
+  for (int i = 0; i < caller_count; i++) {
+    Caller caller{1000 + static_cast<int>(random() % 5000)};
+    caller.types_backs = random() % 2;
+    caller.keeps_answer = random() % 2;
+    caller.keeps_copy = random() % 2;
+    caller.name_padding = sometimes_below(60);
+    caller.glass_padding = sometimes_below(40);
+    caller.bytes_per_element = sometimes_below(200);
+    caller.bytes_per_round = sometimes_below(2000);
+    mean += 1000.0 * run_alone(caller).faults / (2 * caller.elements) / caller_count;
+  }
+  std::fprintf(stderr, "%5d callers: %.1f page faults a round for each 1,000 rows\n", caller_count,
+               mean);
+  return !has_limits || mean <= most_faults_per_1000_rows;
+}
+
 int main() {
   bool passed = check_plain({6000}, 44.4889, 63.7741);
   passed &= check_plain({10000}, -54.4104, -74.9162);
   passed &= check_plain({1000}, 19.8602, -51.1297);
   passed &= check_plain({6000, true}, 45.5010, 65.2250);
   passed &= check_plain({30}, 6.3538, 48.3213);
+  passed &= check_drawn();
   if (!passed) std::fputs("rounds.cpp: a wrong answer, or too many page faults\n", stderr);
   return passed ? 0 : 1;
 }
