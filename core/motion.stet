@@ -86,6 +86,7 @@ pub fn LightPath.sample(self, position: F64) -> Sample fails Fault {
   if @is_from_infinity { swap(edit height, edit slope) }
 
   var errors = List<(Polynomial, Polynomial)>()
+  errors.reserve(@stages.size)
   for stage in @stages {
     slope = slope.plus(height, -stage.power)
     slope_error = height.sizes(stage.power_noise).plus(slope.sizes(F64.epsilon()))

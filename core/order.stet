@@ -46,6 +46,7 @@ pub fn steps_for(inputs: [Inputs]) -> List<Step> {
   claim every turn in 0..result.size { has_its_group(inputs, result, turn) }
 
   var search = Search { marks: List.filled(inputs.size, Mark.unseen) }
+  search.steps.reserve(inputs.size)
   for cell in 0..inputs.size {
     // Each search from a new cell runs until nothing is open.
     invariant search.is_sound(inputs), search.path.is_empty()

@@ -15,6 +15,7 @@ fn light_path(sheet: Sheet, motions: Map<Size, Motion>, target: Size) -> LightPa
 
   is_from_infinity = not motions.has(0) and sheet.value(0, :gap) is :infinite
   var stages = List<Stage>()
+  stages.reserve(target)
   if not is_from_infinity {
     index = sheet.number(0, :material)
     stages.push(Stage.new(index, Noisy.typed(0.0), motion_of(sheet, motions, 0), index))

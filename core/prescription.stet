@@ -130,6 +130,7 @@ fn positions_in(sheet: Sheet) -> List<Value> {
   object_position = if object_gap is :known(gap) { Value.of(-gap) } else { object_gap }
 
   var positions: List<Value> = [object_position, :known(0.0)]
+  positions.reserve(sheet.row_count() - 1)
   for row in 1..sheet.row_count() {
     positions.push(advance(positions[row], sheet.value(row, :gap)))
   }

@@ -143,6 +143,7 @@ fn Table.new(entries: [Entry]) -> Table {
   claim identical(result.entries, entries)
 
   var places = Map<SurfaceId, Size>()
+  places.reserve(entries.size + 1)
   for row, entry in entries { places[entry.id] = row }
   places[image_plane] = entries.size
   Table { entries, places, has_slide: entries.any(entry => entry.gap is :slide(_)) }
