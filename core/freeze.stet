@@ -76,8 +76,8 @@ pub fn check_nothing_moves(before: [Row], after: [Row], zooms: [ZoomId]) {
   claim succeeds == moves_nothing(before, after, zooms)
 
   for zoom in zooms {
-    entries = entries_in(before, :zoom(zoom))
-    if not nothing_moves(entries, resolved(before, zoom), resolved(after, zoom)) {
+    (was, now) = (resolved(before, zoom), resolved(after, zoom))
+    if not nothing_moves(entries_in(before, :zoom(zoom)), was, now) {
       fail Refusal.moves_slide(zoom)
     }
   }

@@ -38,34 +38,30 @@ pub data Prescription {
 pub fn resolved(rows: [Row], zoom: ZoomId) -> Prescription {
   proved require are_sound(rows)
 
-  claim result.follows_from(entries_in(rows, :zoom(zoom))), result.lists_its_faults()
-
-  Prescription.of(entries_in(rows, :zoom(zoom)))
-}
-
-fn Prescription.of(entries: [Entry]) -> Prescription {
-  proved require is_table(entries)
-
   // **No stale numbers.**
-  claim result.follows_from(entries)
+  claim result.follows_from(entries_in(rows, :zoom(zoom)))
   claim result.lists_its_faults()
 
+  // The entries are freed after their last use here, before the answer is built. The less that a
+  // resolve holds at once, the less often a long table's memory has to come from the system again.
+  entries = entries_in(rows, :zoom(zoom))
   Solution { sheet, materials } = solve(entries)
+  var faults = faults_in(entries, sheet)
+
   positions = positions_in(sheet)
-  surfaces = List.filled_by(entries.size, row => ResolvedSurface {
-    id: entries[row].id,
-    name: entries[row].name,
-    curvature: sheet.value(row, :curvature),
-    gap: sheet.value(row, :gap),
-    material: materials[row],
-    index: sheet.value(row, :material),
-    position: positions[row],
-  })
+  surfaces = surfaces_in(rows, sheet, materials, positions)
+
+  // The faults so far are just the sheet's, and so are just those that the cells show.
+  prove every fault: Fault { faults.has(fault) == optics.has_fault(sheet, fault) }
+  prove every fault: Fault {
+    faults.has(fault) == any surface in surfaces {
+      [surface.curvature, surface.gap, surface.index].has(:unresolved(fault))
+    }
+  }
 
   focal_length = paraxial.focal_length(sheet) catch fault { :unresolved(fault) }
   image_position = image_position_in(sheet, positions)
 
-  var faults = faults_in(entries, sheet)
   overflow = Value.unresolved(unblamed_overflow)
   if focal_length == overflow or image_position == overflow or positions.has(overflow) {
     faults.push(unblamed_overflow)
@@ -75,9 +71,49 @@ fn Prescription.of(entries: [Entry]) -> Prescription {
     surfaces,
     focal_length,
     image_position,
-    image_plane_position: positions[entries.size],
+    image_plane_position: positions[rows.size],
     faults,
   }
+}
+
+// Each row as it's shown. The materials' names are moved, to save copying them.
+fn surfaces_in(
+  rows: [Row],
+  sheet: Sheet,
+  take materials: List<Text?>,
+  positions: [Value],
+) -> List<ResolvedSurface> {
+  proved require sheet.is_full(), sheet.row_count() == rows.size
+  proved require materials.size == rows.size, positions.size > rows.size
+
+  claim result.size == rows.size
+  claim every row, surface in result {
+    identical(surface, ResolvedSurface {
+      id: rows[row].id,
+      name: rows[row].name,
+      curvature: sheet.at(row, :curvature),
+      gap: sheet.at(row, :gap),
+      material: (old materials)[row],
+      index: sheet.at(row, :material),
+      position: positions[row],
+    })
+  }
+
+  var surfaces = List<ResolvedSurface>()
+  surfaces.reserve(rows.size)
+  for row, material in take materials {
+    surfaces.push(ResolvedSurface {
+      id: rows[row].id,
+      name: rows[row].name,
+      curvature: sheet.value(row, :curvature),
+      gap: sheet.value(row, :gap),
+      material,
+      index: sheet.value(row, :material),
+      position: positions[row],
+    })
+  }
+
+  surfaces
 }
 
 // The faults of the cells that are themselves to blame.

@@ -42,12 +42,13 @@ pub fn solve(entries: [Entry]) -> Solution {
   claim cells.solves(entries, result.sheet), cells.names_materials(entries, result.materials)
   claim cells.faults_have_origins(entries, result.sheet)
 
-  table = Table.new(entries)
   var solution = Solution {
     sheet: Sheet.new(entries.size),
     materials: List.filled(entries.size, none),
   }
 
+  // These come after the solution, which outlives them, so that they leave one block to reuse.
+  table = Table.new(entries)
   inputs = List.filled_by(solution.sheet.cells.size, cell => table.inputs(cell))
   steps = steps_for(inputs)
   for turn, step in steps {
